@@ -1,0 +1,29 @@
+// What a desk records when it scans a copy. A scan never changes once it's recorded.
+import ./calendar { Minute }
+
+// The earliest and the latest time at which something could have happened, both included.
+pub data Bounds { earliest: Minute, latest: Minute } where earliest <= latest
+
+// A checkout and a renewal name a cardholder. A return doesn't, since anyone can bring a copy back.
+pub type Action = checkout(Text) | renewal(Text) | checkin
+
+pub data Scan {
+  desk: Text,
+  number: Size,   // Each desk numbers its own scans from 1, so the desk and number identify a scan.
+  barcode: Text,  // The copy that was scanned.
+  action: Action,
+  bounds: Bounds,
+}
+
+// A handover is a scan at which the copy changes hands, so it ends any loan that's open.
+pub fn Scan.is_handover(self) -> Bool { @action is not :renewal(_) }
+
+pub fn Scan.is_checkout(self) -> Bool { @action is :checkout(_) }
+
+// Whether this is a renewal by the cardholder who made that checkout.
+pub fn Scan.is_renewal_of(self, checkout: Scan) -> Bool {
+  @action is :renewal(renewer) and checkout.action is :checkout(borrower) and renewer == borrower
+}
+
+// Two scans whose bounds share even one minute could have happened in either order.
+pub fn Scan.is_surely_before(self, other: Scan) -> Bool { @bounds.latest < other.bounds.earliest }
