@@ -5,6 +5,9 @@
 // that never were. In this module, `scans` are all of one copy, in any order.
 import ./calendar { Day, Minute, day_of }
 import ./scans { Scan }
+import ./timelines
+
+part proofs/overdue
 
 pub const loan_days = 21
 
@@ -13,6 +16,11 @@ pub fn due_day(scan: Scan) -> Int { day_of(scan.bounds.latest) + loan_days }
 
 // The renewals that could have come during the loan that began with this checkout.
 pub fn possible_renewals(scans: [Scan], checkout: Scan) -> List<Scan> {
+  claim every renewal in result { scans.has(renewal) and could_renew(scans, checkout, renewal) }
+  claim every scan in scans {
+    if could_renew(scans, checkout, scan) { result.has(scan) }
+  }
+
   surely_ended = surely_ended_by(scans, checkout)
   scans.filter(scan => {
     is_too_late = surely_ended is some(end) and end < scan.bounds.earliest
@@ -20,8 +28,36 @@ pub fn possible_renewals(scans: [Scan], checkout: Scan) -> List<Scan> {
   })
 }
 
+spec fn could_renew(scans: [Scan], checkout: Scan, renewal: Scan) -> Bool {
+  renewal.is_renewal_of(checkout)
+    and not renewal.is_surely_before(checkout)
+    and every scan in scans {
+      not (surely_closes(scan, checkout) and scan.is_surely_before(renewal))
+    }
+}
+
+spec fn surely_closes(scan: Scan, checkout: Scan) -> Bool {
+  scan.is_handover() and checkout.is_surely_before(scan)
+}
+
+spec fn could_close(scans: [Scan], checkout_at: Int, at: Int) -> Bool {
+  at != checkout_at
+    and scans.get(at) is some(scan)
+    and scans.get(checkout_at) is some(checkout)
+    and scan.is_handover()
+    and not scan.is_surely_before(checkout)
+}
+
 // The latest time at which the loan could have ended, or none if it could still be open.
 fn surely_ended_by(scans: [Scan], checkout: Scan) -> Minute? {
+  claim every scan in scans {
+    if surely_closes(scan, checkout) { result is some(end) and end <= scan.bounds.latest }
+  }
+
+  claim if result is some(end) {
+    any scan in scans { surely_closes(scan, checkout) and end == scan.bounds.latest }
+  }
+
   var soonest: Minute? = none
   for scan in scans {
     if scan.is_handover() and checkout.is_surely_before(scan) {
@@ -35,6 +71,14 @@ fn surely_ended_by(scans: [Scan], checkout: Scan) -> Minute? {
 // The earliest day on which the loan could have ended, or today if that's earlier.
 fn first_possible_end(scans: [Scan], checkout_at: Size, today: Day) -> Day {
   require checkout_at < scans.size
+  claim result <= today
+  claim every at, scan in scans {
+    if could_close(scans, checkout_at, at) { result <= day_of(scan.bounds.earliest) }
+  }
+
+  claim result == today or any at, scan in scans {
+    could_close(scans, checkout_at, at) and result == day_of(scan.bounds.earliest)
+  }
 
   var first = today
   for at, scan in scans {
@@ -48,6 +92,9 @@ fn first_possible_end(scans: [Scan], checkout_at: Size, today: Day) -> Day {
 
 // The latest day on which the loan could have been due.
 fn last_possible_due(checkout: Scan, renewals: [Scan]) -> Int {
+  claim result >= due_day(checkout) and every renewal in renewals { result >= due_day(renewal) }
+  claim result == due_day(checkout) or any renewal in renewals { result == due_day(renewal) }
+
   var last = due_day(checkout)
   for renewal in renewals { last = max(last, due_day(renewal)) }
   last
@@ -56,8 +103,13 @@ fn last_possible_due(checkout: Scan, renewals: [Scan]) -> Int {
 // The overdue days of the loan that began with `scans[checkout_at]`.
 pub fn fewest_days(scans: [Scan], checkout_at: Size, today: Day) -> Size {
   require checkout_at < scans.size
+  claim timelines.is_never_too_many(scans, checkout_at, today, result)
+  claim timelines.is_enough(scans, checkout_at, today, result)
 
   checkout = scans[checkout_at]
   due = last_possible_due(checkout, possible_renewals(scans, checkout))
-  max(first_possible_end(scans, checkout_at, today) - due, 0)
+  end = first_possible_end(scans, checkout_at, today)
+  proof no_timeline_has_fewer(scans, checkout_at, today, due, end)
+  proof some_timeline_has_no_more(scans, checkout_at, today, due, end)
+  max(end - due, 0)
 }

@@ -1,0 +1,169 @@
+// Why `fewest_days` is exactly the least over all timelines.
+part of overdue
+
+import /src/timelines {
+  Timeline, closes, comes_before, is_allowed, is_overdue_by, lasts_until, minute_of, starts_period,
+}
+
+// Whether the scan at `start` gives the loan 21 days in some timeline.
+spec fn could_start(scans: [Scan], loan: Int, start: Int) -> Bool {
+  scans.get(loan) is some(checkout)
+    and scans.get(start) is some(scan)
+    and (start == loan or could_renew(scans, checkout, scan))
+}
+
+proof fn no_timeline_has_fewer(scans: [Scan], loan: Int, today: Int, due: Int, end: Int) {
+  require 0 <= loan < scans.size and end <= today
+  require every at, scan in scans {
+    if could_start(scans, loan, at) { due_day(scan) <= due }
+  }
+
+  require every at, scan in scans {
+    if could_close(scans, loan, at) { end <= day_of(scan.bounds.earliest) }
+  }
+
+  claim timelines.is_never_too_many(scans, loan, today, max(end - due, 0))
+
+  prove every timeline: Timeline {
+    if is_allowed(scans, timeline) { is_overdue_by(scans, timeline, loan, today, end - due) }
+  } by {
+    prove every at in 0..scans.size {
+      if closes(scans, timeline, loan, at) { could_close(scans, loan, at) }
+    }
+
+    prove lasts_until(scans, timeline, loan, today, end)
+    prove every at in 0..scans.size {
+      if starts_period(scans, timeline, loan, at) { minute_of(timeline, at) / 1440 + 21 <= due }
+    } by {
+      real_start_is_possible(scans, timeline, loan, at)
+    }
+  }
+}
+
+proof fn real_start_is_possible(scans: [Scan], timeline: Timeline, loan: Int, start: Int) {
+  require 0 <= loan < scans.size and 0 <= start < scans.size
+  require is_allowed(scans, timeline) and starts_period(scans, timeline, loan, start)
+  claim could_start(scans, loan, start)
+
+  prove every at, scan in scans {
+    if surely_closes(scan, scans[loan]) { closes(scans, timeline, loan, at) }
+  }
+}
+
+// The kindest timeline puts every scan as near as it can to one minute. In that minute the checkout
+// goes first, and then the scan at `start`.
+spec fn gathered_at(scans: [Scan], minute: Int, loan: Int, start: Int) -> Timeline {
+  claim is_allowed(scans, result)
+
+  Timeline {
+    minutes: scans.map(
+      scan => max(min(minute, Int(scan.bounds.latest)), Int(scan.bounds.earliest))
+    ),
+    turns: range_list(0, scans.size)
+      .map(at => if at == loan { -2 } else if at == start { -1 } else { at }),
+  }
+}
+
+proof fn some_timeline_has_no_more(scans: [Scan], loan: Int, today: Int, due: Int, end: Int) {
+  require 0 <= loan < scans.size
+  require any at, scan in scans { could_start(scans, loan, at) and due == due_day(scan) }
+  require end == today or any at, scan in scans {
+    could_close(scans, loan, at) and end == day_of(scan.bounds.earliest)
+  }
+
+  claim timelines.is_enough(scans, loan, today, max(end - due, 0))
+
+  days = max(end - due, 0)
+  start = range_list(0, scans.size)
+      .first_where(at => could_start(scans, loan, at) and due == due_day(scans[at]))
+    else return
+  latest = scans[start].bounds.latest
+  if range_list(0, scans.size).first_where(
+    at => could_close(scans, loan, at) and not scans[loan].is_surely_before(scans[at])
+  ) is some(at) {
+    may_end_at_once(scans, loan, today, at, days)
+  } else if range_list(0, scans.size)
+        .first_where(at => could_close(scans, loan, at) and scans[at].bounds.latest < latest)
+      is some(at) {
+    may_end_as_it_renews(scans, loan, today, start, at, days)
+  } else {
+    timeline = gathered_at(scans, latest, loan, start)
+    period_starts(scans, latest, loan, start)
+    prove not lasts_until(scans, timeline, loan, today, due + days + 1) by {
+      prove every at in 0..scans.size {
+        if could_close(scans, loan, at) {
+          closes(scans, timeline, loan, at)
+            and minute_of(timeline, at) == max(latest, scans[at].bounds.earliest)
+        }
+      }
+    }
+
+    prove not is_overdue_by(scans, timeline, loan, today, days + 1)
+  }
+}
+
+// A handover that overlaps the checkout can come in the same minute, just after it.
+proof fn may_end_at_once(scans: [Scan], loan: Int, today: Int, end: Int, days: Int) {
+  require could_close(scans, loan, end)
+    and not scans[loan].is_surely_before(scans[end])
+    and days >= 0
+  claim timelines.is_enough(scans, loan, today, days)
+
+  timeline =
+    gathered_at(scans, max(scans[loan].bounds.earliest, scans[end].bounds.earliest), loan, loan)
+  prove starts_period(scans, timeline, loan, loan) and closes(scans, timeline, loan, end)
+  prove minute_of(timeline, loan) == minute_of(timeline, end)
+  prove not is_overdue_by(scans, timeline, loan, today, days + 1)
+}
+
+// If a handover has to come before the renewal's latest time, the first such can come just after
+// it.
+proof fn may_end_as_it_renews(
+  scans: [Scan],
+  loan: Int,
+  today: Int,
+  start: Int,
+  end: Int,
+  days: Int,
+) {
+  require could_start(scans, loan, start) and could_close(scans, loan, end) and days >= 0
+  require every at, scan in scans {
+    if could_close(scans, loan, at) { surely_closes(scan, scans[loan]) }
+  }
+
+  require scans[end].bounds.latest < scans[start].bounds.latest
+  decreases scans[end].bounds.latest
+  claim timelines.is_enough(scans, loan, today, days)
+
+  minute = scans[end].bounds.latest
+  if range_list(0, scans.size)
+        .first_where(at => could_close(scans, loan, at) and scans[at].bounds.latest < minute)
+      is some(sooner) {
+    may_end_as_it_renews(scans, loan, today, start, sooner, days)
+  } else {
+    timeline = gathered_at(scans, minute, loan, start)
+    prove scans[start].bounds.earliest <= minute
+    period_starts(scans, minute, loan, start)
+    prove closes(scans, timeline, loan, end) and minute_of(timeline, end) == minute
+    prove not is_overdue_by(scans, timeline, loan, today, days + 1)
+  }
+}
+
+proof fn period_starts(scans: [Scan], minute: Int, loan: Int, start: Int) {
+  require could_start(scans, loan, start)
+  require scans[start].bounds.earliest <= minute <= scans[start].bounds.latest
+  require scans[loan].bounds.earliest <= minute
+  require every at, scan in scans {
+    if could_close(scans, loan, at) { minute <= scan.bounds.latest }
+  }
+
+  claim starts_period(scans, gathered_at(scans, minute, loan, start), loan, start)
+  claim minute_of(gathered_at(scans, minute, loan, start), start) == minute
+
+  timeline = gathered_at(scans, minute, loan, start)
+  prove every at in 0..scans.size {
+    if closes(scans, timeline, loan, at) {
+      could_close(scans, loan, at) and not comes_before(timeline, at, start)
+    }
+  }
+}
