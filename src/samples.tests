@@ -2,18 +2,18 @@
 import ./calendar { minutes_per_day }
 import ./scans { Action, Bounds, Scan }
 
-pub fn out(cardholder: Str, from: Int, to: Int? = none) -> Scan {
-  scan_of(:checkout(cardholder), from, to else from)
+pub fn out(cardholder: Str, first: Int, last: Int? = none) -> Scan {
+  scan_of(:checkout(cardholder), first, last else first)
 }
 
-pub fn renew(cardholder: Str, from: Int, to: Int? = none) -> Scan {
-  scan_of(:renewal(cardholder), from, to else from)
+pub fn renew(cardholder: Str, first: Int, last: Int? = none) -> Scan {
+  scan_of(:renewal(cardholder), first, last else first)
 }
 
-pub fn back(from: Int, to: Int? = none) -> Scan { scan_of(:checkin, from, to else from) }
+pub fn back(first: Int, last: Int? = none) -> Scan { scan_of(:checkin, first, last else first) }
 
-fn scan_of(action: Action, from: Int, to: Int) -> Scan {
-  bounds = Bounds { earliest: from * minutes_per_day, latest: to * minutes_per_day }
+fn scan_of(action: Action, first: Int, last: Int) -> Scan {
+  bounds = Bounds { earliest: first * minutes_per_day, latest: last * minutes_per_day }
   Scan { desk: "main", number: 1, barcode: "dune", action, bounds }
 }
 
@@ -47,3 +47,6 @@ pub fn scans_of(sketches: [Sketch]) -> List<Scan> {
 
   made
 }
+
+// Gives a scan its desk and its number there.
+pub fn from(desk: Str, number: Size, scan: Scan) -> Scan { Scan { ..scan, desk, number } }
