@@ -1,0 +1,80 @@
+// One copy's loan history, rebuilt from all the scans of it that a desk has.
+//
+// Only checkouts and returns are read here, which is why a renewal can't reopen a loan.
+import ./order
+import ./scans { Scan }
+
+// A loan ends with a return, or with the next checkout if no return was scanned. It's open until
+// then.
+pub data Loan { checkout: Scan, ending: Scan? }
+
+pub fn Loan.cardholder(self) -> Str {
+  :checkout(cardholder) = @checkout.action else panic("a loan begins with a checkout")
+  cardholder
+}
+
+pub fn Loan.is_open(self) -> Bool { @ending is none }
+
+pub data History { handovers: List<Scan>, loans: List<Loan> }
+
+pub fn rebuild(scans: [Scan]) -> History {
+  // Each checkout begins exactly one loan.
+  claim is_permutation(
+    result.loans.map(loan => loan.checkout),
+    scans.filter(scan => scan.is_checkout()),
+  )
+
+  // A copy is on loan to at most one cardholder.
+  claim result.loans.count(loan => loan.ending is none) <= 1
+  claim every loan in result.loans { ends_in_time(loan, scans) and ends_for_a_reason(loan, scans) }
+
+  handovers = order.likeliest(scans.filter(scan => scan.is_handover()))
+  History { handovers, loans: pair_up(handovers) }
+}
+
+// Any checkout or return that surely came after the loan began has closed it, if nothing did
+// sooner.
+pub spec fn ends_in_time(loan: Loan, scans: [Scan]) -> Bool {
+  every scan in scans {
+    if scan.action is :checkout(_) | :checkin
+        and loan.checkout.bounds.latest < scan.bounds.earliest {
+      loan.ending is some(ending) and ending.bounds.earliest <= scan.bounds.latest
+    }
+  }
+}
+
+// Only a recorded checkout or return ends a loan, and never one from before the loan began.
+pub spec fn ends_for_a_reason(loan: Loan, scans: [Scan]) -> Bool {
+  loan.ending is not some(ending)
+    or (scans.has(ending)
+      and ending.action is :checkout(_) | :checkin
+      and loan.checkout.bounds.earliest <= ending.bounds.latest)
+}
+
+fn pair_up(handovers: [Scan]) -> List<Loan> {
+  claim result.map(loan => loan.checkout) == handovers.filter(scan => scan.is_checkout())
+  claim result.count(loan => loan.ending is none) <= 1
+  claim every loan in result {
+    any at, scan in handovers {
+      loan.checkout == scan and loan.ending == handovers.get(at + 1)
+    }
+  }
+
+  var loans = List<Loan>()
+  for at, scan in handovers {
+    if scan.is_checkout() {
+      loans.push(Loan { checkout: scan, ending: handovers.get(at + 1) })
+    }
+  }
+
+  loans
+}
+
+// Wherever a renewal lands among the scans, and whatever its bounds, every loan ends as it did.
+pub proof fn renewal_reopens_nothing(before: [Scan], after: [Scan], renewal: Scan, at: Size) {
+  require renewal.action is :renewal(_)
+  require at <= before.size and after == before[..at] + [renewal] + before[at..]
+  claim rebuild(after).loans == rebuild(before).loans
+
+  prove after.filter(scan => scan.is_handover()) == before.filter(scan => scan.is_handover())
+}
