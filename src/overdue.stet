@@ -9,10 +9,10 @@ import ./timelines
 
 part proofs/overdue
 
-pub const loan_days = 21
+const loan_days = 21
 
 // The last day that isn't overdue, if this checkout or renewal came as late as it could have.
-pub fn due_day(scan: Scan) -> Int { day_of(scan.bounds.latest) + loan_days }
+fn due_day(scan: Scan) -> Int { day_of(scan.bounds.latest) + loan_days }
 
 // The renewals that could have come during the loan that began with this checkout.
 pub fn possible_renewals(scans: [Scan], checkout: Scan) -> List<Scan> {
@@ -91,7 +91,7 @@ fn first_possible_end(scans: [Scan], checkout_at: Size, today: Day) -> Day {
 }
 
 // The latest day on which the loan could have been due.
-fn last_possible_due(checkout: Scan, renewals: [Scan]) -> Int {
+pub fn last_possible_due(checkout: Scan, renewals: [Scan]) -> Int {
   claim result >= due_day(checkout) and every renewal in renewals { result >= due_day(renewal) }
   claim result == due_day(checkout) or any renewal in renewals { result == due_day(renewal) }
 

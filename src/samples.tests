@@ -50,3 +50,8 @@ pub fn scans_of(sketches: [Sketch]) -> List<Scan> {
 
 // Gives a scan its desk and its number there.
 pub fn from(desk: Str, number: Size, scan: Scan) -> Scan { Scan { ..scan, desk, number } }
+
+// Numbers the scans as if each came from a desk of its own.
+pub fn scattered(scans: [Scan]) -> List<Scan> {
+  List.filled_by(scans.size, at => from("desk{at}", 1, scans[at]))
+}

@@ -1,0 +1,47 @@
+// Every copy's loans with their due dates and overdue days. Nothing here is stored: a desk works it
+// out afresh from its scans, so a scan that arrives late corrects whatever it bears on.
+import ./calendar { Day }
+import ./history { Loan }
+import ./overdue
+import ./scans { Scan }
+import ./timelines
+
+pub data Entry { loan: Loan, renewals: List<Scan>, due: Int, overdue_days: Size }
+
+// One copy. Its handovers and entries are in the order that they're taken to have happened.
+pub data Book { barcode: Text, scans: List<Scan>, handovers: List<Scan>, entries: List<Entry> }
+
+// Returns the books in order of barcode.
+pub fn books_of(scans: [Scan], today: Day) -> List<Book> {
+  sorted = scans.sorted_by(scan => (scan.barcode[..], scan.desk[..], scan.number))
+  sorted.chunks_by(scan => scan.barcode[..]).map(same => book_of(same[0].barcode, same, today))
+}
+
+fn book_of(barcode: Str, scans: [Scan], today: Day) -> Book {
+  claim result.entries.map(entry => entry.loan) == history.rebuild(scans).loans
+  claim every entry in result.entries { has_fewest_days(entry, scans, today) }
+
+  rebuilt = history.rebuild(scans)
+  entries = rebuilt.loans.map(loan => entry_of(loan, scans, today))
+  Book { barcode, scans, handovers: rebuilt.handovers, entries }
+}
+
+spec fn has_fewest_days(entry: Entry, scans: [Scan], today: Day) -> Bool {
+  scans.find(entry.loan.checkout) is some(at)
+    and timelines.is_never_too_many(scans, at, today, entry.overdue_days)
+    and timelines.is_enough(scans, at, today, entry.overdue_days)
+}
+
+fn entry_of(loan: Loan, scans: [Scan], today: Day) -> Entry {
+  claim result.loan == loan and has_fewest_days(result, scans, today)
+
+  checkout_at = scans.find(loan.checkout) else panic("a loan begins with one of the copy's scans")
+  renewals = overdue.possible_renewals(scans, loan.checkout)
+    .filter(renewal => not (loan.ending is some(ending) and ending.is_surely_before(renewal)))
+  Entry {
+    loan,
+    renewals,
+    due: overdue.last_possible_due(loan.checkout, renewals),
+    overdue_days: overdue.fewest_days(scans, checkout_at, today),
+  }
+}

@@ -1,0 +1,41 @@
+import random
+import ./samples { Sketch, back, out, renew, scans_of, scattered }
+
+// Each loan's due day, overdue days and number of renewals, on day 100.
+fn summary(scans: [Scan]) -> List<(Int, Int, Int)> {
+  entries = books_of(scattered(scans), 100).flat_map(book => book.entries)
+  entries.map(entry => (entry.due, Int(entry.overdue_days), Int(entry.renewals.size)))
+}
+
+test "overdue days are recalculated as scans arrive" {
+  expect summary([out("ann", 1)]) == [(22, 78, 0)]
+  expect summary([out("ann", 1), out("bo", 90)]) == [(22, 68, 0), (111, 0, 0)]
+  expect summary([out("ann", 1), out("bo", 90), back(40)]) == [(22, 18, 0), (111, 0, 0)]
+  expect summary([out("ann", 1), out("bo", 90), back(40), renew("ann", 15)])
+    == [(36, 4, 1), (111, 0, 0)]
+}
+
+test "a renewal after the return changes nothing" {
+  expect summary([out("ann", 1), back(30), renew("ann", 31)]) == [(22, 8, 0)]
+  expect summary([out("ann", 1, 3), back(2), renew("ann", 31)]) == [(24, 0, 0)]
+}
+
+test "a renewal extends only the loan that it falls in" {
+  expect summary([out("ann", 1), back(30), out("ann", 40), renew("ann", 50)])
+    == [(22, 8, 0), (71, 29, 1)]
+}
+
+test "one copy's scans don't touch another's loan" {
+  other = Scan { ..back(5), barcode: "alice" }
+  books = books_of(scattered([out("ann", 1), other, out("bo", 30)]), 100)
+  expect books.map(book => (book.barcode, book.entries.size)) == [("alice", 0), ("dune", 2)]
+  expect books[1].entries[0].overdue_days == 8
+}
+
+test "the ledger doesn't depend on how the scans arrived" (sketches: List<Sketch>, seed: u32) {
+  var scans = scans_of(sketches), rng = random.new(seed)
+  for edit scan in scans { scan.barcode = "copy{rng.below(2)}" }
+  expected = books_of(scans, 120)
+  rng.shuffle(edit scans)
+  expect books_of(scans, 120) == expected
+}
