@@ -1,0 +1,106 @@
+// Finds the places where a copy's scans don't tell one plain story.
+import ./calendar { Day, day_of }
+import ./ledger { Book, Entry }
+import ./scans { Scan }
+
+pub type Dispute =
+  | unclear_order(List<Scan>)  // Handovers whose bounds overlap, in the order that was chosen.
+  | missing_return(checkout: Scan, next_checkout: Scan)
+  | stray_return(Scan)                               // No loan was open.
+  | doubtful_renewal(checkout: Scan, renewal: Scan)  // It counted, but may be outside the loan.
+  | late_renewal(checkout: Scan, ending: Scan, renewal: Scan)
+  | stray_renewal(Scan)  // Its cardholder hadn't borrowed the copy.
+  | waived_days(checkout: Scan, earlier_ending: Scan, days: Int)  // Another order is kinder.
+
+// The scans that a dispute is about.
+pub fn Dispute.scans(self) -> List<Scan> {
+  match self {
+    :unclear_order(scans) => scans
+    :stray_return(scan) | :stray_renewal(scan) => [scan]
+    :missing_return(first, second)
+      | :doubtful_renewal(first, second)
+      | :waived_days(first, second, _) => [first, second]
+    :late_renewal(checkout, ending, renewal) => [checkout, ending, renewal]
+  }
+}
+
+// Returns the disputes in order of their earliest scans.
+pub fn find(book: Book, today: Day) -> List<Dispute> {
+  disputes = unclear_orders(book.handovers)
+    + unpaired_handovers(book.handovers)
+    + book.entries.flat_map(entry => doubtful_renewals(entry))
+    + unused_renewals(book)
+    + book.entries.filter_map(entry => waived_days(entry, book.handovers, today))
+  disputes.sorted_by(
+    dispute => dispute.scans().map(scan => scan.bounds.earliest).min()
+      else panic("a dispute has scans")
+  )
+}
+
+// Splits the handovers wherever all before are surely before all after, and keeps the longer runs.
+fn unclear_orders(handovers: [Scan]) -> List<Dispute> {
+  var disputes = List<Dispute>(), start = 0, run_latest = 0
+  for at, scan in handovers {
+    run_latest = max(run_latest, scan.bounds.latest)
+    if handovers[at + 1..].any(later => later.bounds.earliest <= run_latest) { continue }
+    if at > start { disputes.push(:unclear_order(copy handovers[start..at + 1])) }
+    start = at + 1
+  }
+
+  disputes
+}
+
+fn unpaired_handovers(handovers: [Scan]) -> List<Dispute> {
+  var disputes = List<Dispute>()
+  for at, scan in handovers {
+    is_on_loan = at > 0 and handovers[at - 1].is_checkout()
+    if is_on_loan and scan.is_checkout() { disputes.push(:missing_return(handovers[at - 1], scan)) }
+    if not is_on_loan and not scan.is_checkout() { disputes.push(:stray_return(scan)) }
+  }
+
+  disputes
+}
+
+fn doubtful_renewals(entry: Entry) -> List<Dispute> {
+  checkout = entry.loan.checkout
+  entry.renewals
+    .filter(renewal => {
+      may_be_late = entry.loan.ending is some(ending) and not renewal.is_surely_before(ending)
+      may_be_late or not checkout.is_surely_before(renewal)
+    })
+    .map(renewal => Dispute.doubtful_renewal(checkout, renewal))
+}
+
+fn unused_renewals(book: Book) -> List<Dispute> {
+  var disputes = List<Dispute>()
+  used = Set.of(book.entries.flat_map(entry => entry.renewals))
+  for renewal in book.scans {
+    if renewal.is_handover() or used.has(renewal) { continue }
+    last_loan = book.entries.last_where(entry => {
+      renewal.is_renewal_of(entry.loan.checkout)
+        and not renewal.is_surely_before(entry.loan.checkout)
+    })
+
+    if last_loan is some(entry) {
+      ending = entry.loan.ending else panic("an open loan takes any renewal since its checkout")
+      disputes.push(:late_renewal(entry.loan.checkout, ending, renewal))
+    } else {
+      disputes.push(:stray_renewal(renewal))
+    }
+  }
+
+  disputes
+}
+
+// Explains an entry whose overdue days are fewer than its own dates would make them.
+fn waived_days(entry: Entry, handovers: [Scan], today: Day) -> Dispute? {
+  checkout = entry.loan.checkout
+  shown_end = min(today, entry.loan.ending.map(ending => day_of(ending.bounds.earliest)) else today)
+  days = shown_end - entry.due - entry.overdue_days
+  if days <= 0 { return none }
+
+  endings = handovers.filter(scan => scan != checkout and not scan.is_surely_before(checkout))
+  earliest =
+    endings.min_by(scan => scan.bounds.earliest) else panic("only an earlier ending waives days")
+  :waived_days(checkout, earliest, days)
+}

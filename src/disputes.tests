@@ -1,0 +1,77 @@
+import ./samples { Sketch, back, from, out, renew, scans_of, scattered }
+
+// The disputes among one copy's scans, on day 100.
+fn disputes_of(scans: [Scan]) -> List<Dispute> { find(ledger.books_of(scans, 100)[0], 100) }
+
+test "a plain history has no disputes, however wide its bounds" {
+  expect disputes_of(scattered([out("ann", 1, 5), renew("ann", 6, 9), back(40, 50), out("bo", 51)]))
+    == []
+}
+
+test "a checkout during a loan is a missing return" {
+  scans = scattered([out("ann", 1), out("bo", 9)])
+  expect disputes_of(scans) == [:missing_return(scans[0], scans[1])]
+}
+
+test "a return with no open loan is stray" {
+  scans = scattered([back(1), out("ann", 2), back(3), back(4)])
+  expect disputes_of(scans) == [:stray_return(scans[0]), :stray_return(scans[3])]
+}
+
+test "handovers that overlap through a third are one dispute" {
+  scans = scattered([out("ann", 1), back(2, 3), out("bo", 3, 6), back(6, 7), out("cy", 8)])
+  expect disputes_of(scans) == [:unclear_order(copy scans[1..4])]
+}
+
+test "a renewal that touches either end of its loan is doubtful" {
+  scans = scattered([out("ann", 2), renew("ann", each(2, 9)), back(9)])
+  expect disputes_of(scans) == [:doubtful_renewal(scans[0], scans[1])]
+}
+
+test "a renewal after the loan ended is late" {
+  scans = scattered([out("ann", 1), back(5), renew("ann", 6)])
+  expect disputes_of(scans) == [:late_renewal(scans[0], scans[1], scans[2])]
+}
+
+test "a renewal by someone else, or before the checkout, is stray" {
+  scans = scattered([out("ann", 2), each(renew("bo", 3), renew("ann", 1))])
+  expect disputes_of(scans) == [:stray_renewal(scans[1])]
+}
+
+test "days are waived if a return that's shown earlier could have ended the loan" {
+  scans = [
+    from("main", 1, out("ann", 1)),
+    from("van", 1, back(5, 9)),
+    from("main", 2, out("bo", 6)),
+  ]
+  expect disputes_of(scans)
+    == [:unclear_order(copy scans[1..]), :waived_days(scans[2], scans[1], 73)]
+}
+
+test "every scan is in a loan or a dispute, and every loan's days are explained" (
+  sketches: List<Sketch>,
+) {
+  for book in ledger.books_of(scans_of(sketches), 120) {
+    disputes = find(book, 120)
+    for scan in book.scans {
+      is_in_loan = book.entries.any(entry => {
+        entry.loan.checkout == scan or entry.loan.ending == scan or entry.renewals.has(scan)
+      })
+
+      expect is_in_loan or disputes.any(dispute => dispute.scans().has(scan))
+    }
+
+    for entry in book.entries {
+      end = if entry.loan.ending is some(scan) { scan.bounds.earliest / 1440 } else { 120 }
+      waived = disputes.sum(dispute => {
+        if dispute is :waived_days(checkout, _, days) and checkout == entry.loan.checkout {
+          days
+        } else {
+          0
+        }
+      })
+
+      expect entry.overdue_days + waived == max(end - entry.due, 0)
+    }
+  }
+}
