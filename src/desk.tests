@@ -1,0 +1,93 @@
+fn Desk.scan(edit self, barcode: Str) {
+  @record(barcode, :checkin, Bounds { earliest: 0, latest: 0 })
+}
+
+fn Desk.barcodes(self) -> List<Text> { @scans().map(scan => scan.barcode).sorted() }
+
+fn desk_with(name: Str, barcodes: [Str]) -> Desk {
+  var desk = Desk.new(name)
+  for barcode in barcodes { desk.scan(barcode) }
+  desk
+}
+
+fn reply_to(asker: Desk, edit peer: Desk) -> Message {
+  peer.receive(:request(asker.counts())) else panic("the peer has news")
+}
+
+test "a desk is sent just what it lacks, and a repeat adds nothing" {
+  var van = desk_with("van", ["a"]), main = Desk.new("main")
+  reply = reply_to(main, edit van)
+  for _ in 0..2 { expect main.receive(reply) is none }
+  expect main.barcodes() == ["a"]
+  expect van.receive(:request(main.counts())) is none
+
+  van.scan("b")
+  expect reply_to(main, edit van) == :reply([van.scans()[1]])
+}
+
+test "a desk passes on other desks' scans" {
+  var van = desk_with("van", ["a"]), main = desk_with("main", ["b"]), east = Desk.new("east")
+  _ = main.receive(reply_to(main, edit van))
+  _ = east.receive(reply_to(east, edit main))
+  expect east.barcodes() == ["a", "b"]
+}
+
+test "a crash loses only received scans that weren't saved" {
+  var van = desk_with("van", ["a"]), main = desk_with("main", ["own"])
+  _ = main.receive(reply_to(main, edit van))
+  main.save()
+  van.scan("b")
+  _ = main.receive(reply_to(main, edit van))
+  main.crash()
+  expect main.barcodes() == ["a", "own"]
+}
+
+test "a reply that was asked for before a crash leaves no gap" {
+  var van = desk_with("van", ["a"]), main = Desk.new("main")
+  _ = main.receive(reply_to(main, edit van))
+  van.scan("b")
+  stale = reply_to(main, edit van)
+  main.crash()
+  _ = main.receive(stale)
+  expect main.counts().is_empty()
+
+  _ = main.receive(reply_to(main, edit van))
+  expect main.barcodes() == ["a", "b"]
+}
+
+type Place = Int where 0 <= it <= 2
+
+// A message that has been sent can be delivered at any later time, any number of times, to any
+// desk.
+type Move = scan(Place) | ask(Place, Place) | deliver(u8, Place) | save(Place) | crash(Place)
+
+test "whatever happens, one clean swap leaves every desk with every scan once" (moves: List<Move>) {
+  var desks = [Desk.new("main"), Desk.new("east"), Desk.new("van")]
+  var sent = List<Message>(), recorded = List<Text>()
+  for at, move in moves {
+    match move {
+      :scan(place) => {
+        desks[place].scan("copy{at}")
+        recorded.push("copy{at}")
+      }
+      :ask(asker, peer) => {
+        request = Message.request(desks[asker].counts())
+        if desks[peer].receive(request) is some(reply) { sent.push(reply) }
+      }
+      :deliver(choice, place) => if not sent.is_empty() {
+        _ = desks[place].receive(sent[Int(choice) % sent.size])
+      }
+      :save(place) => desks[place].save()
+      :crash(place) => desks[place].crash()
+    }
+  }
+
+  for asker in 0..3 {
+    for peer in 0..3 {
+      request = Message.request(desks[asker].counts())
+      if desks[peer].receive(request) is some(reply) { _ = desks[asker].receive(reply) }
+    }
+
+    expect desks[asker].barcodes() == recorded.sorted()
+  }
+}
