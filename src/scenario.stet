@@ -1,0 +1,57 @@
+// A scenario is what happens at the desks, in order. It can't hold a step that makes no sense.
+import ./calendar { Minute }
+import ./scans { Action, Bounds }
+
+pub type Event = scan(barcode: Text, action: Action, bounds: Bounds) | change(Change) | report
+
+// An offline desk still scans. A desk that has crashed does nothing until it restarts.
+pub type Change = offline | online | crash | restart
+
+// `desk` is a position in the scenario's list of desks.
+pub data Step { at: Minute, desk: Size, event: Event }
+
+pub type Scenario {
+  pub readonly desks: List<Text>,
+  pub readonly steps: List<Step> = [],
+  pub readonly end: Minute = 0,
+  crashed: Set<Size> = Set(),
+}
+
+pub table Problem  | message: Str {
+  no_desks         | "at least one desk is needed"
+  repeated_desk    | "two desks have the same name"
+  unknown_desk     | "there's no desk with that name"
+  time_goes_back   | "its time is before the previous line's"
+  scan_from_future | "a scan can't be recorded before its earliest time"
+  desk_is_down     | "that desk has crashed, and hasn't restarted"
+  desk_is_up       | "that desk hasn't crashed"
+}
+
+pub fn Scenario.new(take desks: List<Text>) -> Scenario {
+  if desks.is_empty() { fail Problem.no_desks }
+  if Set.of(desks).size < desks.size { fail Problem.repeated_desk }
+  Scenario { desks }
+}
+
+pub fn Scenario.wait_until(edit self, at: Minute) {
+  if at < @end { fail Problem.time_goes_back }
+  @end = at
+}
+
+pub fn Scenario.add(edit self, at: Minute, desk_name: Str, take event: Event) {
+  desk = @desks.find_where(name => name == desk_name) else fail Problem.unknown_desk
+  if problem_with(event, at, is_down: @crashed.has(desk)) is some(problem) { fail problem }
+  @wait_until(at)
+  if event is :change(:crash) { @crashed.add(desk) }
+  if event is :change(:restart) { @crashed.retain(other => other != desk) }
+  @steps.push(Step { at, desk, event })
+}
+
+fn problem_with(event: Event, at: Minute, is_down: Bool) -> Problem? {
+  match event {
+    :change(:offline | :online) => none
+    :change(:restart) => if is_down { none } else { :desk_is_up }
+    :scan(_, _, bounds) if at < bounds.earliest => :scan_from_future
+    :scan(_, _, _) | :change(:crash) | :report => if is_down { :desk_is_down } else { none }
+  }
+}
