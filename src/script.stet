@@ -1,0 +1,73 @@
+// Reads a scenario from text. README.md describes the format.
+import ./calendar { Minute }
+import ./scans { Action, Bounds }
+import ./scenario { Change, Event, Scenario }
+
+pub data Error { line: Int, message: Text }
+
+table Mistake     | message: Str {
+  no_desks_line   | "expected the desks first, as in: desks main east van"
+  unprintable     | "it has a control character"
+  bad_time        | "expected a time such as 2027-03-01T09:30"
+  bad_event       | "expected TIME wait, or TIME DESK and then checkout COPY CARD, renew COPY CARD, return COPY, offline, online, crash, restart or report"
+  bad_bounds      | "a scan can only be followed by: between EARLIEST and LATEST"
+  reversed_bounds | "the earliest time is after the latest"
+}
+
+pub fn parse(text: Str) -> Scenario {
+  var so_far: Scenario? = none
+  for index, line in text.trim_prefix("\u{feff}").lines() {
+    if line.is_blank() or line.trim().starts_with("#") { continue }
+    read_line(edit so_far, line.words().list()) catch e {
+      message = match e {
+        Mistake(mistake) => mistake.message
+        scenario.Problem(problem) => problem.message
+      }
+
+      fail Error { line: index + 1, message }
+    }
+  }
+
+  so_far else fail Error { line: 1, message: Mistake.no_desks_line.message }
+}
+
+fn read_line(edit so_far: Scenario?, words: [Str]) {
+  if words.any(word => word.chars.any(c => c.is_unsafe_to_print())) { fail Mistake.unprintable }
+  if edit so_far is some(steps) { return read_step(edit steps, words) }
+
+  if words.first() != "desks" { fail Mistake.no_desks_line }
+  so_far = Scenario.new(words[1..].map(name => copy name))
+}
+
+fn read_step(edit steps: Scenario, words: [Str]) {
+  at = read_time(words[0])
+  match words[1..] {
+    ["wait"] => steps.wait_until(at)
+    [desk, _, ..] => steps.add(at, desk, read_event(words[2..], at))
+    else => fail Mistake.bad_event
+  }
+}
+
+fn read_event(words: [Str], at: Minute) -> Event {
+  match words {
+    ["checkout", barcode, card, ..] => :scan(barcode, :checkout(card), read_bounds(words[3..], at))
+    ["renew", barcode, card, ..] => :scan(barcode, :renewal(card), read_bounds(words[3..], at))
+    ["return", barcode, ..] => :scan(barcode, :checkin, read_bounds(words[2..], at))
+    ["report"] => :report
+    [word] => :change(Change.from_name(word) else fail Mistake.bad_event)
+    else => fail Mistake.bad_event
+  }
+}
+
+// A scan with no bounds happened exactly at its line's time.
+fn read_bounds(words: [Str], at: Minute) -> Bounds {
+  if words.is_empty() { return Bounds { earliest: at, latest: at } }
+
+  ["between", first, "and", last] = words else fail Mistake.bad_bounds
+  earliest = read_time(first)
+  latest = read_time(last)
+  if earliest > latest { fail Mistake.reversed_bounds }
+  Bounds { earliest, latest }
+}
+
+fn read_time(word: Str) -> Minute { calendar.parse_minute(word) else fail Mistake.bad_time }
