@@ -1,12 +1,16 @@
 # Notes
 
 ## Open questions for the owner
-1. **Should a desk's own scanning order count against a cardholder?** SPEC.md says that overdue days
+1. **When did a return that nobody scanned happen?** No scan bounds it, except the loan's own and the
+   next checkout, so it's taken to have been on time. A loan that a later checkout closes, or could
+   have closed, has no overdue days. The other reading would count up to that checkout, and charge
+   for days that the copy may have spent on the shelf.
+2. **Should a desk's own scanning order count against a cardholder?** SPEC.md says that overdue days
    are the fewest that the *time bounds* allow, so only the bounds count. If a desk takes a copy back
    and lends it again, and the two scans' bounds overlap (even as the same minute), the return might
-   be the new borrower's. The new loan is shown as open, but it never becomes overdue.
-2. **How long is a loan?** SPEC.md doesn't say. It's 21 days, with any number of renewals.
-3. **Does renewing an overdue loan forgive the days so far?** It does here: a renewal makes the loan
+   be the new borrower's. The loans are shown in the desk's order, but neither has overdue days.
+3. **How long is a loan?** SPEC.md doesn't say. It's 21 days, with any number of renewals.
+4. **Does renewing an overdue loan forgive the days so far?** It does here: a renewal makes the loan
    due 21 days later, and overdue days are counted from the last due date.
 
 ## Rules that must always hold

@@ -1,6 +1,7 @@
 // Finds the places where a copy's scans don't tell one plain story.
 import ./calendar { Day, day_of }
 import ./ledger { Book, Entry }
+import ./overdue
 import ./scans { Scan }
 
 pub type Dispute =
@@ -30,7 +31,7 @@ pub fn find(book: Book, today: Day) -> List<Dispute> {
     + unpaired_handovers(book.handovers)
     + book.entries.flat_map(entry => doubtful_renewals(entry))
     + unused_renewals(book)
-    + book.entries.filter_map(entry => waived_days(entry, book.handovers, today))
+    + book.entries.filter_map(entry => waived_days(entry, book.scans, today))
   disputes.sorted_by(
     dispute => dispute.scans().map(scan => scan.bounds.earliest).min()
       else panic("a dispute has scans")
@@ -92,15 +93,23 @@ fn unused_renewals(book: Book) -> List<Dispute> {
   disputes
 }
 
-// Explains an entry whose overdue days are fewer than its own dates would make them.
-fn waived_days(entry: Entry, handovers: [Scan], today: Day) -> Dispute? {
+// Explains an entry whose overdue days are fewer than its own dates would make them. A missing
+// return is a dispute already, and has no date.
+fn waived_days(entry: Entry, scans: [Scan], today: Day) -> Dispute? {
+  if entry.loan.ending is some(ending) and ending.is_checkout() { return none }
+
   checkout = entry.loan.checkout
   shown_end = min(today, entry.loan.ending.map(ending => day_of(ending.bounds.earliest)) else today)
   days = shown_end - entry.due - entry.overdue_days
   if days <= 0 { return none }
 
-  endings = handovers.filter(scan => scan != checkout and not scan.is_surely_before(checkout))
-  earliest =
-    endings.min_by(scan => scan.bounds.earliest) else panic("only an earlier ending waives days")
-  :waived_days(checkout, earliest, days)
+  :waived_days(checkout, kindest_ending(scans, checkout), days)
+}
+
+fn kindest_ending(scans: [Scan], checkout: Scan) -> Scan {
+  checkout_at = scans.find(checkout) else panic("a loan begins with one of the copy's scans")
+  if overdue.possible_next_checkout(scans, checkout_at) is some(at) { return scans[at] }
+
+  returns = scans.filter(scan => scan.action is :checkin and not scan.is_surely_before(checkout))
+  returns.min_by(scan => scan.bounds.earliest) else panic("only another ending waives days")
 }

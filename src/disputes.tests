@@ -48,6 +48,12 @@ test "days are waived if a return that's shown earlier could have ended the loan
     == [:unclear_order(copy scans[1..]), :waived_days(scans[2], scans[1], 73)]
 }
 
+test "days are waived if the next checkout could have come before the return" {
+  scans = scattered([out("ann", 1), back(40), out("bo", 39, 90)])
+  expect disputes_of(scans)
+    == [:waived_days(scans[0], scans[2], 18), :unclear_order(copy scans[1..])]
+}
+
 test "every scan is in a loan or a dispute, and every loan's days are explained" (
   sketches: List<Sketch>,
 ) {
@@ -62,7 +68,12 @@ test "every scan is in a loan or a dispute, and every loan's days are explained"
     }
 
     for entry in book.entries {
-      end = if entry.loan.ending is some(scan) { scan.bounds.earliest / 1440 } else { 120 }
+      end = match entry.loan.ending {
+        some(scan) if scan.is_checkout() => entry.due  // An inferred return counts as on time.
+        some(scan) => scan.bounds.earliest / 1440
+        none => 120
+      }
+
       waived = disputes.sum(dispute => {
         if dispute is :waived_days(checkout, _, days) and checkout == entry.loan.checkout {
           days

@@ -9,7 +9,7 @@ fn summary(scans: [Scan]) -> List<(Int, Int, Int)> {
 
 test "overdue days are recalculated as scans arrive" {
   expect summary([out("ann", 1)]) == [(22, 78, 0)]
-  expect summary([out("ann", 1), out("bo", 90)]) == [(22, 68, 0), (111, 0, 0)]
+  expect summary([out("ann", 1), out("bo", 90)]) == [(22, 0, 0), (111, 0, 0)]
   expect summary([out("ann", 1), out("bo", 90), back(40)]) == [(22, 18, 0), (111, 0, 0)]
   expect summary([out("ann", 1), out("bo", 90), back(40), renew("ann", 15)])
     == [(36, 4, 1), (111, 0, 0)]
@@ -27,7 +27,7 @@ test "a renewal extends only the loan that it falls in" {
 
 test "one copy's scans don't touch another's loan" {
   other = Scan { ..back(5), barcode: "alice" }
-  books = books_of(scattered([out("ann", 1), other, out("bo", 30)]), 100)
+  books = books_of(scattered([out("ann", 1), other, back(30), out("bo", 31)]), 100)
   expect books.map(book => (book.barcode, book.entries.size)) == [("alice", 0), ("dune", 2)]
   expect books[1].entries[0].overdue_days == 8
 }

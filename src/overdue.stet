@@ -22,18 +22,52 @@ pub fn possible_renewals(scans: [Scan], checkout: Scan) -> List<Scan> {
   }
 
   surely_ended = surely_ended_by(scans, checkout)
-  scans.filter(scan => {
-    is_too_late = surely_ended is some(end) and end < scan.bounds.earliest
-    scan.is_renewal_of(checkout) and not scan.is_surely_before(checkout) and not is_too_late
-  })
+  scans.filter(
+    scan => scan.is_renewal_of(checkout) and could_be_during(scan, checkout, surely_ended)
+  )
+}
+
+// Finds another checkout that could have come with no return scanned in between.
+pub fn possible_next_checkout(scans: [Scan], checkout_at: Size) -> Size? {
+  require checkout_at < scans.size
+  claim if result is some(at) { could_lend_next(scans, checkout_at, at) }
+  claim if result is none {
+    every at in 0..scans.size { not could_lend_next(scans, checkout_at, at) }
+  }
+
+  checkout = scans[checkout_at]
+  surely_ended = surely_ended_by(scans, checkout)
+  for at, scan in scans {
+    if at != checkout_at and scan.is_checkout() and could_be_during(scan, checkout, surely_ended) {
+      return at
+    }
+  }
+
+  none
+}
+
+fn could_be_during(scan: Scan, checkout: Scan, surely_ended: Minute?) -> Bool {
+  is_too_late = surely_ended is some(end) and end < scan.bounds.earliest
+  not scan.is_surely_before(checkout) and not is_too_late
 }
 
 spec fn could_renew(scans: [Scan], checkout: Scan, renewal: Scan) -> Bool {
-  renewal.is_renewal_of(checkout)
-    and not renewal.is_surely_before(checkout)
-    and every scan in scans {
-      not (surely_closes(scan, checkout) and scan.is_surely_before(renewal))
-    }
+  renewal.is_renewal_of(checkout) and could_find_open(scans, checkout, renewal)
+}
+
+// Whether the loan could have been open when `later` was scanned.
+spec fn could_find_open(scans: [Scan], checkout: Scan, later: Scan) -> Bool {
+  not later.is_surely_before(checkout) and every scan in scans {
+    not (surely_closes(scan, checkout) and scan.is_surely_before(later))
+  }
+}
+
+spec fn could_lend_next(scans: [Scan], checkout_at: Int, at: Int) -> Bool {
+  at != checkout_at
+    and scans.get(at) is some(scan)
+    and scans.get(checkout_at) is some(checkout)
+    and scan.is_checkout()
+    and could_find_open(scans, checkout, scan)
 }
 
 spec fn surely_closes(scan: Scan, checkout: Scan) -> Bool {
@@ -105,6 +139,12 @@ pub fn fewest_days(scans: [Scan], checkout_at: Size, today: Day) -> Size {
   require checkout_at < scans.size
   claim timelines.is_never_too_many(scans, checkout_at, today, result)
   claim timelines.is_enough(scans, checkout_at, today, result)
+
+  // A return that nobody scanned could have come right after the checkout or the last renewal.
+  if possible_next_checkout(scans, checkout_at) is some(next) {
+    proof may_end_unscanned(scans, checkout_at, today, next)
+    return 0
+  }
 
   checkout = scans[checkout_at]
   due = last_possible_due(checkout, possible_renewals(scans, checkout))

@@ -19,8 +19,10 @@ test "the checkout counts as late as it can, and the return as early" {
   expect days([out("ann", 1, 5), back(30, 40)]) == 4
 }
 
-test "a later checkout stops the count, at its earliest time" {
-  expect days([out("ann", 1), out("bo", 30, 35), back(60)]) == 8
+test "a loan whose return may not have been scanned has no overdue days" {
+  expect days([out("ann", 1), out("bo", 30, 35), back(60)]) == 0
+  expect days([out("ann", 1), back(40), out("bo", 40, 45)]) == 0
+  expect days([out("ann", 1), back(40), out("bo", 41, 45)]) == 18
 }
 
 test "a return that touches the checkout may have ended the loan at once" {
@@ -74,7 +76,8 @@ fn days_of_first_loan(timeline: [(Scan, Int)], today: Int) -> Int {
     } else if is_open {
       match scan.action {
         :renewal(renewer) => if renewer == "ann" { due = day + 21 }
-        :checkout(_) | :checkin => return max(day - due, 0)
+        :checkin => return max(day - due, 0)
+        :checkout(_) => return 0  // It came back with no scan, perhaps on time.
       }
     }
   }

@@ -57,7 +57,21 @@ pub spec fn lasts_until(
   }
 }
 
-// Whether the loan lasted at least that many days past every due date that it was given.
+// Whether the next thing to close the loan is a checkout. The copy then came back with no scan,
+// which could have been at any time before that.
+pub spec fn ends_unscanned(scans: [Scan], timeline: Timeline, loan: Int) -> Bool {
+  any end, scan in scans {
+    scan.action is :checkout(_) and closes_first(scans, timeline, loan, end)
+  }
+}
+
+pub spec fn closes_first(scans: [Scan], timeline: Timeline, loan: Int, end: Int) -> Bool {
+  closes(scans, timeline, loan, end) and every other in 0..scans.size {
+    not (closes(scans, timeline, loan, other) and comes_before(timeline, other, end))
+  }
+}
+
+// Whether the loan surely lasted at least that many days past every due date that it was given.
 pub spec fn is_overdue_by(
   scans: [Scan],
   timeline: Timeline,
@@ -65,7 +79,7 @@ pub spec fn is_overdue_by(
   today: Int,
   days: Int,
 ) -> Bool {
-  every start in 0..scans.size {
+  not ends_unscanned(scans, timeline, loan) and every start in 0..scans.size {
     if starts_period(scans, timeline, loan, start) {
       lasts_until(scans, timeline, loan, today, minute_of(timeline, start) / 1440 + 21 + days)
     }

@@ -2,7 +2,8 @@
 part of overdue
 
 import /src/timelines {
-  Timeline, closes, comes_before, is_allowed, is_overdue_by, lasts_until, minute_of, starts_period,
+  Timeline, closes, closes_first, comes_before, ends_unscanned, is_allowed, is_overdue_by,
+  lasts_until, minute_of, starts_period,
 }
 
 // Whether the scan at `start` gives the loan 21 days in some timeline.
@@ -14,6 +15,7 @@ spec fn could_start(scans: [Scan], loan: Int, start: Int) -> Bool {
 
 proof fn no_timeline_has_fewer(scans: [Scan], loan: Int, today: Int, due: Int, end: Int) {
   require 0 <= loan < scans.size and end <= today
+  require every at in 0..scans.size { not could_lend_next(scans, loan, at) }
   require every at, scan in scans {
     if could_start(scans, loan, at) { due_day(scan) <= due }
   }
@@ -31,6 +33,17 @@ proof fn no_timeline_has_fewer(scans: [Scan], loan: Int, today: Int, due: Int, e
       if closes(scans, timeline, loan, at) { could_close(scans, loan, at) }
     }
 
+    prove every at, scan in scans {
+      if surely_closes(scan, scans[loan]) { closes(scans, timeline, loan, at) }
+    }
+
+    prove every at, scan in scans {
+      if scan.is_checkout() and closes_first(scans, timeline, loan, at) {
+        could_lend_next(scans, loan, at)
+      }
+    }
+
+    prove not ends_unscanned(scans, timeline, loan)
     prove lasts_until(scans, timeline, loan, today, end)
     prove every at in 0..scans.size {
       if starts_period(scans, timeline, loan, at) { minute_of(timeline, at) / 1440 + 21 <= due }
@@ -99,6 +112,28 @@ proof fn some_timeline_has_no_more(scans: [Scan], loan: Int, today: Int, due: In
     }
 
     prove not is_overdue_by(scans, timeline, loan, today, days + 1)
+  }
+}
+
+proof fn may_end_unscanned(scans: [Scan], loan: Int, today: Int, next: Int) {
+  require could_lend_next(scans, loan, next)
+  claim timelines.is_enough(scans, loan, today, 0)
+
+  if range_list(0, scans.size).first_where(
+    at => could_close(scans, loan, at) and not scans[loan].is_surely_before(scans[at])
+  ) is some(at) {
+    may_end_at_once(scans, loan, today, at, 0)
+  } else {
+    timeline = gathered_at(scans, scans[next].bounds.earliest, loan, next)
+    prove could_close(scans, loan, next) and closes(scans, timeline, loan, next)
+    prove every at in 0..scans.size {
+      if closes(scans, timeline, loan, at) {
+        could_close(scans, loan, at) and not comes_before(timeline, at, next)
+      }
+    }
+
+    prove closes_first(scans, timeline, loan, next)
+    prove not is_overdue_by(scans, timeline, loan, today, 1)
   }
 }
 
