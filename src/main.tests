@@ -3,6 +3,8 @@ import server/scenarios { CommandResult, run_command, start_command }
 
 const bookmobile: [u8] = embed "../scenarios/bookmobile.txt"
 const bookmobile_report: [u8] = embed "../test/bookmobile.out"
+const tangles: [u8] = embed "../scenarios/tangles.txt"
+const tangles_report: [u8] = embed "../test/tangles.out"
 
 fn with_tool(scene: fn()) {
   scenarios.run(main, autostart: false, files: [("in", bookmobile.utf8_lossy())], scene)
@@ -17,6 +19,13 @@ fn merged_ledger(output: Str) -> Text {
 test "the bookmobile scenario prints its loans" with scenarios {
   with_tool(() => {
     expect run_command("run in") == CommandResult { stdout: bookmobile_report.utf8_lossy() }
+  })
+}
+
+test "every kind of dispute is explained" with scenarios {
+  with_tool(() => {
+    expect run_command("run -", input: tangles.utf8_lossy())
+      == CommandResult { stdout: tangles_report.utf8_lossy() }
   })
 }
 

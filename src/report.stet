@@ -1,6 +1,8 @@
 // Words a desk's ledger for people.
 import unicode
-import ./calendar { Minute, day_of, format_day }
+import ./calendar { Minute, day_of, format_day, format_minute }
+import ./disputes { Dispute }
+import ./explanation
 import ./history { Loan }
 import ./ledger { Entry }
 import ./scans { Scan }
@@ -23,13 +25,43 @@ fn traffic_line(outcome: Outcome) -> Text {
 }
 
 fn of_scans(viewer: Str, at: Minute, scans: [Scan]) -> Text {
-  entries = ledger.books_of(scans, day_of(at)).flat_map(book => book.entries)
-  heading =
-    "== {viewer} at {calendar.format_minute(at)}: {scans.size.with_noun("scan", "scans")} ==\n"
-  heading + cardholders(entries)
+  books = ledger.books_of(scans, day_of(at))
+  disputed = books.flat_map(book => disputes.find(book, day_of(at)))
+  "== {viewer} at {format_minute(at)}: {scans.size.with_noun("scan", "scans")} ==\n"
+    + cardholders(books.flat_map(book => book.entries), mentions_in(disputed))
+    + explanations(disputed)
 }
 
-fn cardholders(entries: [Entry]) -> Text {
+// The numbers of the disputes that each scan is in.
+type Mentions = Map<Scan, List<Int>>
+
+fn mentions_in(disputed: [Dispute]) -> Mentions {
+  var mentions = Map<Scan, List<Int>>()
+  for at, dispute in disputed {
+    for scan in dispute.scans() { mentions.get_or_insert(scan, []).push(at + 1) }
+  }
+
+  mentions
+}
+
+fn explanations(disputed: [Dispute]) -> Text {
+  var text = ""
+  for at, dispute in disputed {
+    scans = dispute.scans()
+    text.add("\nDispute {at + 1}, about {scans[0].barcode}\n")
+    text.add(indented(explanation.of(dispute)))
+    text.add(indented(indented_table(scans.map(scan => scan_row(scan)))))
+  }
+
+  text
+}
+
+fn scan_row(scan: Scan) -> List<Text> {
+  times = span(format_minute(scan.bounds.earliest), format_minute(scan.bounds.latest))
+  [explanation.label(scan), explanation.action(scan), times]
+}
+
+fn cardholders(entries: [Entry], mentions: Mentions) -> Text {
   if entries.is_empty() { return "\nNo loans.\n" }
 
   var text = ""
@@ -40,13 +72,13 @@ fn cardholders(entries: [Entry]) -> Text {
     open = own.count(entry => entry.loan.is_open())
     overdue = overdue_days(own.sum(entry => Int(entry.overdue_days)))
     text.add("\n{own[0].loan.cardholder()}: {loans}, {open} open, {overdue}\n")
-    text.add(indented_table(own.map(entry => loan_row(entry))))
+    text.add(indented_table(own.map(entry => loan_row(entry, mentions))))
   }
 
   text
 }
 
-fn loan_row(entry: Entry) -> List<Text> {
+fn loan_row(entry: Entry, mentions: Mentions) -> List<Text> {
   renewed = if entry.renewals.is_empty() {
     ""
   } else {
@@ -59,7 +91,25 @@ fn loan_row(entry: Entry) -> List<Text> {
     "due {format_day(entry.due)}{renewed}",
     status(entry.loan),
     overdue_days(entry.overdue_days),
+    references(entry.loan, mentions),
   ]
+}
+
+fn references(loan: Loan, mentions: Mentions) -> Text {
+  var numbers = List<Int>()
+  if mentions.get(loan.checkout) is some(found) { numbers.extend(found) }
+
+  // A checkout that ends the loan is left out, since its other disputes are about the next loan.
+  if loan.ending is some(ending)
+      and not ending.is_checkout()
+      and mentions.get(ending) is some(found) {
+    numbers.extend(found)
+  }
+
+  numbers.sort()
+  numbers.dedup()
+  if numbers.is_empty() { return "" }
+  "see {if numbers.size == 1 { "dispute" } else { "disputes" }} {numbers.map(n => "{n}").join(", ")}"
 }
 
 fn status(loan: Loan) -> Text {
@@ -81,6 +131,6 @@ fn span(first: Str, last: Str) -> Text {
   if first == last { first } else { "{first}..{last}" }
 }
 
-fn indented_table(rows: [List<Text>]) -> Text {
-  unicode.format_table(rows, []).lines().map(line => "  {line}\n").join("")
-}
+fn indented_table(rows: [List<Text>]) -> Text { indented(unicode.format_table(rows, [])) }
+
+fn indented(text: Str) -> Text { text.lines().map(line => "  {line.trim_end()}\n").join("") }
