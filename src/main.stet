@@ -2,6 +2,7 @@
 import cli
 import io
 import system
+import ./generator { Library }
 import ./network { Faults, Percent }
 import ./report
 import ./script
@@ -12,6 +13,7 @@ data Options { command: Command }
 
 type Command =
   | run(scenario: cli.FileOrDash, Run)  // play a scenario (- for stdin), and print the loans
+  | generate(Library)                   // print a random scenario
 
 data Run {
   seed: Int = 1,          // the same seed gives the same faults
@@ -52,5 +54,6 @@ fn main() -> u8 {
   options = cli.read<Options>("loans") catch e { return cli.report(e) }
   match options.command {
     :run(file, settings) => run(file, settings)
+    :generate(library) => print(script.format(generator.scenario_for(library)))
   }
 }

@@ -40,6 +40,16 @@ test "the faults don't change the merged ledger" with scenarios {
   })
 }
 
+test "a generated scenario can be run" with scenarios {
+  with_tool(() => {
+    generated = run_command("generate --seed 7 --days 30 --copies 10").stdout
+    scans = generated.count(" copy")
+    expect scans > 10
+    expect merged_ledger(run_command("run -", input: generated).stdout)
+      .contains(": {scans} scans ==")
+  })
+}
+
 test "a scenario may be empty" with scenarios {
   with_tool(() => {
     expect merged_ledger(run_command("run -", input: "desks main").stdout).contains("No loans.")

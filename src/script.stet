@@ -1,5 +1,5 @@
-// Reads a scenario from text. README.md describes the format.
-import ./calendar { Minute }
+// Reads and writes a scenario as text. README.md describes the format.
+import ./calendar { Minute, format_minute }
 import ./scans { Action, Bounds }
 import ./scenario { Change, Event, Scenario }
 
@@ -71,3 +71,30 @@ fn read_bounds(words: [Str], at: Minute) -> Bounds {
 }
 
 fn read_time(word: Str) -> Minute { calendar.parse_minute(word) else fail Mistake.bad_time }
+
+pub fn format(steps: Scenario) -> Text {
+  var text = "desks {steps.desks.join(" ")}\n"
+  for step in steps.steps {
+    text.add(
+      "{format_minute(step.at)} {steps.desks[step.desk]} {format_event(step.event, step.at)}\n"
+    )
+  }
+
+  text + "{format_minute(steps.end)} wait\n"
+}
+
+fn format_event(event: Event, at: Minute) -> Text {
+  match event {
+    :scan(barcode, :checkout(card), bounds) =>
+      "checkout {barcode} {card}{format_bounds(bounds, at)}"
+    :scan(barcode, :renewal(card), bounds) => "renew {barcode} {card}{format_bounds(bounds, at)}"
+    :scan(barcode, :checkin, bounds) => "return {barcode}{format_bounds(bounds, at)}"
+    :change(change) => change.name
+    :report => "report"
+  }
+}
+
+fn format_bounds(bounds: Bounds, at: Minute) -> Text {
+  if bounds.earliest == at and bounds.latest == at { return "" }
+  " between {format_minute(bounds.earliest)} and {format_minute(bounds.latest)}"
+}

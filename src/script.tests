@@ -32,6 +32,10 @@ test "every kind of line is read" {
   ]
 }
 
+test "a scenario reads back as it was written" {
+  expect parse(format(parse(sample))) == parse(sample)
+}
+
 test "the desks come first" {
   text = each("", "# nothing", "2027-03-01T09:00 wait")
   expect parse(text) fails Error {
