@@ -1,3 +1,5 @@
+import ./generator
+import ./ledger
 import ./scans { Bounds }
 import ./scenario { Event }
 
@@ -75,6 +77,11 @@ type Deed = scan | toggle_link | toggle_power
 data Move { place: Place, deed: Deed, pause: u8 }
 data Weather { seed: Int, loss: Rate, repeats: Rate, max_delay: u8, crashes: Rate }
 
+fn Weather.conditions(self) -> Conditions {
+  faults = Faults { loss: @loss, repeats: @repeats, max_delay: @max_delay }
+  Conditions { seed: @seed, faults, crashes: @crashes }
+}
+
 test "every scan is merged exactly once, whatever fails" (moves: List<Move>, weather: Weather) {
   var steps = List<(Minute, Str, Event)>(), recorded = List<Text>(), now = 0
   var is_online = [true; 3], is_running = [true; 3]
@@ -97,7 +104,85 @@ test "every scan is merged exactly once, whatever fails" (moves: List<Move>, wea
     }
   }
 
-  faults = Faults { loss: weather.loss, repeats: weather.repeats, max_delay: weather.max_delay }
-  outcome = play(steps, Conditions { seed: weather.seed, faults, crashes: weather.crashes })
+  outcome = play(steps, weather.conditions())
   expect barcodes(outcome.merged) == recorded.sorted().join(" ")
+}
+
+// A loan as it really went, by a plain replay of a generated scenario's lines at their own times.
+data TrueLoan {
+  barcode: Text,
+  cardholder: Text,
+  due: Int,
+  is_open: Bool = true,
+  overdue_days: Int = 0,
+}
+
+fn true_loans(script: Scenario) -> List<TrueLoan> {
+  var loans = List<TrueLoan>()
+  for step in script.steps {
+    :scan(barcode, action, _) = step.event else continue
+    day = step.at / 1440
+    for edit loan in loans {
+      if loan.barcode != barcode or not loan.is_open { continue }
+      if action is :renewal(_) { loan.due = day + 21 } else { loan.is_open = false }
+      if action is :checkin { loan.overdue_days = max(day - loan.due, 0) }
+    }
+
+    if action is :checkout(cardholder) {
+      loans.push(TrueLoan { barcode, cardholder, due: day + 21 })
+    }
+  }
+
+  for edit loan in loans {
+    if loan.is_open { loan.overdue_days = max(script.end / 1440 - loan.due, 0) }
+  }
+
+  loans.sorted_by(loan => loan.barcode[..])
+}
+
+fn merged_entries(script: Scenario, weather: Weather) -> List<ledger.Entry> {
+  merged = run(script, weather.conditions()).merged
+  ledger.books_of(merged, script.end / 1440).flat_map(book => book.entries)
+}
+
+test "nobody is charged for more days than they were really overdue" (weather: Weather) {
+  script = generator.scenario_for(generator.Library { seed: weather.seed, days: 150, copies: 3 })
+  entries = merged_entries(script, weather)
+  truth = true_loans(script)
+  expect entries.size == truth.size
+  for loan in truth {
+    charged = entries.filter(
+      entry => entry.loan.cardholder() == loan.cardholder
+        and entry.loan.checkout.barcode == loan.barcode
+    )
+    owed =
+      truth.filter(other => other.cardholder == loan.cardholder and other.barcode == loan.barcode)
+    expect charged.size == owed.size
+    expect charged.sum(entry => Int(entry.overdue_days)) <= owed.sum(other => other.overdue_days)
+  }
+}
+
+test "with exact clocks, the ledger is what really happened" (weather: Weather) {
+  unsure = generator.scenario_for(generator.Library { seed: weather.seed, days: 150, copies: 3 })
+  var script = Scenario.new(unsure.desks)
+  for step in unsure.steps {
+    exact = Bounds { earliest: step.at, latest: step.at }
+    event = if step.event is :scan(barcode, action, _) {
+      Event.scan(barcode, action, exact)
+    } else {
+      step.event
+    }
+
+    script.add(step.at, unsure.desks[step.desk], event)
+  }
+
+  shown = merged_entries(script, weather).map(entry => TrueLoan {
+    barcode: entry.loan.checkout.barcode,
+    cardholder: entry.loan.cardholder(),
+    due: entry.due,
+    is_open: entry.loan.is_open(),
+    overdue_days: entry.overdue_days,
+  })
+
+  expect shown == true_loans(script)
 }
