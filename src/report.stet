@@ -5,6 +5,7 @@ import ./disputes { Dispute }
 import ./explanation
 import ./history { Loan }
 import ./ledger { Entry }
+import ./network { Tally }
 import ./scans { Scan }
 import ./simulation { Outcome }
 
@@ -18,9 +19,9 @@ pub fn of_run(outcome: Outcome, end: Minute) -> Text {
 }
 
 fn traffic_line(outcome: Outcome) -> Text {
-  traffic = outcome.traffic
-  "Network: {traffic.sent.with_noun("message", "messages")} sent, {traffic.lost} lost, "
-    + "{traffic.repeated} repeated, {outcome.cut_off} cut off by outages. "
+  Tally { sent, lost, repeated } = outcome.traffic
+  "Network: {sent.with_noun("message", "messages")} sent, {lost.with_commas()} lost, "
+    + "{repeated.with_commas()} repeated, {outcome.cut_off.with_commas()} cut off by outages. "
     + "{outcome.crashes.with_noun("crash", "crashes")}.\n"
 }
 

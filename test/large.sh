@@ -1,0 +1,14 @@
+#!/bin/sh
+# Runs a year of a town's library through the built program, on a perfect network and on a bad one.
+set -eu
+
+"$PROGRAM" generate --days 365 --branches 5 --copies 10000 --cardholders 3000 > year
+"$PROGRAM" run year --loss 0 --repeats 0 --delay 0 --crashes 0 | grep -v '^Network:' > calm
+"$PROGRAM" run year --loss 60 --repeats 60 --delay 600 --crashes 50 | grep -v '^Network:' > stormy
+cmp calm stormy
+
+# Every checkout is one loan, and no copy is on loan twice.
+checkouts=$(grep -c ' checkout ' year)
+test "$checkouts" -gt 10000
+test "$(grep -c '^  copy[0-9]*  *out ' calm)" = "$checkouts"
+test -z "$(awk '/  on loan / { print $1 }' calm | sort | uniq -d)"
