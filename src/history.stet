@@ -76,5 +76,6 @@ pub proof fn renewal_reopens_nothing(before: [Scan], after: [Scan], renewal: Sca
   require at <= before.size and after == before[..at] + [renewal] + before[at..]
   claim rebuild(after).loans == rebuild(before).loans
 
+  // The renewal is filtered out before anything else reads the scans.
   prove after.filter(scan => scan.is_handover()) == before.filter(scan => scan.is_handover())
 }

@@ -25,42 +25,6 @@ proof fn no_timeline_has_fewer(scans: [Scan], loan: Int, today: Int, due: Int, e
   }
 
   claim timelines.is_never_too_many(scans, loan, today, max(end - due, 0))
-
-  prove every timeline: Timeline {
-    if is_allowed(scans, timeline) { is_overdue_by(scans, timeline, loan, today, end - due) }
-  } by {
-    prove every at in 0..scans.size {
-      if closes(scans, timeline, loan, at) { could_close(scans, loan, at) }
-    }
-
-    prove every at, scan in scans {
-      if surely_closes(scan, scans[loan]) { closes(scans, timeline, loan, at) }
-    }
-
-    prove every at, scan in scans {
-      if scan.is_checkout() and closes_first(scans, timeline, loan, at) {
-        could_lend_next(scans, loan, at)
-      }
-    }
-
-    prove not ends_unscanned(scans, timeline, loan)
-    prove lasts_until(scans, timeline, loan, today, end)
-    prove every at in 0..scans.size {
-      if starts_period(scans, timeline, loan, at) { minute_of(timeline, at) / 1440 + 21 <= due }
-    } by {
-      real_start_is_possible(scans, timeline, loan, at)
-    }
-  }
-}
-
-proof fn real_start_is_possible(scans: [Scan], timeline: Timeline, loan: Int, start: Int) {
-  require 0 <= loan < scans.size and 0 <= start < scans.size
-  require is_allowed(scans, timeline) and starts_period(scans, timeline, loan, start)
-  claim could_start(scans, loan, start)
-
-  prove every at, scan in scans {
-    if surely_closes(scan, scans[loan]) { closes(scans, timeline, loan, at) }
-  }
 }
 
 // The kindest timeline puts every scan as near as it can to one minute. In that minute the checkout
@@ -100,18 +64,7 @@ proof fn some_timeline_has_no_more(scans: [Scan], loan: Int, today: Int, due: In
       is some(at) {
     may_end_as_it_renews(scans, loan, today, start, at, days)
   } else {
-    timeline = gathered_at(scans, latest, loan, start)
     period_starts(scans, latest, loan, start)
-    prove not lasts_until(scans, timeline, loan, today, due + days + 1) by {
-      prove every at in 0..scans.size {
-        if could_close(scans, loan, at) {
-          closes(scans, timeline, loan, at)
-            and minute_of(timeline, at) == max(latest, scans[at].bounds.earliest)
-        }
-      }
-    }
-
-    prove not is_overdue_by(scans, timeline, loan, today, days + 1)
   }
 }
 
@@ -126,14 +79,6 @@ proof fn may_end_unscanned(scans: [Scan], loan: Int, today: Int, next: Int) {
   } else {
     timeline = gathered_at(scans, scans[next].bounds.earliest, loan, next)
     prove could_close(scans, loan, next) and closes(scans, timeline, loan, next)
-    prove every at in 0..scans.size {
-      if closes(scans, timeline, loan, at) {
-        could_close(scans, loan, at) and not comes_before(timeline, at, next)
-      }
-    }
-
-    prove closes_first(scans, timeline, loan, next)
-    prove not is_overdue_by(scans, timeline, loan, today, 1)
   }
 }
 
@@ -194,11 +139,4 @@ proof fn period_starts(scans: [Scan], minute: Int, loan: Int, start: Int) {
 
   claim starts_period(scans, gathered_at(scans, minute, loan, start), loan, start)
   claim minute_of(gathered_at(scans, minute, loan, start), start) == minute
-
-  timeline = gathered_at(scans, minute, loan, start)
-  prove every at in 0..scans.size {
-    if closes(scans, timeline, loan, at) {
-      could_close(scans, loan, at) and not comes_before(timeline, at, start)
-    }
-  }
 }
