@@ -21,3 +21,22 @@
 5. A scan that a desk recorded is never lost or counted twice, whatever the outages, repeats and
    crashes.
 6. Desks that have the same scans show the same loans, in whatever order the scans reached them.
+
+## Other rules
+- Times are to the minute, in one time zone. Bounds include both ends, so scans that share a minute
+  could have come in either order.
+- A loan is overdue by whole calendar days, from the day after its due date. An open loan is counted
+  up to the day of the report.
+- Each loan gets the timing that suits it best, even if two loans' best timings can't both be true.
+- Where bounds overlap, the history that's shown keeps each desk's own order, and then prefers a
+  return for a copy on loan and a checkout for one on the shelf. Other ties go to the scan whose
+  latest time is sooner, and then by desk name and scan number.
+- A renewal counts only for its own cardholder, and for each of their loans that it could have come
+  during. It never begins or ends a loan.
+- A return or a renewal that fits no loan is kept and listed as a dispute, and takes effect if its
+  checkout arrives.
+- A checkout to the cardholder who already has the copy closes their loan and begins a new one.
+- A desk's report uses only the scans that it has, so its overdue days can rise or fall as more arrive.
+- A desk saves its own scans at once, and those that it receives on the next hour.
+- A scenario may record a scan after its latest time, as from a paper slip, but not before its earliest.
+- Names of desks, copies and cardholders are single words, and case matters.
