@@ -6,11 +6,12 @@ import ./calendar { Minute, minutes_per_day, minutes_per_hour }
 import ./scans { Action, Bounds }
 import ./scenario { Event, Scenario }
 
+pub type Days = u16 where it >= 1, "must be at least 1"
 pub type Count = u32 where it >= 1, "must be at least 1"
 
 pub data Library {
   seed: Int = 1,           // the same seed gives the same scenario
-  days: u16 = 90,          // how long it lasts
+  days: Days = 90,         // how long it lasts
   branches: u8 = 2,        // how many desks there are besides the bookmobile
   copies: Count = 8,       // how many copies there are to borrow
   cardholders: Count = 5,  // how many people borrow them

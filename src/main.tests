@@ -63,6 +63,7 @@ test "each kind of mistake has its exit code" with scenarios {
     expect run_command("run x")
       == CommandResult { exit_code: 2, stderr: "loans: \"x\": no such file or folder\n" }
     expect run_command("run in --loss 100").exit_code == 2
+    expect run_command("generate --days 0").exit_code == 2
     expect run_command("--help").stdout.contains("usage")
   })
 }
