@@ -1,14 +1,15 @@
 # Notes
 
 ## Open questions for the owner
-1. **When did a return that nobody scanned happen?** No scan bounds it, except the loan's own and the
-   next checkout, so it's taken to have been on time. A loan that a later checkout closes, or could
-   have closed, has no overdue days. The other reading would count up to that checkout, and charge
-   for days that the copy may have spent on the shelf.
+1. **When did a return that nobody scanned happen?** No scan bounds it, except the loan's own and
+   the next checkout, so it's taken to have been on time. A loan that a later checkout closes, or
+   could have closed, has no overdue days. The other reading would count up to that checkout, and
+   charge for days that the copy may have spent on the shelf.
 2. **Should a desk's own scanning order count against a cardholder?** SPEC.md says that overdue days
-   are the fewest that the *time bounds* allow, so only the bounds count. If a desk takes a copy back
-   and lends it again, and the two scans' bounds overlap (even as the same minute), the return might
-   be the new borrower's. The loans are shown in the desk's order, but neither has overdue days.
+   are the fewest that the *time bounds* allow, so only the bounds count. If a desk takes a copy
+   back and lends it again, and the two scans' bounds overlap (even as the same minute), the return
+   might be the new borrower's. The loans are shown in the desk's order, but neither has overdue
+   days.
 3. **How long is a loan?** SPEC.md doesn't say. It's 21 days, with any number of renewals.
 4. **Does renewing an overdue loan forgive the days so far?** It does here: a renewal makes the loan
    due 21 days later, and overdue days are counted from the last due date.
@@ -36,7 +37,9 @@
 - A return or a renewal that fits no loan is kept and listed as a dispute, and takes effect if its
   checkout arrives.
 - A checkout to the cardholder who already has the copy closes their loan and begins a new one.
-- A desk's report uses only the scans that it has, so its overdue days can rise or fall as more arrive.
+- A desk's report uses only the scans that it has, so its overdue days can rise or fall as more
+  arrive.
 - A desk saves its own scans at once, and those that it receives on the next hour.
-- A scenario may record a scan after its latest time, as from a paper slip, but not before its earliest.
+- A scenario may record a scan after its latest time, as from a paper slip, but not before its
+  earliest.
 - Names of desks, copies and cardholders are single words, and case matters.

@@ -1,10 +1,7 @@
 // Why `fewest_days` is exactly the least over all timelines.
 part of overdue
 
-import /src/timelines {
-  Timeline, closes, closes_first, comes_before, ends_unscanned, is_allowed, is_overdue_by,
-  lasts_until, minute_of, starts_period,
-}
+import /src/timelines { Timeline, closes, is_allowed, is_overdue_by, minute_of, starts_period }
 
 // Whether the scan at `start` gives the loan 21 days in some timeline.
 spec fn could_start(scans: [Scan], loan: Int, start: Int) -> Bool {
