@@ -1,18 +1,7 @@
 # Notes
 
 ## Open questions for the owner
-1. **When did a return that nobody scanned happen?** No scan bounds it, except the loan's own and
-   the next checkout, so it's taken to have been on time. A loan that a later checkout closes, or
-   could have closed, has no overdue days. The other reading would count up to that checkout, and
-   charge for days that the copy may have spent on the shelf.
-2. **Should a desk's own scanning order count against a cardholder?** SPEC.md says that overdue days
-   are the fewest that the *time bounds* allow, so only the bounds count. If a desk takes a copy
-   back and lends it again, and the two scans' bounds overlap (even as the same minute), the return
-   might be the new borrower's. The loans are shown in the desk's order, but neither has overdue
-   days.
-3. **How long is a loan?** SPEC.md doesn't say. It's 21 days, with any number of renewals.
-4. **Does renewing an overdue loan forgive the days so far?** It does here: a renewal makes the loan
-   due 21 days later, and overdue days are counted from the last due date.
+None.
 
 ## Rules that must always hold
 1. A copy is on loan to at most one cardholder.
@@ -26,8 +15,14 @@
 ## Other rules
 - Times are to the minute, in one time zone. Bounds include both ends, so scans that share a minute
   could have come in either order.
-- A loan is overdue by whole calendar days, from the day after its due date. An open loan is counted
-  up to the day of the report.
+- A loan lasts 21 days, with any number of renewals. It's then due 21 days after the last one.
+- A loan is overdue by whole calendar days, from the day after its last due date, so renewing an
+  overdue loan forgives the days so far. An open loan is counted up to the day of the report.
+- An unscanned return counts as on time. So a loan that a later checkout closes, or could have
+  closed, has no overdue days.
+- Only time bounds limit overdue days, and a desk's own order doesn't. If a desk takes a copy back
+  and lends it again, and the two scans' bounds overlap, the loans are shown in the desk's order,
+  but neither has overdue days.
 - Each loan gets the timing that suits it best, even if two loans' best timings can't both be true.
 - Where bounds overlap, the history that's shown keeps each desk's own order, and then prefers a
   return for a copy on loan and a checkout for one on the shelf. Other ties go to the scan whose

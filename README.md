@@ -12,7 +12,7 @@ command prints every cardholder's loans, and explains each disputed sequence.
 
 `run --help` and `generate --help` list the options. It exits with 1 for a mistake in a scenario, 2
 for a wrong option or a file that can't be read, and 3 if output was lost. [NOTES.md](NOTES.md) has
-the lending rules, and the open questions about them.
+the lending rules.
 
 ## Scenarios
 
