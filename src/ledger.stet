@@ -3,6 +3,7 @@
 import ./calendar { Day }
 import ./history { Loan }
 import ./overdue
+import ./rescans { without_rescans }
 import ./scans { Scan }
 import ./timelines
 
@@ -18,8 +19,13 @@ pub fn books_of(scans: [Scan], today: Day) -> List<Book> {
 }
 
 fn book_of(barcode: Str, scans: [Scan], today: Day) -> Book {
-  claim result.entries.map(entry => entry.loan) == history.rebuild(scans).loans
-  claim every entry in result.entries { has_fewest_days(entry, scans, today) }
+  // With rescans set aside, each checkout begins exactly one loan, with the fewest overdue days.
+  claim is_permutation(
+    result.entries.map(entry => entry.loan.checkout),
+    without_rescans(scans).filter(scan => scan.action is :checkout(_)),
+  )
+  claim result.entries.map(entry => entry.loan) == history.rebuild(without_rescans(scans)).loans
+  claim every entry in result.entries { has_fewest_days(entry, without_rescans(scans), today) }
 
   rebuilt = history.rebuild(scans)
   entries = rebuilt.loans.map(loan => entry_of(loan, scans, today))
@@ -44,4 +50,10 @@ fn entry_of(loan: Loan, scans: [Scan], today: Day) -> Entry {
     due: overdue.last_possible_due(loan.checkout, renewals),
     overdue_days: overdue.fewest_days(scans, checkout_at, today),
   }
+}
+
+// However many rescans there are, the loans, due dates and overdue days are as if there were none.
+pub proof fn rescans_change_no_loan(barcode: Str, scans: [Scan], today: Day) {
+  claim book_of(barcode, scans, today).entries
+    == book_of(barcode, without_rescans(scans), today).entries
 }

@@ -1,5 +1,7 @@
 import random
-import ./samples { Sketch, back, out, renew, scans_of, scattered }
+import ./samples {
+  Reading, Sketch, back, out, read_once, read_repeatedly, renew, scans_of, scattered,
+}
 
 // Each loan's due day, overdue days and number of renewals, on day 100.
 fn summary(scans: [Scan]) -> List<(Int, Int, Int)> {
@@ -38,4 +40,20 @@ test "the ledger doesn't depend on how the scans arrived" (sketches: List<Sketch
   expected = books_of(scans, 120)
   rng.shuffle(edit scans)
   expect books_of(scans, 120) == expected
+}
+
+// Every copy's entries on day 120, without their scans' numbers.
+fn unnumbered_entries(scans: [Scan]) -> List<Entry> {
+  var entries = books_of(scans, 120).flat_map(book => book.entries)
+  for edit entry in entries {
+    entry.loan.checkout.number = 0
+    if edit entry.loan.ending is some(ending) { ending.number = 0 }
+    for edit renewal in entry.renewals { renewal.number = 0 }
+  }
+
+  entries
+}
+
+test "rescans change nobody's loans, due dates or overdue days" (readings: List<Reading>) {
+  expect unnumbered_entries(read_repeatedly(readings)) == unnumbered_entries(read_once(readings))
 }

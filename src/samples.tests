@@ -48,6 +48,33 @@ pub fn scans_of(sketches: [Sketch]) -> List<Scan> {
   made
 }
 
+// A scan of Dune or Emma. If its desk's last handover of Dune is then a checkout, the desk scans
+// that again `repeats` times.
+pub data Reading { sketch: Sketch, is_of_emma: Bool, repeats: Repeats }
+pub type Repeats = Int where 0 <= it <= 3
+
+pub fn read_once(readings: [Reading]) -> List<Scan> {
+  var made = scans_of(readings.map(reading => reading.sketch))
+  for at, reading in readings {
+    if reading.is_of_emma { made[at].barcode = "emma" }
+  }
+
+  made
+}
+
+// Each repeat takes a number, so the scans after it are numbered higher than in `read_once`.
+pub fn read_repeatedly(readings: [Reading]) -> List<Scan> {
+  var made = List<Scan>()
+  for at, scan in read_once(readings) {
+    made.push(Scan { ..scan, number: made.size + 1 })
+    last = copy made.last_where(other => other.desk == scan.desk and other.barcode == "dune" and other.is_handover()) else continue
+    if not last.is_checkout() { continue }
+    for _ in 0..readings[at].repeats { made.push(Scan { ..last, number: made.size + 1 }) }
+  }
+
+  made
+}
+
 // Gives a scan its desk and its number there.
 pub fn from(desk: Str, number: Size, scan: Scan) -> Scan { Scan { ..scan, desk, number } }
 
