@@ -1,16 +1,21 @@
 # Notes
 
 ## Open questions for the owner
-None.
+1. **Should a return or a renewal that's scanned twice count once too?** Only a checkout can be a
+   rescan, so both count. A second renewal is shown as one more. A second return is a dispute, and
+   if its bounds overlap the next checkout, that next loan may be shown as returned.
 
 ## Rules that must always hold
 1. A copy is on loan to at most one cardholder.
-2. A later checkout closes the earlier loan, even if nobody scanned a return.
-3. My overdue days are the fewest that the recorded time bounds allow.
+2. A later checkout that isn't a rescan closes the earlier loan, even if nobody scanned a return.
+3. With rescans set aside, each checkout begins exactly one loan, whose overdue days are the fewest
+   that the recorded time bounds allow.
 4. A renewal that arrives late never reopens a loan that I returned.
 5. A scan that a desk recorded is never lost or counted twice, whatever the outages, repeats and
    crashes.
 6. Desks that have the same scans show the same loans, in whatever order the scans reached them.
+7. However many times a checkout is rescanned, everyone has the same loans, due dates and overdue
+   days as if it had been scanned once.
 
 ## Other rules
 - Times are to the minute, in one time zone. Bounds include both ends, so scans that share a minute
@@ -31,7 +36,13 @@ None.
   during. It never begins or ends a loan.
 - A return or a renewal that fits no loan is kept and listed as a dispute, and takes effect if its
   checkout arrives.
-- A checkout to the cardholder who already has the copy closes their loan and begins a new one.
+- A checkout to the cardholder who already has the copy closes their loan and begins a new one,
+  unless it's a rescan. README.md says what that is.
+- A rescan is still a recorded scan: it keeps its number, reaches every desk and counts in a
+  report's heading.
+- A checkout and all its rescans are one dispute, listed by scan number, to which the loan refers.
+  It goes before its copy's disputes of other kinds that begin at the same time, and two such go by
+  desk name and scan number. A rescan is in no other dispute.
 - A desk's report uses only the scans that it has, so its overdue days can rise or fall as more
   arrive.
 - A desk saves its own scans at once, and those that it receives on the next hour.

@@ -12,7 +12,7 @@ command prints every cardholder's loans, and explains each disputed sequence.
 
 `run --help` and `generate --help` list the options. It exits with 1 for a mistake in a scenario, 2
 for a wrong option or a file that can't be read, and 3 if output was lost. [NOTES.md](NOTES.md) has
-the lending rules.
+the lending rules, and any open questions about them.
 
 ## Scenarios
 
@@ -38,9 +38,23 @@ Every hour, each desk asks the others for the scans that it lacks. After the las
 come back and swap until they agree, and the merged loans are printed as of that step's time. In a
 dispute, `van#1` is the van's first scan.
 
+## Checkouts that are scanned twice
+
+A checkout is a *rescan* if that desk's previous checkout or return of that copy is a checkout to
+the same cardholder, with the same earliest and the same latest time. Renewals, and scans of other
+copies, may come between them. A rescan begins no loan and ends none, and is listed in a dispute.
+
+Checkouts at different desks, or with different times, stay separate loans, even a minute apart.
+One then closes the other, and if their bounds overlap, neither is ever overdue.
+
 ## What's proved
 
 For any scans of one copy:
+
+- Just the rescans are set aside, and the loans, due dates and overdue days are the same as if they
+  were left out.
+
+With rescans set aside:
 
 - Each checkout begins exactly one loan, and at most one loan is open.
 - A loan is closed if a checkout or a return surely came after it began. Only a recorded checkout or
@@ -61,6 +75,8 @@ For any desk:
   That the desks end up with the same scans is also checked on every run.
 - That the same scans give the same loans in any order of arrival, and that scans are sorted to the
   right copies.
+- That the loans are also the same when the scans after a rescan have the numbers that they'd have
+  had without it.
 - Which order is shown when bounds overlap, the due dates and renewals that are shown, and the
   disputes.
 - Reading scenarios and printing reports. Generated scenarios are compared with what really happened

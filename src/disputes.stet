@@ -2,10 +2,12 @@
 import ./calendar { Day, day_of }
 import ./ledger { Book, Entry }
 import ./overdue
+import ./rescans { Rescan }
 import ./scans { Scan }
 
 pub type Dispute =
-  | unclear_order(List<Scan>)  // Handovers whose bounds overlap, in the order that was chosen.
+  | rescanned_checkout(List<Scan>)  // A checkout and all its rescans, by number.
+  | unclear_order(List<Scan>)       // Handovers whose bounds overlap, in the order that was chosen.
   | missing_return(checkout: Scan, next_checkout: Scan)
   | stray_return(Scan)                               // No loan was open.
   | doubtful_renewal(checkout: Scan, renewal: Scan)  // It counted, but may be outside the loan.
@@ -16,7 +18,7 @@ pub type Dispute =
 // The scans that a dispute is about.
 pub fn Dispute.scans(self) -> List<Scan> {
   match self {
-    :unclear_order(scans) => scans
+    :rescanned_checkout(scans) | :unclear_order(scans) => scans
     :stray_return(scan) | :stray_renewal(scan) => [scan]
     :missing_return(first, second)
       | :doubtful_renewal(first, second)
@@ -25,9 +27,10 @@ pub fn Dispute.scans(self) -> List<Scan> {
   }
 }
 
-// Returns the disputes in order of their earliest scans.
+// Returns the disputes in order of their earliest scans. In a tie, a rescanned checkout goes first.
 pub fn find(book: Book, today: Day) -> List<Dispute> {
-  disputes = unclear_orders(book.handovers)
+  disputes = rescanned_checkouts(book.rescans)
+    + unclear_orders(book.handovers)
     + unpaired_handovers(book.handovers)
     + book.entries.flat_map(entry => doubtful_renewals(entry))
     + unused_renewals(book)
@@ -36,6 +39,12 @@ pub fn find(book: Book, today: Day) -> List<Dispute> {
     dispute => dispute.scans().map(scan => scan.bounds.earliest).min()
       else panic("a dispute has scans")
   )
+}
+
+fn rescanned_checkouts(rescans: [Rescan]) -> List<Dispute> {
+  rescans
+    .chunks_by(rescan => (rescan.original.desk[..], rescan.original.number))
+    .map(same => Dispute.rescanned_checkout([same[0].original] + same.map(rescan => rescan.scan)))
 }
 
 // Splits the handovers wherever all before are surely before all after, and keeps the longer runs.

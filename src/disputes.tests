@@ -1,4 +1,4 @@
-import ./samples { Sketch, back, from, out, renew, scans_of, scattered }
+import ./samples { Reading, Sketch, back, from, out, read_repeatedly, renew, scans_of, scattered }
 
 // The disputes among one copy's scans, on day 100.
 fn disputes_of(scans: [Scan]) -> List<Dispute> { find(ledger.books_of(scans, 100)[0], 100) }
@@ -54,12 +54,45 @@ test "days are waived if the next checkout could have come before the return" {
     == [:waived_days(scans[0], scans[2], 18), :unclear_order(copy scans[1..])]
 }
 
+test "each checkout has its own dispute for its rescans" {
+  scans = [
+    from("main", 1, out("ann", 1)),
+    from("main", 2, out("ann", 1)),
+    from("main", 3, back(5)),
+    from("main", 9, out("ann", 9)),
+    from("main", 10, out("ann", 9)),
+    from("main", 11, out("ann", 9)),
+  ]
+  expect disputes_of(scans.reversed())
+    == [:rescanned_checkout(copy scans[..2]), :rescanned_checkout(copy scans[3..])]
+}
+
+test "a rescan is in one dispute, after the checkout that began its loan" (
+  readings: List<Reading>,
+) {
+  scans = read_repeatedly(readings)
+  for book in ledger.books_of(scans, 120) {
+    disputes = find(book, 120)
+    for scan in scans {
+      if scan.barcode != book.barcode or not scan.is_checkout() { continue }
+      if book.entries.any(entry => entry.loan.checkout == scan) { continue }
+
+      found = disputes.filter(dispute => dispute.scans().has(scan))
+      [:rescanned_checkout(listed)] = found else panic("a rescan is in just its own dispute")
+      expect book.entries.any(entry => entry.loan.checkout == listed[0])
+      expect listed.all(other => Scan { ..other, number: scan.number } == scan)
+      expect listed.map(other => other.number).is_sorted()
+      expect disputes.count(other => other is :rescanned_checkout(all) and all.has(listed[0])) == 1
+    }
+  }
+}
+
 test "every scan is in a loan or a dispute, and every loan's days are explained" (
   sketches: List<Sketch>,
 ) {
   for book in ledger.books_of(scans_of(sketches), 120) {
     disputes = find(book, 120)
-    for scan in book.scans {
+    for scan in book.scans + book.rescans.map(rescan => rescan.scan) {
       is_in_loan = book.entries.any(entry => {
         entry.loan.checkout == scan or entry.loan.ending == scan or entry.renewals.has(scan)
       })

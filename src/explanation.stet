@@ -4,6 +4,7 @@ import ./scans { Scan }
 
 pub fn of(dispute: Dispute) -> Text {
   match dispute {
+    :rescanned_checkout(_) => "This checkout was scanned more than once, so it counts as one loan."
     :unclear_order(_) =>
       "These scans' times overlap, so their order is uncertain. They're shown in the order below,\n"
         + "but each loan's overdue days use whichever order suits its cardholder best."

@@ -1,4 +1,4 @@
-// One copy's loan history, rebuilt from all the scans of it that a desk has.
+// One copy's loan history, rebuilt from all the scans of it that a desk has, apart from rescans.
 //
 // Only checkouts and returns are read here, which is why a renewal can't reopen a loan.
 import ./order

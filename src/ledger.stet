@@ -3,14 +3,20 @@
 import ./calendar { Day }
 import ./history { Loan }
 import ./overdue
-import ./rescans { without_rescans }
+import ./rescans { Rescan, without_rescans }
 import ./scans { Scan }
 import ./timelines
 
 pub data Entry { loan: Loan, renewals: List<Scan>, due: Int, overdue_days: Size }
 
 // One copy. Its handovers and entries are in the order that they're taken to have happened.
-pub data Book { barcode: Text, scans: List<Scan>, handovers: List<Scan>, entries: List<Entry> }
+pub data Book {
+  barcode: Text,
+  scans: List<Scan>,      // All but the rescans.
+  rescans: List<Rescan>,  // By desk and number.
+  handovers: List<Scan>,
+  entries: List<Entry>,
+}
 
 // Returns the books in order of barcode.
 pub fn books_of(scans: [Scan], today: Day) -> List<Book> {
@@ -19,17 +25,20 @@ pub fn books_of(scans: [Scan], today: Day) -> List<Book> {
 }
 
 fn book_of(barcode: Str, scans: [Scan], today: Day) -> Book {
+  require rescans.is_in_desk_order(scans)
+
   // With rescans set aside, each checkout begins exactly one loan, with the fewest overdue days.
   claim is_permutation(
     result.entries.map(entry => entry.loan.checkout),
-    without_rescans(scans).filter(scan => scan.action is :checkout(_)),
+    without_rescans(scans).filter(scan => scan.is_checkout()),
   )
   claim result.entries.map(entry => entry.loan) == history.rebuild(without_rescans(scans)).loans
   claim every entry in result.entries { has_fewest_days(entry, without_rescans(scans), today) }
 
-  rebuilt = history.rebuild(scans)
-  entries = rebuilt.loans.map(loan => entry_of(loan, scans, today))
-  Book { barcode, scans, handovers: rebuilt.handovers, entries }
+  (counted, repeated) = rescans.set_aside(scans)
+  rebuilt = history.rebuild(counted)
+  entries = rebuilt.loans.map(loan => entry_of(loan, counted, today))
+  Book { barcode, scans: counted, rescans: repeated, handovers: rebuilt.handovers, entries }
 }
 
 spec fn has_fewest_days(entry: Entry, scans: [Scan], today: Day) -> Bool {
@@ -54,6 +63,9 @@ fn entry_of(loan: Loan, scans: [Scan], today: Day) -> Entry {
 
 // However many rescans there are, the loans, due dates and overdue days are as if there were none.
 pub proof fn rescans_change_no_loan(barcode: Str, scans: [Scan], today: Day) {
+  require rescans.is_in_desk_order(scans)
   claim book_of(barcode, scans, today).entries
     == book_of(barcode, without_rescans(scans), today).entries
+
+  rescans.none_are_left(scans)
 }

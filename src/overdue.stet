@@ -2,7 +2,7 @@
 //
 // Each loan gets the timeline that suits it best, so two loans of a copy may be counted on
 // timelines that can't both be true. With a single timeline, one of them could be charged for days
-// that never were. In this module, `scans` are all of one copy, in any order.
+// that never were. In this module, `scans` are all of one copy, in any order, with no rescans.
 import ./calendar { Day, Minute, day_of }
 import ./scans { Scan }
 import ./timelines

@@ -2,6 +2,47 @@
 // ends none.
 import ./scans { Scan }
 
+part proofs/rescans
+
+// `original` is the checkout that began the loan.
+pub data Rescan { scan: Scan, original: Scan }
+
+// Splits one copy's scans into those that count and the rescans, and keeps their order.
+pub fn set_aside(scans: [Scan]) -> (List<Scan>, List<Rescan>) {
+  require is_in_desk_order(scans)
+  claim result.0 == without_rescans(scans)
+  claim result.1.map(rescan => rescan.scan) == scans.filter(scan => is_rescan(scan, scans))
+
+  var counted = List<Scan>(), rescans = List<Rescan>(), last_handover: Size? = none
+  for at, scan in scans {
+    invariant stands_for_latest(scans, last_handover, at)
+    invariant counted == scans[..at].filter(done => not is_rescan(done, scans))
+    invariant rescans.map(rescan => rescan.scan)
+      == scans[..at].filter(done => is_rescan(done, scans))
+
+    proof last_handover_decides(scans, last_handover, at)
+    if last_handover is some(last) and is_same_checkout(scan, scans[last]) {
+      rescans.push(Rescan { scan, original: scans[last] })
+    } else {
+      counted.push(scan)
+      if scan.is_handover() { last_handover = at }
+    }
+  }
+
+  (counted, rescans)
+}
+
+fn is_same_checkout(a: Scan, b: Scan) -> Bool {
+  a.is_checkout() and a.bounds == b.bounds and a.desk == b.desk and a.action == b.action
+}
+
+// Whether the scans are sorted by desk and then by number, with none twice.
+pub fn is_in_desk_order(scans: [Scan]) -> Bool {
+  every at in 1..scans.size { is_listed_before(scans[at - 1], scans[at]) }
+}
+
+fn is_listed_before(a: Scan, b: Scan) -> Bool { (a.desk[..], a.number) < (b.desk[..], b.number) }
+
 // Whether this is a checkout whose desk's previous checkout or return of the copy is a checkout to
 // the same cardholder, with the same bounds. `scans` are all of one copy.
 pub spec fn is_rescan(scan: Scan, scans: [Scan]) -> Bool {

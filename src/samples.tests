@@ -67,7 +67,9 @@ pub fn read_repeatedly(readings: [Reading]) -> List<Scan> {
   var made = List<Scan>()
   for at, scan in read_once(readings) {
     made.push(Scan { ..scan, number: made.size + 1 })
-    last = copy made.last_where(other => other.desk == scan.desk and other.barcode == "dune" and other.is_handover()) else continue
+    last = copy made.last_where(
+      other => other.desk == scan.desk and other.barcode == "dune" and other.is_handover()
+    ) else continue
     if not last.is_checkout() { continue }
     for _ in 0..readings[at].repeats { made.push(Scan { ..last, number: made.size + 1 }) }
   }

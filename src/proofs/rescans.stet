@@ -1,0 +1,81 @@
+// Why one pass over the sorted scans finds just the rescans, and why none are left after it.
+part of rescans
+
+// Whether `last` is a handover that all the later ones before `end` repeat, or there's no handover.
+spec fn stands_for_latest(scans: [Scan], last: Size?, end: Int) -> Bool {
+  end <= scans.size and match last {
+    none => every at in 0..end { not scans[at].is_handover() }
+    some(first) => first < end and scans[first].is_handover() and every at in first + 1..end {
+      if scans[at].is_handover() { is_same_checkout(scans[at], scans[first]) }
+    }
+  }
+}
+
+proof fn every_pair_is_in_order(scans: [Scan]) {
+  require is_in_desk_order(scans)
+  claim every b in 0..scans.size {
+    every a in 0..b { is_listed_before(scans[a], scans[b]) }
+  }
+}
+
+proof fn last_handover_decides(scans: [Scan], last: Size?, at: Int) {
+  require is_in_desk_order(scans), 0 <= at < scans.size, stands_for_latest(scans, last, at)
+  claim is_rescan(scans[at], scans)
+    == (last is some(first) and is_same_checkout(scans[at], scans[first]))
+
+  every_pair_is_in_order(scans)
+  if scans[..at].find_last_where(scan => scan.is_handover()) is some(previous) {
+    prove if scans[previous].desk == scans[at].desk {
+      is_previous_handover(scans[previous], scans[at], scans)
+    }
+
+    prove every other in 0..scans.size {
+      if is_previous_handover(scans[other], scans[at], scans) { other == previous }
+    }
+  }
+}
+
+pub proof fn none_are_left(scans: [Scan]) {
+  require is_in_desk_order(scans)
+  claim is_in_desk_order(without_rescans(scans))
+  claim without_rescans(without_rescans(scans)) == without_rescans(scans)
+
+  every_pair_is_in_order(scans)
+  kept = without_rescans(scans)
+  prove every scan in kept { not is_rescan(scan, kept) } by { stays_no_rescan(scans, scan) }
+}
+
+proof fn stays_no_rescan(scans: [Scan], scan: Scan) {
+  require is_in_desk_order(scans)
+  claim if is_rescan(scan, without_rescans(scans)) { is_rescan(scan, scans) }
+
+  kept = without_rescans(scans)
+  previous = kept.first_where(
+    other => is_previous_handover(other, scan, kept)
+      and other.action == scan.action
+      and other.bounds == scan.bounds
+  ) else return
+  latest = scans.filter(other => is_earlier_handover(other, scan)).max_by(other => other.number)
+    else return
+  prove is_previous_handover(latest, scan, scans)
+  repeats_the_last_kept(scans, scan, previous, latest)
+}
+
+// Between a scan and the last handover that's kept before it, there are only that one's rescans.
+proof fn repeats_the_last_kept(scans: [Scan], scan: Scan, previous: Scan, between: Scan) {
+  require is_in_desk_order(scans), scans.has(previous), scans.has(between)
+  require is_previous_handover(previous, scan, without_rescans(scans))
+  require is_earlier_handover(between, scan) and previous.number <= between.number
+  decreases between.number
+  claim between.action == previous.action and between.bounds == previous.bounds
+
+  every_pair_is_in_order(scans)
+  if between.number == previous.number { return }
+  prove is_rescan(between, scans)
+  earlier = scans.first_where(
+    other => is_previous_handover(other, between, scans)
+      and other.action == between.action
+      and other.bounds == between.bounds
+  ) else return
+  repeats_the_last_kept(scans, scan, previous, earlier)
+}

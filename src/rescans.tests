@@ -1,0 +1,33 @@
+import ./samples { back, from, out, renew }
+
+// The number of each rescan and of its original, if one desk made these scans in this order.
+fn rescans_among(scans: [Scan]) -> List<(Int, Int)> {
+  (_, rescans) = set_aside(List.filled_by(scans.size, at => from("main", at + 1, scans[at])))
+  rescans.map(rescan => (Int(rescan.scan.number), Int(rescan.original.number)))
+}
+
+test "every rescan belongs to the first checkout, whatever renewals come between" {
+  checkout = out("ann", 1, 3)
+  expect rescans_among([]) == []
+  expect rescans_among([checkout, checkout, renew("bo", 2), checkout]) == [(2, 1), (4, 1)]
+}
+
+test "a checkout with another cardholder or another bound isn't a rescan" {
+  other = each(out("bo", 1, 3), out("ann", 2, 3), out("ann", 1, 2))
+  expect rescans_among([out("ann", 1, 3), other]) == []
+}
+
+test "a checkout or a return in between leaves no rescan, whatever its times" {
+  between = each(back(1), back(50), out("bo", 1), out("ann", 50))
+  expect rescans_among([out("ann", 1), between, out("ann", 1)]) == []
+}
+
+test "a return or a renewal is never a rescan" {
+  scan = each(back(1), renew("ann", 1))
+  expect rescans_among([out("ann", 1), scan, scan]) == []
+}
+
+test "the same checkout at another desk isn't a rescan" {
+  scans = [from("main", 1, out("ann", 1)), from("van", 2, out("ann", 1))]
+  expect set_aside(scans).0 == scans
+}
