@@ -69,3 +69,24 @@ pub proof fn rescans_change_no_loan(barcode: Str, scans: [Scan], today: Day) {
 
   rescans.none_are_left(scans)
 }
+
+// A renewal changes no loan's beginning or ending, even if it comes between a checkout and a
+// rescan.
+pub proof fn renewal_reopens_nothing(
+  barcode: Str,
+  before: [Scan],
+  after: [Scan],
+  renewal: Scan,
+  at: Size,
+  today: Day,
+) {
+  require rescans.is_in_desk_order(before), rescans.is_in_desk_order(after)
+  require renewal.action is :renewal(_)
+  require at <= before.size and after == before[..at] + [renewal] + before[at..]
+  claim book_of(barcode, after, today).entries.map(entry => entry.loan)
+    == book_of(barcode, before, today).entries.map(entry => entry.loan)
+
+  rescans.renewal_changes_none(before, after, renewal, at)
+  place = before[..at].filter(scan => not rescans.is_rescan(scan, before)).size
+  history.renewal_reopens_nothing(without_rescans(before), without_rescans(after), renewal, place)
+}

@@ -79,3 +79,20 @@ proof fn repeats_the_last_kept(scans: [Scan], scan: Scan, previous: Scan, betwee
   ) else return
   repeats_the_last_kept(scans, scan, previous, earlier)
 }
+
+pub proof fn renewal_changes_none(before: [Scan], after: [Scan], renewal: Scan, at: Size) {
+  require renewal.action is :renewal(_)
+  require at <= before.size and after == before[..at] + [renewal] + before[at..]
+  claim without_rescans(after)
+    == before[..at].filter(scan => not is_rescan(scan, before))
+      + [renewal]
+      + before[at..].filter(scan => not is_rescan(scan, before))
+  claim without_rescans(before)
+    == before[..at].filter(scan => not is_rescan(scan, before))
+      + before[at..].filter(scan => not is_rescan(scan, before))
+
+  prove every scan: Scan { after.has(scan) == (before.has(scan) or scan == renewal) }
+  prove every scan in after { is_rescan(scan, after) == is_rescan(scan, before) }
+
+  filter_same(after, scan => not is_rescan(scan, after), scan => not is_rescan(scan, before))
+}
