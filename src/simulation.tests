@@ -118,9 +118,15 @@ data TrueLoan {
 }
 
 fn true_loans(script: Scenario) -> List<TrueLoan> {
-  var loans = List<TrueLoan>()
+  var loans = List<TrueLoan>(), last_handovers = Map<(Int, Text), Event>()
   for step in script.steps {
     :scan(barcode, action, _) = step.event else continue
+    if action is :checkout(_) and last_handovers.get((step.desk, barcode)) == step.event {
+      continue
+    }
+
+    if action is not :renewal(_) { last_handovers[(step.desk, barcode)] = step.event }
+
     day = step.at / 1440
     for edit loan in loans {
       if loan.barcode != barcode or not loan.is_open { continue }
@@ -140,13 +146,26 @@ fn true_loans(script: Scenario) -> List<TrueLoan> {
   loans.sorted_by(loan => loan.barcode[..])
 }
 
+// A generated scenario, in which each checkout is scanned from one to three times.
+fn scenario_with_rescans(seed: Int) -> Scenario {
+  plain = generator.scenario_for(generator.Library { seed, days: 150, copies: 3 })
+  var script = Scenario.new(plain.desks), rng = random.new(seed)
+  for step in plain.steps {
+    rescans = if step.event is :scan(_, :checkout(_), _) { rng.below(3) } else { 0 }
+    for _ in 0..=rescans { script.add(step.at, plain.desks[step.desk], step.event) }
+  }
+
+  script.wait_until(plain.end)
+  script
+}
+
 fn merged_entries(script: Scenario, weather: Weather) -> List<ledger.Entry> {
   merged = run(script, weather.conditions()).merged
   ledger.books_of(merged, script.end / 1440).flat_map(book => book.entries)
 }
 
 test "nobody is charged for more days than they were really overdue" (weather: Weather) {
-  script = generator.scenario_for(generator.Library { seed: weather.seed, days: 150, copies: 3 })
+  script = scenario_with_rescans(weather.seed)
   entries = merged_entries(script, weather)
   truth = true_loans(script)
   expect entries.size == truth.size
@@ -163,7 +182,7 @@ test "nobody is charged for more days than they were really overdue" (weather: W
 }
 
 test "with exact clocks, the ledger is what really happened" (weather: Weather) {
-  unsure = generator.scenario_for(generator.Library { seed: weather.seed, days: 150, copies: 3 })
+  unsure = scenario_with_rescans(weather.seed)
   var script = Scenario.new(unsure.desks)
   for step in unsure.steps {
     exact = Bounds { earliest: step.at, latest: step.at }

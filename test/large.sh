@@ -12,3 +12,12 @@ checkouts=$(grep -c ' checkout ' year)
 test "$checkouts" -gt 10000
 test "$(grep -c '^  copy[0-9]*  *out ' calm)" = "$checkouts"
 test -z "$(awk '/  on loan / { print $1 }' calm | sort | uniq -d)"
+
+# Scanning every checkout twice adds a dispute for each, and changes no loan.
+loans() { sed -n 's/ *see dispute.*//; /overdue days*$/p' "$1"; }
+sed '/ checkout /p' year | "$PROGRAM" run - > doubled
+test "$(grep -c 'scanned more than once' doubled)" = "$checkouts"
+loans calm > once
+loans doubled > twice
+test "$(wc -l < once)" -gt "$checkouts"
+cmp once twice
