@@ -75,8 +75,8 @@ For any desk:
   That the desks end up with the same scans is also checked on every run.
 - That the same scans give the same loans in any order of arrival, and that scans are sorted to the
   right copies.
-- That the loans are also the same when the scans after a rescan have the numbers that they'd have
-  had without it.
+- That it makes no difference to the loans that a rescan raises the numbers of its desk's later
+  scans.
 - Which order is shown when bounds overlap, the due dates and renewals that are shown, and the
   disputes.
 - Reading scenarios and printing reports. Generated scenarios are compared with what really happened

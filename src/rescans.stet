@@ -15,6 +15,7 @@ pub fn set_aside(scans: [Scan]) -> (List<Scan>, List<Rescan>) {
 
   var counted = List<Scan>(), rescans = List<Rescan>(), last_handover: Size? = none
   for at, scan in scans {
+    // A rescan repeats its original, so the last handover that counted can stand for the latest.
     invariant stands_for_latest(scans, last_handover, at)
     invariant counted == scans[..at].filter(done => not is_rescan(done, scans))
     invariant rescans.map(rescan => rescan.scan)

@@ -57,7 +57,6 @@ proof fn stays_no_rescan(scans: [Scan], scan: Scan) {
   ) else return
   latest = scans.filter(other => is_earlier_handover(other, scan)).max_by(other => other.number)
     else return
-  prove is_previous_handover(latest, scan, scans)
   repeats_the_last_kept(scans, scan, previous, latest)
 }
 
@@ -71,7 +70,6 @@ proof fn repeats_the_last_kept(scans: [Scan], scan: Scan, previous: Scan, betwee
 
   every_pair_is_in_order(scans)
   if between.number == previous.number { return }
-  prove is_rescan(between, scans)
   earlier = scans.first_where(
     other => is_previous_handover(other, between, scans)
       and other.action == between.action
@@ -90,9 +88,6 @@ pub proof fn renewal_changes_none(before: [Scan], after: [Scan], renewal: Scan, 
   claim without_rescans(before)
     == before[..at].filter(scan => not is_rescan(scan, before))
       + before[at..].filter(scan => not is_rescan(scan, before))
-
-  prove every scan: Scan { after.has(scan) == (before.has(scan) or scan == renewal) }
-  prove every scan in after { is_rescan(scan, after) == is_rescan(scan, before) }
 
   filter_same(after, scan => not is_rescan(scan, after), scan => not is_rescan(scan, before))
 }
