@@ -45,11 +45,12 @@ the same cardholder, with the same earliest and the same latest time. Renewals, 
 copies, may come between them. A rescan begins no loan and ends none, and is listed in a dispute.
 
 Checkouts at different desks, or with different times, stay separate loans, even a minute apart.
-One then closes the other, and if their bounds overlap, neither is ever overdue.
+With no return in between, one closes the other. If their bounds overlap, neither is ever overdue.
 
 ## What's proved
 
-For any scans of one copy:
+For any scans of one copy, sorted by desk and number with none twice (which is checked on every
+run):
 
 - Just the rescans are set aside, and the loans, due dates and overdue days are the same as if they
   were left out.
