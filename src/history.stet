@@ -2,7 +2,7 @@
 //
 // Only checkouts and returns are read here, which is why a renewal can't reopen a loan.
 import ./order
-import ./scans { Scan }
+import ./scans { Scan, are_distinct }
 
 // A loan ends with a return, or with the next checkout if no return was scanned. It's open until
 // then.
@@ -27,6 +27,10 @@ pub fn rebuild(scans: [Scan]) -> History {
   // A copy is on loan to at most one cardholder.
   claim result.loans.count(loan => loan.ending is none) <= 1
   claim every loan in result.loans { ends_in_time(loan, scans) and ends_for_a_reason(loan, scans) }
+  claim if are_distinct(scans) { never_overlap(result.loans) }
+
+  // All the loans come from one order of the checkouts and returns.
+  claim is_order_of(result.handovers, scans) and are_loans_of(result.loans, result.handovers)
 
   handovers = order.likeliest(scans.filter(scan => scan.is_handover()))
   History { handovers, loans: pair_up(handovers) }
@@ -51,17 +55,57 @@ pub spec fn ends_for_a_reason(loan: Loan, scans: [Scan]) -> Bool {
       and loan.checkout.bounds.earliest <= ending.bounds.latest)
 }
 
-fn pair_up(handovers: [Scan]) -> List<Loan> {
-  claim result.map(loan => loan.checkout) == handovers.filter(scan => scan.is_checkout())
-  claim result.count(loan => loan.ending is none) <= 1
-  claim every loan in result {
-    any at, scan in handovers {
-      loan.checkout == scan and loan.ending == handovers.get(at + 1)
-    }
+// No loan is closed by its own checkout, and each is over when the next begins.
+pub spec fn never_overlap(loans: [Loan]) -> Bool {
+  every at, loan in loans {
+    loan.ending != loan.checkout and every earlier in 0..at { is_over_before(loans[earlier], loan) }
   }
+}
+
+// The first loan has an ending of its own, which could have come before the second began. Its
+// checkout doesn't end the second.
+spec fn is_over_before(first: Loan, second: Loan) -> Bool {
+  first.ending is some(ending)
+    and ending.bounds.earliest <= second.checkout.bounds.latest
+    and second.ending != ending
+    and second.ending != first.checkout
+}
+
+// Whether these are all the checkouts and returns, in an order that their bounds allow.
+pub spec fn is_order_of(handovers: [Scan], scans: [Scan]) -> Bool {
+  is_permutation(handovers, scans.filter(scan => scan.action is :checkout(_) | :checkin))
+    and order.respects_bounds(handovers)
+}
+
+// Whether each checkout begins a loan, which the very next checkout or return ends.
+pub spec fn are_loans_of(loans: [Loan], handovers: [Scan]) -> Bool {
+  loans.map(loan => loan.checkout) == handovers.filter(scan => scan.action is :checkout(_))
+    and every loan in loans {
+      any at, scan in handovers {
+        loan.checkout == scan and loan.ending == handovers.get(at + 1)
+      }
+    }
+}
+
+fn pair_up(handovers: [Scan]) -> List<Loan> {
+  claim are_loans_of(result, handovers)
+  claim result.count(loan => loan.ending is none) <= 1
+  claim if are_distinct(handovers) and order.respects_bounds(handovers) { never_overlap(result) }
 
   var loans = List<Loan>()
   for at, scan in handovers {
+    invariant loans.map(loan => loan.checkout)
+      == handovers[..at].filter(done => done.action is :checkout(_))
+    invariant every loan in loans {
+      any done in 0..at {
+        loan.checkout == handovers[done] and loan.ending == handovers.get(done + 1)
+      }
+    }
+
+    invariant if are_distinct(handovers) and order.respects_bounds(handovers) {
+      never_overlap(loans)
+    }
+
     if scan.is_checkout() {
       loans.push(Loan { checkout: scan, ending: handovers.get(at + 1) })
     }

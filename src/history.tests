@@ -34,3 +34,11 @@ test "a renewal leaves a returned loan closed, whenever it was made" {
   renewal = from("van", 1, renew("ann", each(0, 3, 5, 9)))
   expect rebuild([checkout, returned, renewal]).loans == [Loan { checkout, ending: returned }]
 }
+
+test "a return that overlaps two checkouts closes only one of their loans" {
+  first = from("main", 1, out("ann", 1, 3))
+  second = from("van", 1, out("bo", 1, 4))
+  returned = from("east", 1, back(2))
+  expect rebuild([first, second, returned]).loans
+    == [Loan { checkout: first, ending: returned }, Loan { checkout: second, ending: none }]
+}

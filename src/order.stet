@@ -4,7 +4,7 @@ import ./scans { Scan }
 
 pub spec fn respects_bounds(order: [Scan]) -> Bool {
   every later in 0..order.size {
-    every earlier in 0..later { not order[later].is_surely_before(order[earlier]) }
+    every earlier in 0..later { order[earlier].bounds.earliest <= order[later].bounds.latest }
   }
 }
 
