@@ -34,10 +34,14 @@ fn choose_next(waiting: [Scan], is_on_loan: Bool) -> Size {
   claim every scan in waiting { not scan.is_surely_before(waiting[result]) }
 
   most_urgent = waiting.find_min_by(scan => scan.bounds.latest) else panic("a scan is waiting")
-  var best = most_urgent
+  var best = most_urgent, fewest = objections(waiting, most_urgent, is_on_loan)
   for at, scan in waiting {
     if waiting[most_urgent].is_surely_before(scan) { continue }
-    if objections(waiting, at, is_on_loan) < objections(waiting, best, is_on_loan) { best = at }
+    found = objections(waiting, at, is_on_loan)
+    if found < fewest {
+      best = at
+      fewest = found
+    }
   }
 
   best
@@ -48,10 +52,20 @@ fn objections(waiting: [Scan], at: Size, is_on_loan: Bool) -> (Bool, Bool, Int) 
   require at < waiting.size
 
   scan = waiting[at]
-
-  // A scan that was entered late, as from a paper slip, has bounds that overrule its number.
-  is_out_of_turn =
-    at > 0 and waiting[at - 1].desk == scan.desk and not scan.is_surely_before(waiting[at - 1])
   needs_explaining = scan.is_checkout() == is_on_loan
-  (is_out_of_turn, needs_explaining, scan.bounds.latest)
+  (is_out_of_turn(waiting, at), needs_explaining, scan.bounds.latest)
+}
+
+// Whether an earlier scan of its desk is still waiting, and could go first. A scan that was entered
+// late, as from a paper slip, has bounds that overrule its number.
+fn is_out_of_turn(waiting: [Scan], at: Size) -> Bool {
+  require at < waiting.size
+
+  scan = waiting[at]
+  for earlier in reverse 0..at {
+    if waiting[earlier].desk != scan.desk { return false }
+    if not scan.is_surely_before(waiting[earlier]) { return true }
+  }
+
+  false
 }

@@ -45,3 +45,41 @@ test "the order doesn't depend on how the scans arrived" (sketches: List<Sketch>
   rng.shuffle(edit shuffled)
   expect likeliest(shuffled) == likeliest(handovers)
 }
+
+test "a slip that was entered late stays behind an earlier scan that it overlaps" {
+  expect is_kept([
+    from("van", 1, out("ann", 1, 9)),
+    from("van", 3, out("bo", 2, 3)),
+    from("van", 2, back(8, 9)),
+  ])
+}
+
+test "the order is the one that the rules describe" (sketches: List<Sketch>) {
+  handovers = scans_of(sketches).filter(scan => scan.action is not :renewal(_))
+  expect likeliest(handovers) == order_by_the_rules(handovers)
+}
+
+// A slow model, which compares each waiting scan with all the others.
+fn order_by_the_rules(handovers: [Scan]) -> List<Scan> {
+  var order = List<Scan>()
+  while order.size < handovers.size {
+    waiting = handovers.filter(scan => not order.has(scan))
+    allowed =
+      waiting.filter(scan => waiting.all(other => scan.bounds.earliest <= other.bounds.latest))
+    is_on_loan = order.last()?.action is some(:checkout(_))
+    next = allowed.min_by(scan => {
+      skips_a_turn = waiting.any(other => {
+        other.desk == scan.desk
+          and other.number < scan.number
+          and other.bounds.earliest <= scan.bounds.latest
+      })
+
+      is_expected = if is_on_loan { scan.action is :checkin } else { scan.action is :checkout(_) }
+      (skips_a_turn, not is_expected, scan.bounds.latest, scan.desk[..], scan.number)
+    })
+
+    order.push(next else panic("some scan can go next"))
+  }
+
+  order
+}
