@@ -1,6 +1,8 @@
 // Puts a copy's checkouts and returns in one order. The time bounds decide where they can. Where
 // they overlap, each desk's own order comes first, and then whatever needs the least explaining.
-import ./scans { Scan }
+import ./scans { Scan, are_distinct }
+
+part proofs/order
 
 pub spec fn respects_bounds(order: [Scan]) -> Bool {
   every later in 0..order.size {
@@ -8,9 +10,31 @@ pub spec fn respects_bounds(order: [Scan]) -> Bool {
   }
 }
 
+// Whether any two scans of one desk are in the order of their numbers, if their bounds allow it.
+spec fn keeps_turns(order: [Scan]) -> Bool {
+  every later in 0..order.size {
+    every earlier in 0..later { not has_earlier_turn(order[later], order[earlier]) }
+  }
+}
+
+spec fn has_earlier_turn(scan: Scan, other: Scan) -> Bool {
+  scan.desk == other.desk
+    and scan.number < other.number
+    and scan.bounds.earliest <= other.bounds.latest
+}
+
+// Late slips can leave no order that does both, as when #3 overlaps #2, and #2 overlaps #1, but #3
+// is surely before #1.
+spec fn can_keep_turns(handovers: [Scan]) -> Bool {
+  are_distinct(handovers) and any order: List<Scan> {
+    is_permutation(order, handovers) and respects_bounds(order) and keeps_turns(order)
+  }
+}
+
 pub fn likeliest(handovers: [Scan]) -> List<Scan> {
   claim is_permutation(result, handovers)
   claim respects_bounds(result)
+  claim if can_keep_turns(handovers) { keeps_turns(result) }
 
   // Sorting first makes every desk break ties in the same way.
   var waiting = handovers.sorted_by(scan => (scan.desk[..], scan.number)), order = List<Scan>()
@@ -20,6 +44,15 @@ pub fn likeliest(handovers: [Scan]) -> List<Scan> {
       every scan in waiting { not scan.is_surely_before(placed) }
     }
 
+    invariant is_by_desk(waiting)
+    invariant if are_distinct(handovers) { are_distinct(waiting) }
+    invariant if can_keep_turns(handovers) {
+      keeps_turns(order) and every placed in order {
+        every scan in waiting { not has_earlier_turn(scan, placed) }
+      }
+    }
+
+    proof one_is_free(handovers, waiting)
     next = choose_next(waiting, is_on_loan: order.last() is some(last) and last.is_checkout())
     order.push(waiting.remove(next))
   }
@@ -27,15 +60,24 @@ pub fn likeliest(handovers: [Scan]) -> List<Scan> {
   order
 }
 
-// `waiting` is sorted by desk and number.
 fn choose_next(waiting: [Scan], is_on_loan: Bool) -> Size {
   require not waiting.is_empty()
+  proved require is_by_desk(waiting)
   claim result < waiting.size
   claim every scan in waiting { not scan.is_surely_before(waiting[result]) }
+  claim if are_distinct(waiting) and any scan in waiting { is_free(scan, waiting) } {
+    is_in_turn(waiting[result], waiting)
+  }
 
   most_urgent = waiting.find_min_by(scan => scan.bounds.latest) else panic("a scan is waiting")
   var best = most_urgent, fewest = objections(waiting, most_urgent, is_on_loan)
   for at, scan in waiting {
+    invariant best < waiting.size and not waiting[most_urgent].is_surely_before(waiting[best])
+    invariant if are_distinct(waiting) { fewest.0 == not is_in_turn(waiting[best], waiting) }
+    invariant if are_distinct(waiting) and fewest.0 {
+      every done in 0..at { not is_free(waiting[done], waiting) }
+    }
+
     if waiting[most_urgent].is_surely_before(scan) { continue }
     found = objections(waiting, at, is_on_loan)
     if found < fewest {
@@ -50,6 +92,9 @@ fn choose_next(waiting: [Scan], is_on_loan: Bool) -> Size {
 // What's wrong with taking this scan next, with the weightiest reason first. Less is better.
 fn objections(waiting: [Scan], at: Size, is_on_loan: Bool) -> (Bool, Bool, Int) {
   require at < waiting.size
+  claim if is_by_desk(waiting) and are_distinct(waiting) {
+    result.0 == not is_in_turn(waiting[at], waiting)
+  }
 
   scan = waiting[at]
   needs_explaining = scan.is_checkout() == is_on_loan
@@ -60,6 +105,9 @@ fn objections(waiting: [Scan], at: Size, is_on_loan: Bool) -> (Bool, Bool, Int) 
 // late, as from a paper slip, has bounds that overrule its number.
 fn is_out_of_turn(waiting: [Scan], at: Size) -> Bool {
   require at < waiting.size
+  claim if is_by_desk(waiting) and are_distinct(waiting) {
+    result == not is_in_turn(waiting[at], waiting)
+  }
 
   scan = waiting[at]
   for earlier in reverse 0..at {

@@ -28,8 +28,7 @@ pub fn Scan.is_renewal_of(self, checkout: Scan) -> Bool {
 // Two scans whose bounds share even one minute could have happened in either order.
 pub fn Scan.is_surely_before(self, other: Scan) -> Bool { @bounds.latest < other.bounds.earliest }
 
+// Whether no two have the same desk and number.
 pub spec fn are_distinct(scans: [Scan]) -> Bool {
-  every later in 0..scans.size {
-    every earlier in 0..later { scans[earlier] != scans[later] }
-  }
+  scans.all_distinct(scan => (scan.desk, scan.number))
 }
