@@ -36,6 +36,10 @@ pub fn rebuild(scans: [Scan]) -> History {
   History { handovers, loans: pair_up(handovers) }
 }
 
+pub spec fn ends_properly(loan: Loan, scans: [Scan]) -> Bool {
+  ends_in_time(loan, scans) and ends_for_a_reason(loan, scans) and loan.ending != loan.checkout
+}
+
 // Any checkout or return that surely came after the loan began has closed it, if nothing did
 // sooner.
 pub spec fn ends_in_time(loan: Loan, scans: [Scan]) -> Bool {

@@ -2,10 +2,12 @@
 // out afresh from its scans, so a scan that arrives late corrects whatever it bears on.
 import ./calendar { Day }
 import ./history { Loan }
+import ./lending
 import ./overdue
 import ./rescans { Rescan, without_rescans }
 import ./scans { Scan }
-import ./timelines
+
+part proofs/ledger
 
 pub data Entry { loan: Loan, renewals: List<Scan>, due: Int, overdue_days: Size }
 
@@ -27,38 +29,50 @@ pub fn books_of(scans: [Scan], today: Day) -> List<Book> {
 fn book_of(barcode: Str, scans: [Scan], today: Day) -> Book {
   require rescans.is_in_desk_order(scans)
 
-  // With rescans set aside, each checkout begins exactly one loan, with the fewest overdue days.
+  // With rescans set aside, each checkout begins exactly one loan.
   claim is_permutation(
     result.entries.map(entry => entry.loan.checkout),
     without_rescans(scans).filter(scan => scan.is_checkout()),
   )
   claim result.entries.map(entry => entry.loan) == history.rebuild(without_rescans(scans)).loans
-  claim every entry in result.entries { has_fewest_days(entry, without_rescans(scans), today) }
+  claim every entry in result.entries { lending.is_right(entry, without_rescans(scans), today) }
+  claim every entry in result.entries { not lending.is_overcharged(entry, today) }
 
   (counted, repeated) = rescans.set_aside(scans)
+  proof rescans.none_are_left(scans)
+  proof rescans.none_is_twice(counted)
   rebuilt = history.rebuild(counted)
   entries = rebuilt.loans.map(loan => entry_of(loan, counted, today))
+  prove entries.map(entry => entry.loan) == rebuilt.loans
+  prove entries.map(entry => entry.loan.checkout) == rebuilt.loans.map(loan => loan.checkout)
   Book { barcode, scans: counted, rescans: repeated, handovers: rebuilt.handovers, entries }
 }
 
-spec fn has_fewest_days(entry: Entry, scans: [Scan], today: Day) -> Bool {
-  scans.find(entry.loan.checkout) is some(at)
-    and timelines.is_never_too_many(scans, at, today, entry.overdue_days)
-    and timelines.is_enough(scans, at, today, entry.overdue_days)
-}
-
 fn entry_of(loan: Loan, scans: [Scan], today: Day) -> Entry {
-  claim result.loan == loan and has_fewest_days(result, scans, today)
+  claim result.loan == loan and lending.is_right(result, scans, today)
+  claim if history.ends_properly(loan, scans) { not lending.is_overcharged(result, today) }
 
   checkout_at = scans.find(loan.checkout) else panic("a loan begins with one of the copy's scans")
-  renewals = overdue.possible_renewals(scans, loan.checkout)
-    .filter(renewal => not (loan.ending is some(ending) and ending.is_surely_before(renewal)))
+  renewals = renewals_of(loan, scans)
   Entry {
     loan,
     renewals,
     due: overdue.last_possible_due(loan.checkout, renewals),
     overdue_days: overdue.fewest_days(scans, checkout_at, today),
   }
+}
+
+fn renewals_of(loan: Loan, scans: [Scan]) -> List<Scan> {
+  claim result == scans.filter(scan => lending.renews(scan, loan, scans))
+
+  proof filter_twice(
+    scans,
+    scan => overdue.could_renew(scans, loan.checkout, scan),
+    scan => not lending.is_too_late(scan, loan),
+    scan => lending.renews(scan, loan, scans),
+  )
+  overdue.possible_renewals(scans, loan.checkout)
+    .filter(renewal => not (loan.ending is some(ending) and ending.is_surely_before(renewal)))
 }
 
 // However many rescans there are, the loans, due dates and overdue days are as if there were none.

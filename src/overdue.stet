@@ -16,10 +16,7 @@ fn due_day(scan: Scan) -> Int { day_of(scan.bounds.latest) + loan_days }
 
 // The renewals that could have come during the loan that began with this checkout.
 pub fn possible_renewals(scans: [Scan], checkout: Scan) -> List<Scan> {
-  claim every renewal in result { scans.has(renewal) and could_renew(scans, checkout, renewal) }
-  claim every scan in scans {
-    if could_renew(scans, checkout, scan) { result.has(scan) }
-  }
+  claim result == scans.filter(scan => could_renew(scans, checkout, scan))
 
   surely_ended = surely_ended_by(scans, checkout)
   scans.filter(
@@ -51,7 +48,7 @@ fn could_be_during(scan: Scan, checkout: Scan, surely_ended: Minute?) -> Bool {
   not scan.is_surely_before(checkout) and not is_too_late
 }
 
-spec fn could_renew(scans: [Scan], checkout: Scan, renewal: Scan) -> Bool {
+pub spec fn could_renew(scans: [Scan], checkout: Scan, renewal: Scan) -> Bool {
   renewal.is_renewal_of(checkout) and could_find_open(scans, checkout, renewal)
 }
 

@@ -1,6 +1,6 @@
 // Scanners often read a barcode twice. The second checkout is a rescan, which begins no loan and
 // ends none.
-import ./scans { Scan }
+import ./scans { Scan, are_distinct }
 
 part proofs/rescans
 

@@ -91,3 +91,10 @@ pub proof fn renewal_changes_none(before: [Scan], after: [Scan], renewal: Scan, 
 
   filter_same(after, scan => not is_rescan(scan, after), scan => not is_rescan(scan, before))
 }
+
+pub proof fn none_is_twice(scans: [Scan]) {
+  require is_in_desk_order(scans)
+  claim are_distinct(scans)
+
+  every_pair_is_in_order(scans)
+}

@@ -1,0 +1,58 @@
+// What the lending rules say about the ledger, for its claims. Like timelines.stet, it's written
+// from the rules alone, and shares no helper or constant with the code that it judges.
+import ./history { Loan }
+import ./ledger { Entry }
+import ./scans { Scan }
+import ./timelines
+
+// Whether the entry has its loan's renewals, due date and overdue days. `scans` are all of one
+// copy, with no rescans.
+pub spec fn is_right(entry: Entry, scans: [Scan], today: Int) -> Bool {
+  entry.renewals == scans.filter(scan => renews(scan, entry.loan, scans))
+    and is_due_after_21_days(entry)
+    and has_fewest_days(entry, scans, today)
+}
+
+// Whether this is a renewal by the loan's cardholder that could have come during the loan.
+pub spec fn renews(scan: Scan, loan: Loan, scans: [Scan]) -> Bool {
+  scan.action is :renewal(renewer)
+    and loan.checkout.action is :checkout(borrower)
+    and renewer == borrower
+    and loan.checkout.bounds.earliest <= scan.bounds.latest
+    and not is_too_late(scan, loan)
+    and every other in scans { not surely_comes_between(other, loan.checkout, scan) }
+}
+
+// Whether the scan surely came after the ending that's shown for the loan.
+pub spec fn is_too_late(scan: Scan, loan: Loan) -> Bool {
+  loan.ending is some(ending) and ending.bounds.latest < scan.bounds.earliest
+}
+
+spec fn surely_comes_between(handover: Scan, first: Scan, last: Scan) -> Bool {
+  handover.action is :checkout(_) | :checkin
+    and first.bounds.latest < handover.bounds.earliest
+    and handover.bounds.latest < last.bounds.earliest
+}
+
+// The 21 days count from the latest day on which the checkout or a renewal could have been made.
+spec fn is_due_after_21_days(entry: Entry) -> Bool {
+  starts = [entry.loan.checkout] + entry.renewals
+  (every scan in starts { entry.due >= scan.bounds.latest / 1440 + 21 })
+    and any scan in starts { entry.due == scan.bounds.latest / 1440 + 21 }
+}
+
+spec fn has_fewest_days(entry: Entry, scans: [Scan], today: Int) -> Bool {
+  scans.find(entry.loan.checkout) is some(at)
+    and timelines.is_never_too_many(scans, at, today, entry.overdue_days)
+    and timelines.is_enough(scans, at, today, entry.overdue_days)
+}
+
+// The harm that a cardholder could see in their own row: a day that's charged before the due date,
+// after the return or after today, or for a return that nobody scanned.
+pub spec fn is_overcharged(entry: Entry, today: Int) -> Bool {
+  last_charged = entry.due + entry.overdue_days
+  entry.overdue_days > 0
+    and (last_charged > today
+      or entry.loan.ending is some(ending)
+        and (ending.action is :checkout(_) or last_charged > ending.bounds.earliest / 1440))
+}
