@@ -37,6 +37,9 @@ fn book_of(barcode: Str, scans: [Scan], today: Day) -> Book {
   claim result.entries.map(entry => entry.loan) == history.rebuild(without_rescans(scans)).loans
   claim every entry in result.entries { lending.is_right(entry, without_rescans(scans), today) }
   claim every entry in result.entries { not lending.is_overcharged(entry, today) }
+  claim every entry in result.entries {
+    entry == entry_of(entry.loan, without_rescans(scans), today)
+  }
 
   (counted, repeated) = rescans.set_aside(scans)
   proof rescans.none_are_left(scans)
@@ -103,4 +106,44 @@ pub proof fn renewal_reopens_nothing(
   rescans.renewal_changes_none(before, after, renewal, at)
   place = before[..at].filter(scan => not rescans.is_rescan(scan, before)).size
   history.renewal_reopens_nothing(without_rescans(before), without_rescans(after), renewal, place)
+}
+
+// A renewal that was surely made after a loan ended changes nothing in that loan's entry.
+pub proof fn late_renewal_changes_nothing(
+  barcode: Str,
+  before: [Scan],
+  after: [Scan],
+  renewal: Scan,
+  at: Size,
+  today: Day,
+) {
+  require rescans.is_in_desk_order(before), rescans.is_in_desk_order(after)
+  require renewal.action is :renewal(_)
+  require at <= before.size and after == before[..at] + [renewal] + before[at..]
+  claim every index, entry in book_of(barcode, before, today).entries {
+    if lending.is_too_late(renewal, entry.loan) {
+      book_of(barcode, after, today).entries.get(index) == entry
+    }
+  }
+
+  renewal_reopens_nothing(barcode, before, after, renewal, at, today)
+  rescans.renewal_changes_none(before, after, renewal, at)
+  rescans.none_are_left(before)
+  rescans.none_is_twice(without_rescans(before))
+  place = before[..at].filter(scan => not rescans.is_rescan(scan, before)).size
+  was = book_of(barcode, before, today).entries
+  now = book_of(barcode, after, today).entries
+  prove every index, entry in was {
+    if lending.is_too_late(renewal, entry.loan) { now.get(index) == entry }
+  } by {
+    prove now[index].loan == entry.loan
+    entry_ignores_late_renewal(
+      entry.loan,
+      without_rescans(before),
+      without_rescans(after),
+      renewal,
+      place,
+      today,
+    )
+  }
 }

@@ -137,3 +137,61 @@ proof fn period_starts(scans: [Scan], minute: Int, loan: Int, start: Int) {
   claim starts_period(scans, gathered_at(scans, minute, loan, start), loan, start)
   claim minute_of(gathered_at(scans, minute, loan, start), start) == minute
 }
+
+// `was` and `now` are the checkout's positions before and after the renewal is added.
+pub proof fn ignores_late_renewal(
+  before: [Scan],
+  after: [Scan],
+  renewal: Scan,
+  at: Size,
+  was: Size,
+  now: Size,
+  ending: Scan,
+  today: Day,
+) {
+  require renewal.action is :renewal(_)
+  require at <= before.size and after == before[..at] + [renewal] + before[at..]
+  require was < before.size and now == if was < at { was } else { was + 1 }
+  require before.has(ending), ending.is_handover(), ending != before[was]
+  require not ending.is_surely_before(before[was]), ending.is_surely_before(renewal)
+  claim fewest_days(after, now, today) == fewest_days(before, was, today)
+
+  checkout = before[was]
+  prove after[now] == checkout
+  prove every index, scan in before {
+    after[if index < at { index } else { index + 1 }] == scan
+  }
+
+  prove every scan in after {
+    could_find_open(after, checkout, scan) == could_find_open(before, checkout, scan)
+  }
+
+  prove every index in 0..before.size {
+    could_close(before, was, index)
+        == could_close(after, now, if index < at { index } else { index + 1 })
+      and could_lend_next(before, was, index)
+        == could_lend_next(after, now, if index < at { index } else { index + 1 })
+  }
+
+  prove every index in 0..after.size {
+    could_close(after, now, index)
+        == (index != at and could_close(before, was, if index < at { index } else { index - 1 }))
+      and could_lend_next(after, now, index)
+        == (index != at
+          and could_lend_next(before, was, if index < at { index } else { index - 1 }))
+  }
+
+  prove first_possible_end(after, now, today) == first_possible_end(before, was, today)
+  prove (possible_next_checkout(after, now) is none)
+    == (possible_next_checkout(before, was) is none)
+  if checkout.is_surely_before(ending) {
+    filter_same(
+      after,
+      scan => could_renew(after, checkout, scan),
+      scan => could_renew(before, checkout, scan),
+    )
+    prove possible_renewals(after, checkout) == possible_renewals(before, checkout)
+  } else {
+    prove first_possible_end(before, was, today) <= day_of(ending.bounds.earliest)
+  }
+}
