@@ -4,6 +4,7 @@ import ./calendar { Day }
 import ./history { Loan }
 import ./lending
 import ./overdue
+import ./proofs/groups
 import ./rescans { Rescan, without_rescans }
 import ./scans { Scan }
 
@@ -22,21 +23,68 @@ pub data Book {
 
 // Returns the books in order of barcode.
 pub fn books_of(scans: [Scan], today: Day) -> List<Book> {
-  sorted = scans.sorted_by(scan => (scan.barcode[..], scan.desk[..], scan.number))
-  sorted.chunks_by(scan => scan.barcode[..]).map(same => book_of(same[0].barcode, same, today))
+  claim lending.is_ledger_of(result, scans, today)
+  claim every book in result {
+    is_made_from(book, lending.of_copy(scans, book.barcode), today)
+  }
+
+  sorted = sorted_by_copy(scans)
+  copies = split_by_copy(sorted)
+  books = book_for_each(copies, today)
+  prove every at, book in books {
+    own = lending.of_copy(scans, book.barcode)
+    lending.is_book_of(book, own, today) and is_made_from(book, own, today)
+  } by {
+    prove copies[at] == lending.of_copy(sorted, book.barcode)
+    book_ignores_order(book, copies[at], lending.of_copy(scans, book.barcode), today)
+  }
+
+  prove every scan in scans { sorted.has(scan) }
+  prove every at, same in copies { books[at].barcode == same[0].barcode }
+  books
+}
+
+fn sorted_by_copy(scans: [Scan]) -> List<Scan> {
+  claim is_permutation(result, scans)
+  claim result.sorted((a, b) => a.barcode < b.barcode)
+
+  scans.sorted_by(scan => (scan.barcode[..], scan.desk[..], scan.number))
+}
+
+fn split_by_copy(sorted: [Scan]) -> List<[Scan]> {
+  proved require sorted.sorted((a, b) => a.barcode < b.barcode)
+  claim every same in result {
+    same.size > 0 and same == lending.of_copy(sorted, same[0].barcode)
+  }
+
+  claim every scan in sorted {
+    any same in result { same[0].barcode == scan.barcode }
+  }
+
+  claim every later, same in result {
+    every earlier in 0..later { result[earlier][0].barcode < same[0].barcode }
+  }
+
+  proof groups.runs_are_groups(sorted, scan => scan.barcode[..])
+  sorted.chunks_by(scan => scan.barcode[..])
+}
+
+fn book_for_each(copies: [[Scan]], today: Day) -> List<Book> {
+  claim result.size == copies.size
+  claim every at, book in result {
+    book.barcode == copies[at].first()?.barcode
+      and lending.is_book_of(book, copies[at], today)
+      and gives(copies[at], book, today)
+  }
+
+  copies.map(same => book_of(same[0].barcode, same, today))
 }
 
 fn book_of(barcode: Str, scans: [Scan], today: Day) -> Book {
   require rescans.is_in_desk_order(scans)
-
-  // With rescans set aside, each checkout begins exactly one loan.
-  claim is_permutation(
-    result.entries.map(entry => entry.loan.checkout),
-    without_rescans(scans).filter(scan => scan.is_checkout()),
-  )
+  claim result.barcode == barcode
+  claim if scans.size > 0 { lending.is_book_of(result, scans, today) }
   claim result.entries.map(entry => entry.loan) == history.rebuild(without_rescans(scans)).loans
-  claim every entry in result.entries { lending.is_right(entry, without_rescans(scans), today) }
-  claim every entry in result.entries { not lending.is_overcharged(entry, today) }
   claim every entry in result.entries {
     entry == entry_of(entry.loan, without_rescans(scans), today)
   }
@@ -47,7 +95,7 @@ fn book_of(barcode: Str, scans: [Scan], today: Day) -> Book {
   rebuilt = history.rebuild(counted)
   entries = rebuilt.loans.map(loan => entry_of(loan, counted, today))
   prove entries.map(entry => entry.loan) == rebuilt.loans
-  prove entries.map(entry => entry.loan.checkout) == rebuilt.loans.map(loan => loan.checkout)
+  prove every loan in rebuilt.loans { history.ends_properly(loan, counted) }
   Book { barcode, scans: counted, rescans: repeated, handovers: rebuilt.handovers, entries }
 }
 
@@ -137,6 +185,10 @@ pub proof fn late_renewal_changes_nothing(
     if lending.is_too_late(renewal, entry.loan) { now.get(index) == entry }
   } by {
     prove now[index].loan == entry.loan
+    prove history.ends_properly(entry.loan, without_rescans(before))
+    prove without_rescans(before).has(entry.loan.checkout)
+      and entry.loan.checkout.action is :checkout(_)
+    prove now[index] == entry_of(entry.loan, without_rescans(after), today)
     entry_ignores_late_renewal(
       entry.loan,
       without_rescans(before),

@@ -1,13 +1,58 @@
 // What the lending rules say about the ledger, for its claims. Like timelines.stet, it's written
 // from the rules alone, and shares no helper or constant with the code that it judges.
 import ./history { Loan }
-import ./ledger { Entry }
+import ./ledger { Book, Entry }
+import ./rescans { is_rescan, without_rescans }
 import ./scans { Scan }
 import ./timelines
+
+// Whether there's just one book for each copy that was scanned, made from just that copy's scans.
+pub spec fn is_ledger_of(books: [Book], scans: [Scan], today: Int) -> Bool {
+  (every later, book in books {
+    every earlier in 0..later { books[earlier].barcode < book.barcode }
+  })
+    and (every scan in scans {
+      any book in books { book.barcode == scan.barcode }
+    })
+    and every book in books { is_book_of(book, of_copy(scans, book.barcode), today) }
+}
+
+pub spec fn of_copy(scans: [Scan], barcode: Str) -> [Scan] {
+  scans.filter(scan => scan.barcode == barcode)
+}
+
+// `scans` are all of the book's copy, in any order.
+pub spec fn is_book_of(book: Book, scans: [Scan], today: Int) -> Bool {
+  opaque
+
+  scans.size > 0
+    and is_permutation(book.scans, without_rescans(scans))
+    and is_permutation(
+      book.rescans.map(rescan => rescan.scan),
+      scans.filter(scan => is_rescan(scan, scans)),
+    )
+    and has_right_entries(book, today)
+}
+
+pub spec fn has_right_entries(book: Book, today: Int) -> Bool {
+  opaque
+
+  loans = book.entries.map(entry => entry.loan)
+  history.is_order_of(book.handovers, book.scans)
+    and history.are_loans_of(loans, book.handovers)
+    and history.never_overlap(loans)
+    and every entry in book.entries {
+      history.ends_properly(entry.loan, book.scans)
+        and is_right(entry, book.scans, today)
+        and not is_overcharged(entry, today)
+    }
+}
 
 // Whether the entry has its loan's renewals, due date and overdue days. `scans` are all of one
 // copy, with no rescans.
 pub spec fn is_right(entry: Entry, scans: [Scan], today: Int) -> Bool {
+  opaque
+
   entry.renewals == scans.filter(scan => renews(scan, entry.loan, scans))
     and is_due_after_21_days(entry)
     and has_fewest_days(entry, scans, today)

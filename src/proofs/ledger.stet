@@ -38,3 +38,28 @@ proof fn entry_ignores_late_renewal(
   prove now == if was < at { was } else { was + 1 }
   overdue.ignores_late_renewal(before, after, renewal, at, was, now, ending, today)
 }
+
+// Whether `book_of` gives this book for these scans, once they're sorted by desk and number.
+spec fn is_made_from(book: Book, scans: [Scan], today: Day) -> Bool {
+  opaque
+
+  any listed: List<Scan> { is_permutation(listed, scans) and gives(listed, book, today) }
+}
+
+spec fn gives(listed: [Scan], book: Book, today: Day) -> Bool {
+  opaque
+
+  listed.size <= 1 << 48
+    and rescans.is_in_desk_order(listed)
+    and book_of(book.barcode, listed, today) returns _
+    and book_of(book.barcode, listed, today) == book
+}
+
+proof fn book_ignores_order(book: Book, listed: [Scan], scans: [Scan], today: Day) {
+  require is_permutation(listed, scans),
+    gives(listed, book, today),
+    lending.is_book_of(book, listed, today)
+  claim lending.is_book_of(book, scans, today) and is_made_from(book, scans, today)
+
+  rescans.order_is_ignored(listed, scans)
+}

@@ -98,3 +98,14 @@ pub proof fn none_is_twice(scans: [Scan]) {
 
   every_pair_is_in_order(scans)
 }
+
+pub proof fn order_is_ignored(a: [Scan], b: [Scan]) {
+  require is_permutation(a, b)
+  claim is_permutation(without_rescans(a), without_rescans(b))
+  claim is_permutation(a.filter(scan => is_rescan(scan, a)), b.filter(scan => is_rescan(scan, b)))
+
+  permutation_has_same_items(a, b)
+  prove every scan in a { is_rescan(scan, a) == is_rescan(scan, b) }
+  filter_same(a, scan => is_rescan(scan, a), scan => is_rescan(scan, b))
+  filter_same(a, scan => not is_rescan(scan, a), scan => not is_rescan(scan, b))
+}
