@@ -199,3 +199,19 @@ pub proof fn late_renewal_changes_nothing(
     )
   }
 }
+
+// Desks that have the same scans have the same ledger, in whatever order the scans reached them.
+pub proof fn arrival_order_is_ignored(a: [Scan], b: [Scan], today: Day) {
+  require is_permutation(a, b)
+  claim if books_of(a, today) returns first {
+    if books_of(b, today) returns second { first == second }
+  }
+
+  if books_of(a, today) returns first {
+    if books_of(b, today) returns second {
+      has_same_books(first, second, a, b, today)
+      has_same_books(second, first, b, a, today)
+      same_members_sorted(first, second, (x, y) => x.barcode < y.barcode)
+    }
+  }
+}

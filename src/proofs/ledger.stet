@@ -63,3 +63,54 @@ proof fn book_ignores_order(book: Book, listed: [Scan], scans: [Scan], today: Da
 
   rescans.order_is_ignored(listed, scans)
 }
+
+// What `books_of` claims.
+spec fn are_books_of(books: [Book], scans: [Scan], today: Day) -> Bool {
+  lending.is_ledger_of(books, scans, today) and every book in books {
+    is_made_from(book, lending.of_copy(scans, book.barcode), today)
+  }
+}
+
+proof fn has_same_books(books: [Book], others: [Book], a: [Scan], b: [Scan], today: Day) {
+  require is_permutation(a, b), are_books_of(books, a, today), are_books_of(others, b, today)
+  claim every book in books { others.has(book) }
+
+  prove every book in books { others.has(book) } by {
+    copy_was_scanned(book, a, today)
+    prove any other in others { other.barcode == book.barcode }
+    prove every other in others {
+      if other.barcode == book.barcode { other == book }
+    } by {
+      is_the_only_book(
+        book,
+        other,
+        lending.of_copy(a, book.barcode),
+        lending.of_copy(b, book.barcode),
+        today,
+      )
+    }
+  }
+}
+
+proof fn copy_was_scanned(book: Book, scans: [Scan], today: Day) {
+  require lending.is_book_of(book, lending.of_copy(scans, book.barcode), today)
+  claim any scan in scans { scan.barcode == book.barcode }
+
+  prove scans.has(lending.of_copy(scans, book.barcode)[0])
+}
+
+proof fn is_the_only_book(book: Book, other: Book, a: [Scan], b: [Scan], today: Day) {
+  require is_permutation(a, b), book.barcode == other.barcode
+  require is_made_from(book, a, today), is_made_from(other, b, today)
+  claim book == other
+
+  prove every first: List<Scan> {
+    if is_permutation(first, a) and gives(first, book, today) { book == other }
+  } by {
+    prove every second: List<Scan> {
+      if is_permutation(second, b) and gives(second, other, today) { book == other }
+    } by {
+      rescans.desk_order_is_unique(first, second)
+    }
+  }
+}

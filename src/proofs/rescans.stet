@@ -109,3 +109,11 @@ pub proof fn order_is_ignored(a: [Scan], b: [Scan]) {
   filter_same(a, scan => is_rescan(scan, a), scan => is_rescan(scan, b))
   filter_same(a, scan => not is_rescan(scan, a), scan => not is_rescan(scan, b))
 }
+
+pub proof fn desk_order_is_unique(a: [Scan], b: [Scan]) {
+  require is_permutation(a, b), is_in_desk_order(a), is_in_desk_order(b)
+  claim a == b
+
+  every_pair_is_in_order(a)
+  permutation_sorted(a, b, (x, y) => is_listed_before(x, y))
+}
