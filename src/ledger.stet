@@ -8,7 +8,7 @@ import ./proofs/groups
 import ./rescans { Rescan, without_rescans }
 import ./scans { Scan }
 
-part proofs/ledger
+part proofs/ledger, proofs/ledger_renewals, proofs/ledger_rescans
 
 pub data Entry { loan: Loan, renewals: List<Scan>, due: Int, overdue_days: Size }
 
@@ -126,80 +126,6 @@ fn renewals_of(loan: Loan, scans: [Scan]) -> List<Scan> {
     .filter(renewal => not (loan.ending is some(ending) and ending.is_surely_before(renewal)))
 }
 
-// However many rescans there are, the loans, due dates and overdue days are as if there were none.
-pub proof fn rescans_change_no_loan(barcode: Str, scans: [Scan], today: Day) {
-  require rescans.is_in_desk_order(scans)
-  claim book_of(barcode, scans, today).entries
-    == book_of(barcode, without_rescans(scans), today).entries
-
-  rescans.none_are_left(scans)
-}
-
-// A renewal changes no loan's beginning or ending, even if it comes between a checkout and a
-// rescan.
-pub proof fn renewal_reopens_nothing(
-  barcode: Str,
-  before: [Scan],
-  after: [Scan],
-  renewal: Scan,
-  at: Size,
-  today: Day,
-) {
-  require rescans.is_in_desk_order(before), rescans.is_in_desk_order(after)
-  require renewal.action is :renewal(_)
-  require at <= before.size and after == before[..at] + [renewal] + before[at..]
-  claim book_of(barcode, after, today).entries.map(entry => entry.loan)
-    == book_of(barcode, before, today).entries.map(entry => entry.loan)
-
-  rescans.renewal_changes_none(before, after, renewal, at)
-  place = before[..at].filter(scan => not rescans.is_rescan(scan, before)).size
-  history.renewal_reopens_nothing(without_rescans(before), without_rescans(after), renewal, place)
-}
-
-// A renewal that was surely made after a loan ended changes nothing in that loan's entry.
-pub proof fn late_renewal_changes_nothing(
-  barcode: Str,
-  before: [Scan],
-  after: [Scan],
-  renewal: Scan,
-  at: Size,
-  today: Day,
-) {
-  require rescans.is_in_desk_order(before), rescans.is_in_desk_order(after)
-  require renewal.action is :renewal(_)
-  require at <= before.size and after == before[..at] + [renewal] + before[at..]
-  claim every index, entry in book_of(barcode, before, today).entries {
-    if lending.is_too_late(renewal, entry.loan) {
-      book_of(barcode, after, today).entries.get(index) == entry
-    }
-  }
-
-  renewal_reopens_nothing(barcode, before, after, renewal, at, today)
-  rescans.renewal_changes_none(before, after, renewal, at)
-  rescans.none_are_left(before)
-  rescans.none_is_twice(without_rescans(before))
-  place = before[..at].filter(scan => not rescans.is_rescan(scan, before)).size
-  was = book_of(barcode, before, today).entries
-  now = book_of(barcode, after, today).entries
-  prove every index, entry in was {
-    if lending.is_too_late(renewal, entry.loan) { now.get(index) == entry }
-  } by {
-    prove now[index].loan == entry.loan
-    prove history.ends_properly(entry.loan, without_rescans(before))
-    prove without_rescans(before).has(entry.loan.checkout)
-      and entry.loan.checkout.action is :checkout(_)
-    prove now[index] == entry_of(entry.loan, without_rescans(after), today)
-    entry_ignores_late_renewal(
-      entry.loan,
-      without_rescans(before),
-      without_rescans(after),
-      renewal,
-      place,
-      today,
-    )
-  }
-}
-
 // Desks that have the same scans have the same ledger, in whatever order the scans reached them.
 pub proof fn arrival_order_is_ignored(a: [Scan], b: [Scan], today: Day) {
   require is_permutation(a, b)
@@ -212,6 +138,55 @@ pub proof fn arrival_order_is_ignored(a: [Scan], b: [Scan], today: Day) {
       has_same_books(first, second, a, b, today)
       has_same_books(second, first, b, a, today)
       same_members_sorted(first, second, (x, y) => x.barcode < y.barcode)
+    }
+  }
+}
+
+// However many rescans there are, the loans, due dates and overdue days are as if there were none.
+pub proof fn rescans_change_no_loan(scans: [Scan], once: [Scan], today: Day) {
+  require once == lending.that_count(scans)
+  claim if books_of(scans, today) returns books {
+    if books_of(once, today) returns others {
+      every book in books {
+        any other in others {
+          other.barcode == book.barcode and other.entries == book.entries
+        }
+      }
+    }
+  }
+
+  if books_of(scans, today) returns books {
+    if books_of(once, today) returns others {
+      prove every book in books {
+        any other in others {
+          other.barcode == book.barcode and other.entries == book.entries
+        }
+      } by {
+        has_book_without_rescans(book, others, scans, today)
+      }
+    }
+  }
+}
+
+// A renewal changes no loan's beginning or ending, whenever it's made and whenever it arrives. If
+// it was surely made after a loan ended, it changes nothing in that loan's entry.
+pub proof fn renewal_reopens_nothing(before: [Scan], after: [Scan], renewal: Scan, today: Day) {
+  require renewal.action is :renewal(_), is_permutation(after, before + [renewal])
+  claim if books_of(before, today) returns books {
+    if books_of(after, today) returns others {
+      every book in books {
+        any other in others { lending.survives(book, other, renewal) }
+      }
+    }
+  }
+
+  if books_of(before, today) returns books {
+    if books_of(after, today) returns others {
+      prove every book in books {
+        any other in others { lending.survives(book, other, renewal) }
+      } by {
+        has_book_with_renewal(book, others, before, after, renewal, today)
+      }
     }
   }
 }

@@ -21,6 +21,11 @@ pub spec fn of_copy(scans: [Scan], barcode: Str) -> [Scan] {
   scans.filter(scan => scan.barcode == barcode)
 }
 
+// All but the rescans, among the scans of any copies.
+pub spec fn that_count(scans: [Scan]) -> [Scan] {
+  scans.filter(scan => not is_rescan(scan, of_copy(scans, scan.barcode)))
+}
+
 // `scans` are all of the book's copy, in any order.
 pub spec fn is_book_of(book: Book, scans: [Scan], today: Int) -> Bool {
   opaque
@@ -100,4 +105,14 @@ pub spec fn is_overcharged(entry: Entry, today: Int) -> Bool {
     and (last_charged > today
       or entry.loan.ending is some(ending)
         and (ending.action is :checkout(_) or last_charged > ending.bounds.earliest / 1440))
+}
+
+// Whether a copy has the same loans after a renewal, and the same entry for each loan that had
+// surely ended by then.
+pub spec fn survives(before: Book, after: Book, renewal: Scan) -> Bool {
+  after.barcode == before.barcode
+    and after.entries.map(entry => entry.loan) == before.entries.map(entry => entry.loan)
+    and every at, entry in before.entries {
+      if is_too_late(renewal, entry.loan) { after.entries.get(at) == entry }
+    }
 }

@@ -1,4 +1,4 @@
-// Steps for the claims about the ledger.
+// Why each copy's book depends only on which scans of that copy there are.
 part of ledger
 
 proof fn filter_twice(
@@ -9,34 +9,6 @@ proof fn filter_twice(
 ) {
   require every scan in scans { both(scan) == (first(scan) and second(scan)) }
   claim scans.filter(first).filter(second) == scans.filter(both)
-}
-
-proof fn entry_ignores_late_renewal(
-  loan: Loan,
-  before: [Scan],
-  after: [Scan],
-  renewal: Scan,
-  at: Size,
-  today: Day,
-) {
-  require renewal.action is :renewal(_), lending.is_too_late(renewal, loan)
-  require at <= before.size and after == before[..at] + [renewal] + before[at..]
-  require history.ends_properly(loan, before),
-    before.has(loan.checkout),
-    loan.checkout.action is :checkout(_)
-  claim entry_of(loan, after, today) == entry_of(loan, before, today)
-
-  filter_same(
-    after,
-    scan => lending.renews(scan, loan, after),
-    scan => lending.renews(scan, loan, before),
-  )
-  prove renewals_of(loan, after) == renewals_of(loan, before)
-  ending = loan.ending else return
-  was = before.find(loan.checkout) else return
-  now = after.find(loan.checkout) else return
-  prove now == if was < at { was } else { was + 1 }
-  overdue.ignores_late_renewal(before, after, renewal, at, was, now, ending, today)
 }
 
 // Whether `book_of` gives this book for these scans, once they're sorted by desk and number.

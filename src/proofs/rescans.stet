@@ -117,3 +117,15 @@ pub proof fn desk_order_is_unique(a: [Scan], b: [Scan]) {
   every_pair_is_in_order(a)
   permutation_sorted(a, b, (x, y) => is_listed_before(x, y))
 }
+
+pub proof fn adds_just_one(before: [Scan], after: [Scan], at: Size) {
+  require is_in_desk_order(before), is_in_desk_order(after)
+  require at < after.size, is_permutation(after, before + [after[at]])
+  claim at <= before.size and after == before[..at] + [after[at]] + before[at..]
+
+  every_pair_is_in_order(after)
+  rest = after[..at] + after[at + 1..]
+  prove after == after[..at] + [after[at]] + after[at + 1..]
+  prove is_permutation(rest, before)
+  desk_order_is_unique(rest, before)
+}
