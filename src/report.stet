@@ -4,18 +4,81 @@ import ./calendar { Minute, day_of, format_day, format_minute }
 import ./disputes { Dispute }
 import ./explanation
 import ./history { Loan }
-import ./ledger { Entry }
+import ./ledger { Book, Entry }
+import ./lending
 import ./network { Tally }
+import ./proofs/groups
 import ./scans { Scan }
 import ./simulation { Outcome }
 
+part proofs/report
+
 // Each desk's report that the scenario asked for, and then the ledger that they all agree on.
 pub fn of_run(outcome: Outcome, end: Minute) -> Text {
+  claim shows_ledger(result, outcome.merged, end)
+  claim every snapshot in outcome.snapshots { shows_ledger(result, snapshot.scans, snapshot.at) }
+
   var sections =
     outcome.snapshots.map(snapshot => of_scans(snapshot.desk, snapshot.at, snapshot.scans))
   sections.push(of_scans("all desks, merged,", end, outcome.merged))
   sections.push(traffic_line(outcome))
+  proof join_contains_each(sections)
+  prove every at, snapshot in outcome.snapshots {
+    shows_ledger(sections.join("\n"), snapshot.scans, snapshot.at)
+  } by {
+    still_shows_ledger(sections.join("\n"), sections[at], snapshot.scans, snapshot.at)
+  }
+
+  proof still_shows_ledger(
+    sections.join("\n"),
+    sections[outcome.snapshots.size],
+    outcome.merged,
+    end,
+  )
   sections.join("\n")
+}
+
+// Whether the text has each cardholder's totals, as the lending rules make them on that minute's
+// day.
+spec fn shows_ledger(text: [u8], scans: [Scan], minute: Int) -> Bool {
+  opaque
+
+  any books: List<Book> {
+    lending.is_ledger_of(books, scans, minute / 1440)
+      and shows_totals(text, books.flat_map(book => book.entries))
+  }
+}
+
+spec fn shows_totals(text: [u8], entries: [Entry]) -> Bool {
+  every entry in entries {
+    text.contains(totals_line(borrower_of(entry), loans_of(borrower_of(entry), entries)))
+  }
+}
+
+spec fn totals_line(cardholder: Str, own: [Entry]) -> [u8] {
+  opaque
+
+  "\n"
+    + cardholder
+    + ": "
+    + counted(own.size, "loan")
+    + ", "
+    + signed_decimal(own.count(entry => entry.loan.ending is none))
+    + " open, "
+    + counted(own.sum(entry => entry.overdue_days), "overdue day")
+    + "\n"
+}
+
+spec fn counted(count: Int, noun: Str) -> [u8] {
+  decimal_with_commas(count) + " " + if count == 1 { noun } else { noun + "s" }
+}
+
+spec fn loans_of(cardholder: Str, entries: [Entry]) -> [Entry] {
+  entries.filter(entry => borrower_of(entry) == cardholder)
+}
+
+spec fn borrower_of(entry: Entry) -> Str {
+  if entry.loan.checkout.action is :checkout(cardholder) { cardholder } else { "" }
 }
 
 fn traffic_line(outcome: Outcome) -> Text {
@@ -26,11 +89,16 @@ fn traffic_line(outcome: Outcome) -> Text {
 }
 
 fn of_scans(viewer: Str, at: Minute, scans: [Scan]) -> Text {
+  claim shows_ledger(result, scans, at)
+
   books = ledger.books_of(scans, day_of(at))
   disputed = books.flat_map(book => disputes.find(book, day_of(at)))
-  "== {viewer} at {format_minute(at)}: {scans.size.with_noun("scan", "scans")} ==\n"
-    + cardholders(books.flat_map(book => book.entries), mentions_in(disputed))
-    + explanations(disputed)
+  heading = "== {viewer} at {format_minute(at)}: {scans.size.with_noun("scan", "scans")} ==\n"
+  loans = cardholders(books.flat_map(book => book.entries), mentions_in(disputed))
+  text = heading + loans + explanations(disputed)
+  prove text.contains(loans) by { prove appears_at(text, loans, heading.size) }
+  proof still_shows_totals(text, loans, books.flat_map(book => book.entries))
+  text
 }
 
 // The numbers of the disputes that each scan is in.
@@ -63,20 +131,64 @@ fn scan_row(scan: Scan) -> List<Text> {
 }
 
 fn cardholders(entries: [Entry], mentions: Mentions) -> Text {
+  claim shows_totals(result, entries)
+
   if entries.is_empty() { return "\nNo loans.\n" }
 
+  sorted = sorted_by_cardholder(entries)
+  accounts = split_by_cardholder(sorted)
   var text = ""
-  sorted =
-    entries.sorted_by(entry => (entry.loan.cardholder(), entry.loan.checkout.bounds.earliest))
-  for own in sorted.chunks_by(entry => entry.loan.cardholder()) {
-    loans = own.size.with_noun("loan", "loans")
-    open = own.count(entry => entry.loan.is_open())
-    overdue = overdue_days(own.sum(entry => Int(entry.overdue_days)))
-    text.add("\n{own[0].loan.cardholder()}: {loans}, {open} open, {overdue}\n")
-    text.add(indented_table(own.map(entry => loan_row(entry, mentions))))
+  for at, own in accounts {
+    invariant every done in accounts[..at] {
+      text.contains(totals_line(borrower_of(done[0]), done))
+    }
+
+    spec before = text
+    line = totals(own)
+    rows = indented_table(own.map(entry => loan_row(entry, mentions)))
+    text.add(line)
+    text.add(rows)
+    prove appears_at(text, before, 0) and appears_at(text, line, before.size)
+    prove every done in accounts[..at] {
+      text.contains(totals_line(borrower_of(done[0]), done))
+    } by {
+      contains_more(text, before, totals_line(borrower_of(done[0]), done))
+    }
   }
 
+  proof totals_ignore_order(text, entries, sorted)
   text
+}
+
+fn sorted_by_cardholder(entries: [Entry]) -> List<Entry> {
+  claim is_permutation(result, entries)
+  claim result.sorted((a, b) => borrower_of(a) < borrower_of(b))
+
+  entries.sorted_by(entry => (entry.loan.cardholder(), entry.loan.checkout.bounds.earliest))
+}
+
+fn split_by_cardholder(sorted: [Entry]) -> List<[Entry]> {
+  proved require sorted.sorted((a, b) => borrower_of(a) < borrower_of(b))
+  claim every own in result {
+    own.size > 0 and own == loans_of(borrower_of(own[0]), sorted)
+  }
+
+  claim every entry in sorted {
+    any own in result { borrower_of(own[0]) == borrower_of(entry) }
+  }
+
+  proof groups.runs_are_groups(sorted, entry => borrower_of(entry))
+  sorted.chunks_by(entry => entry.loan.cardholder())
+}
+
+fn totals(own: [Entry]) -> Text {
+  require not own.is_empty()
+  claim result == totals_line(borrower_of(own[0]), own)
+
+  loans = own.size.with_noun("loan", "loans")
+  open = own.count(entry => entry.loan.is_open())
+  overdue = overdue_days(own.sum(entry => Int(entry.overdue_days)))
+  "\n{own[0].loan.cardholder()}: {loans}, {open} open, {overdue}\n"
 }
 
 fn loan_row(entry: Entry, mentions: Mentions) -> List<Text> {

@@ -1,0 +1,52 @@
+import ./samples { Reading, from, out, read_repeatedly }
+
+test "an open loan is counted up to the day of the report, from its first minute" {
+  scans = [from("main", 1, out("ann", 1))]
+  expect of_scans("main", 23 * 1440 - 1, scans).contains("\nann: 1 loan, 1 open, 0 overdue days\n")
+  expect of_scans("main", 23 * 1440, scans).contains("\nann: 1 loan, 1 open, 1 overdue day\n")
+}
+
+// A loan's row, read back with the name that it's printed under.
+data Row { cardholder: Text, barcode: Text, due: Text, is_open: Bool, overdue_days: Text }
+
+Row is Ordered
+
+// Also returns the names in the lines of totals.
+fn read_back(text: Str) -> (List<Text>, List<Row>) {
+  var names = List<Text>(), rows = List<Row>()
+  for line in text.cut_text("\nDispute 1,").0.lines()[1..] {
+    words = line.words().list()
+    if words.is_empty() or line == "No loans." { continue }
+    if not line.starts_with(" ") {
+      names.push(words[0].trim_suffix(":"))
+      continue
+    }
+
+    rows.push(Row {
+      cardholder: names.last() else panic("a row comes under a name"),
+      barcode: words[0],
+      due: words[(words.find("due") else panic("a row has a due date")) + 1],
+      is_open: line.contains("on loan"),
+      overdue_days: words[(words.find("overdue") else panic("a row has overdue days")) - 1],
+    })
+  }
+
+  (names, rows)
+}
+
+test "each loan is printed once, under its cardholder's one line of totals" (
+  readings: List<Reading>,
+) {
+  scans = read_repeatedly(readings)
+  expected = ledger.books_of(scans, 120).flat_map(book => book.entries).map(entry => Row {
+    cardholder: entry.loan.cardholder(),
+    barcode: entry.loan.checkout.barcode,
+    due: format_day(entry.due),
+    is_open: entry.loan.ending is none,
+    overdue_days: "{entry.overdue_days}",
+  })
+
+  (names, rows) = read_back(of_scans("main", 120 * 1440, scans))
+  expect rows.sorted() == expected.sorted()
+  expect names == Set.of(expected.map(row => row.cardholder)).keys().sorted()
+}
