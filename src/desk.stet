@@ -21,11 +21,21 @@ pub type Desk { pub readonly name: Text, logs: Map<Text, ScanLog> }
   // scan that the others would take for a repeat.
   claim if @logs.get(@name) is some(own) { own.saved == own.scans.size }
 
-pub fn Desk.new(name: Str) -> Desk { Desk { name, logs: Map() } }
+pub fn Desk.new(name: Str) -> Desk {
+  claim result.name == name and every origin: Text { result.scans_from(origin).size == 0 }
+
+  Desk { name, logs: Map() }
+}
 
 pub spec fn Desk.scans_from(self, origin: Text) -> [Scan] {
   if @logs.get(origin) is some(log) { log.scans } else { [] }
 }
+
+spec fn Desk.saved_from(self, origin: Text) -> [Scan] {
+  if @logs.get(origin) is some(log) { log.scans[..log.saved] } else { [] }
+}
+
+pub spec fn Desk.holds(self, scan: Scan) -> Bool { @scans_from(scan.desk).has(scan) }
 
 pub fn Desk.record(edit self, barcode: Str, action: Action, bounds: Bounds) {
   claim @scans_from(@name).size == (old self).scans_from(@name).size + 1
@@ -34,19 +44,26 @@ pub fn Desk.record(edit self, barcode: Str, action: Action, bounds: Bounds) {
     and scan.action == action
     and scan.bounds == bounds
   claim keeps_all(old self, self)
+  claim every origin: Text {
+    if origin != @name { @scans_from(origin) == (old self).scans_from(origin) }
+  }
 
   edit own = @logs.get_or_insert(@name, ScanLog {})
   own.scans.push(Scan { desk: @name, number: own.scans.size + 1, barcode, action, bounds })
   own.saved = own.scans.size
 }
 
-spec fn keeps_all(before: Desk, after: Desk) -> Bool {
+pub spec fn keeps_all(before: Desk, after: Desk) -> Bool {
   every origin: Text {
     before.scans_from(origin).is_prefix_of(after.scans_from(origin))
+      and before.saved_from(origin).is_prefix_of(after.saved_from(origin))
   }
 }
 
 pub fn Desk.counts(self) -> Map<Text, Size> {
+  claim every origin: Text { (result.get(origin) else 0) == @scans_from(origin).size }
+  claim every _, count in result { count > 0 }
+
   var counts = Map<Text, Size>()
   for origin, log in @logs {
     // An empty log is left out, so that desks with the same scans have equal counts.
@@ -59,6 +76,10 @@ pub fn Desk.counts(self) -> Map<Text, Size> {
 // Takes in a message from another desk, and returns the message to send back, if there's one.
 pub fn Desk.receive(edit self, message: Message) -> Message? {
   claim keeps_all(old self, self)
+  claim if message is :request(counts) { identical(self, old self) and @is_answer(result, counts) }
+  claim if message is :reply(scans) {
+    result is none and adds_only(old self, self, scans) and takes_in(old self, self, scans)
+  }
 
   match message {
     :request(counts) => {
@@ -66,16 +87,69 @@ pub fn Desk.receive(edit self, message: Message) -> Message? {
       if missing.is_empty() { none } else { :reply(missing) }
     }
     :reply(scans) => {
-      for scan in scans { @accept(scan) }
+      @accept_all(scans)
       none
     }
   }
 }
 
+// Whether it replies with just what the asker lacks, or is silent because that's nothing.
+spec fn Desk.is_answer(self, answer: Message?, counts: Map<Text, Size>) -> Bool {
+  match answer {
+    none => @are_missing([], counts)
+    some(:reply(scans)) => scans.size > 0 and @are_missing(scans, counts)
+    some(:request(_)) => false
+  }
+}
+
+// Whether these are just its scans beyond those counts, with each desk's in order.
+spec fn Desk.are_missing(self, scans: [Scan], counts: Map<Text, Size>) -> Bool {
+  every origin: Text {
+    held = @scans_from(origin)
+    made_at(origin, scans) == held[min(counts.get(origin) else 0, held.size)..]
+  }
+}
+
+pub spec fn made_at(origin: Text, scans: [Scan]) -> [Scan] {
+  scans.filter(scan => scan.desk == origin)
+}
+
+// Whether every new scan is one of those that it was sent, and none is in its own name.
+pub spec fn adds_only(before: Desk, after: Desk, sent: [Scan]) -> Bool {
+  after.scans_from(before.name) == before.scans_from(before.name) and every scan: Scan {
+    if after.holds(scan) { before.holds(scan) or sent.has(scan) }
+  }
+}
+
+// Whether it has caught up with each other desk whose scans were sent in sequence, with no gap
+// before them.
+spec fn takes_in(before: Desk, after: Desk, sent: [Scan]) -> Bool {
+  every origin: Text {
+    run = made_at(origin, sent)
+    if origin != before.name and follows_on(run, before.scans_from(origin).size) {
+      every scan in run { scan.number <= after.scans_from(origin).size }
+    }
+  }
+}
+
+spec fn follows_on(run: [Scan], count: Int) -> Bool {
+  every at, scan in run {
+    scan.number == run[0].number + at and run[0].number <= count + 1
+  }
+}
+
 // This includes other desks' scans, so two desks that are never online together still agree.
 fn Desk.scans_after(self, counts: Map<Text, Size>) -> List<Scan> {
+  claim @are_missing(result, counts)
+
   var missing = List<Scan>()
   for origin, log in @logs {
+    invariant every done: Text {
+      held = @scans_from(done)
+      made_at(done, missing)
+        == if _rest.has(done) { [] } else { held[min(counts.get(done) else 0, held.size)..] }
+    }
+
     known = counts.get(origin) else 0
     if known < log.scans.size { missing.extend(log.scans[known..]) }
   }
@@ -83,10 +157,28 @@ fn Desk.scans_after(self, counts: Map<Text, Size>) -> List<Scan> {
   missing
 }
 
+fn Desk.accept_all(edit self, scans: [Scan]) {
+  claim keeps_all(old self, self)
+    and adds_only(old self, self, scans)
+    and takes_in(old self, self, scans)
+
+  for at, scan in scans {
+    invariant keeps_all(old self, self) and adds_only(old self, self, scans)
+    invariant takes_in(old self, self, scans[..at])
+
+    @accept(scan)
+  }
+}
+
 // Ignores a repeat. It also ignores a scan that would leave a gap, as when a reply was asked for
 // before a crash.
 fn Desk.accept(edit self, scan: Scan) {
   claim keeps_all(old self, self)
+  claim every origin: Text {
+    held = (old self).scans_from(origin)
+    is_next = origin == scan.desk and origin != @name and scan.number == held.size + 1
+    @scans_from(origin) == if is_next { held + [scan] } else { held }
+  }
 
   if scan.desk == @name { return }
   edit log = @logs.get_or_insert(scan.desk, ScanLog {})
@@ -96,6 +188,10 @@ fn Desk.accept(edit self, scan: Scan) {
 // Writes the scans that it has received to disk. That can wait, since their own desks have them.
 pub fn Desk.save(edit self) {
   claim keeps_all(old self, self)
+  claim every origin: Text {
+    @scans_from(origin) == (old self).scans_from(origin)
+      and @saved_from(origin) == @scans_from(origin)
+  }
 
   for _, edit log in @logs { log.saved = log.scans.size }
 }
@@ -103,8 +199,33 @@ pub fn Desk.save(edit self) {
 // Loses all that isn't on disk.
 pub fn Desk.crash(edit self) {
   claim @scans_from(@name) == (old self).scans_from(@name)
+  claim every origin: Text {
+    @scans_from(origin) == (old self).saved_from(origin)
+      and @saved_from(origin) == @scans_from(origin)
+  }
 
   for _, edit log in @logs { log.scans.truncate(log.saved) }
 }
 
-pub fn Desk.scans(self) -> List<Scan> { @scans_after(Map()) }
+pub fn Desk.scans(self) -> List<Scan> {
+  claim every origin: Text { made_at(origin, result) == @scans_from(origin) }
+
+  @scans_after(Map())
+}
+
+// One request and its reply leave the asker with at least as many of every other desk's scans as
+// the peer has, and each new one is the peer's.
+pub fn one_swap_catches_up(take asker: Desk, take peer: Desk) -> ProofOnly<Bool> {
+  claim result
+
+  spec before = asker
+  if peer.receive(:request(asker.counts())) is some(reply) { _ = asker.receive(reply) }
+  proof_only(
+    (every origin: Text {
+      origin == asker.name or asker.scans_from(origin).size >= peer.scans_from(origin).size
+    })
+      and every scan: Scan {
+        if asker.holds(scan) { before.holds(scan) or peer.holds(scan) }
+      }
+  )
+}
