@@ -4,7 +4,9 @@
 // with no gaps. So a count for each log says exactly what it has. It sends its counts to the others
 // now and then, and they reply with whatever comes after. Nobody remembers who was sent what, so a
 // lost message, a repeat or a crash needs no recovery: the next request asks again.
-import ./scans { Action, Bounds, Scan }
+import ./scans { Action, Bounds, Scan, are_distinct }
+
+part proofs/desk
 
 pub type Message = request(counts: Map<Text, Size>) | reply(List<Scan>)
 
@@ -48,6 +50,15 @@ pub fn Desk.record(edit self, barcode: Str, action: Action, bounds: Bounds) {
     if origin != @name { @scans_from(origin) == (old self).scans_from(origin) }
   }
 
+  claim every scan: Scan {
+    if @holds(scan) {
+      (old self).holds(scan)
+        or (scan == @scans_from(@name).last()
+          and scan.desk == @name
+          and scan.number == @scans_from(@name).size)
+    }
+  }
+
   edit own = @logs.get_or_insert(@name, ScanLog {})
   own.scans.push(Scan { desk: @name, number: own.scans.size + 1, barcode, action, bounds })
   own.saved = own.scans.size
@@ -77,6 +88,10 @@ pub fn Desk.counts(self) -> Map<Text, Size> {
 pub fn Desk.receive(edit self, message: Message) -> Message? {
   claim keeps_all(old self, self)
   claim if message is :request(counts) { identical(self, old self) and @is_answer(result, counts) }
+  claim if result is some(:reply(scans)) {
+    every scan in scans { @holds(scan) }
+  }
+
   claim if message is :reply(scans) {
     result is none and adds_only(old self, self, scans) and takes_in(old self, self, scans)
   }
@@ -141,6 +156,7 @@ spec fn follows_on(run: [Scan], count: Int) -> Bool {
 // This includes other desks' scans, so two desks that are never online together still agree.
 fn Desk.scans_after(self, counts: Map<Text, Size>) -> List<Scan> {
   claim @are_missing(result, counts)
+  claim are_distinct(result) and every scan in result { @holds(scan) }
 
   var missing = List<Scan>()
   for origin, log in @logs {
@@ -149,6 +165,9 @@ fn Desk.scans_after(self, counts: Map<Text, Size>) -> List<Scan> {
       made_at(done, missing)
         == if _rest.has(done) { [] } else { held[min(counts.get(done) else 0, held.size)..] }
     }
+
+    invariant are_distinct(missing)
+      and every scan in missing { @holds(scan) and not _rest.has(scan.desk) }
 
     known = counts.get(origin) else 0
     if known < log.scans.size { missing.extend(log.scans[known..]) }
@@ -204,11 +223,16 @@ pub fn Desk.crash(edit self) {
       and @saved_from(origin) == @scans_from(origin)
   }
 
+  claim every scan: Scan {
+    if @holds(scan) { (old self).holds(scan) }
+  }
+
   for _, edit log in @logs { log.scans.truncate(log.saved) }
 }
 
 pub fn Desk.scans(self) -> List<Scan> {
   claim every origin: Text { made_at(origin, result) == @scans_from(origin) }
+  claim are_distinct(result) and every scan: Scan { result.has(scan) == @holds(scan) }
 
   @scans_after(Map())
 }
@@ -219,7 +243,11 @@ pub fn one_swap_catches_up(take asker: Desk, take peer: Desk) -> ProofOnly<Bool>
   claim result
 
   spec before = asker
-  if peer.receive(:request(asker.counts())) is some(reply) { _ = asker.receive(reply) }
+  if peer.receive(:request(asker.counts())) is some(reply) {
+    _ = asker.receive(reply)
+    proof catches_up(before, asker, peer, if reply is :reply(scans) { scans } else { [] })
+  }
+
   proof_only(
     (every origin: Text {
       origin == asker.name or asker.scans_from(origin).size >= peer.scans_from(origin).size

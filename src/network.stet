@@ -22,10 +22,21 @@ pub type Network {
 }
 
 pub fn Network.new(faults: Faults, take rng: random.Rng) -> Network {
+  claim every packet: Packet { not result.carries(packet) }
+
   Network { faults, rng, in_flight: Heap(), tally: Tally {} }
 }
 
+pub spec fn Network.carries(self, packet: Packet) -> Bool {
+  any item in @in_flight.items() { identical(item.packet, packet) }
+}
+
 pub fn Network.send(edit self, take packet: Packet, now: Int) {
+  // It may lose or repeat a packet, but never alters one or makes one up.
+  claim every other: Packet {
+    if @carries(other) { (old self).carries(other) or identical(other, old packet) }
+  }
+
   @tally.sent += 1
   if @rng.below(100) < @faults.loss {
     @tally.lost += 1
@@ -49,6 +60,11 @@ fn arrives_sooner(a: InFlight, b: InFlight) -> Bool { a.arrives < b.arrives }
 
 // Removes the next packet to arrive, if it does by the deadline, and returns it with its time.
 pub fn Network.next_by(edit self, deadline: Int) -> (Int, Packet)? {
+  claim if result is some((_, arrived)) { (old self).carries(arrived) }
+  claim every other: Packet {
+    if @carries(other) { (old self).carries(other) }
+  }
+
   if (try @in_flight.peek()).arrives > deadline { return none }
   InFlight { arrives, packet } = try @in_flight.pop(arrives_sooner)
   (arrives, packet)

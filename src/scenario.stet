@@ -1,6 +1,6 @@
 // A scenario is what happens at the desks, in order. It can't hold a step that makes no sense.
 import ./calendar { Minute }
-import ./scans { Action, Bounds }
+import ./scans { Action, Bounds, Scan }
 
 pub type Event = scan(barcode: Text, action: Action, bounds: Bounds) | change(Change) | report
 
@@ -16,6 +16,7 @@ pub type Scenario {
   pub readonly end: Minute = 0,
   crashed: Set<Size> = Set(),
 }
+  claim @desks.size > 0 and @desks.all_distinct(name => name)
 
 pub table Problem  | message: Str {
   no_desks         | "at least one desk is needed"
@@ -53,5 +54,24 @@ fn problem_with(event: Event, at: Minute, is_down: Bool) -> Problem? {
     :change(:restart) => if is_down { none } else { :desk_is_up }
     :scan(_, _, bounds) if at < bounds.earliest => :scan_from_future
     :scan(_, _, _) | :change(:crash) | :report => if is_down { :desk_is_down } else { none }
+  }
+}
+
+// The steps in which the desk at that position records a scan.
+pub spec fn scanning_steps(steps: [Step], desk: Int) -> [Step] {
+  steps.filter(step => step.desk == desk and step.event is :scan(_, _, _))
+}
+
+// Whether this is what its desk scanned in the scenario, under that number.
+pub spec fn Scenario.records(self, scan: Scan) -> Bool {
+  opaque
+
+  any desk, name in @desks {
+    name == scan.desk
+      and scanning_steps(@steps, desk).get(scan.number - 1)?.event
+        is some(:scan(barcode, action, bounds))
+      and scan.barcode == barcode
+      and scan.action == action
+      and scan.bounds == bounds
   }
 }

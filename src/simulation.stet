@@ -4,8 +4,10 @@ import random
 import ./calendar { Minute, minutes_per_hour }
 import ./desk { Desk, Message }
 import ./network { Faults, Network, Packet, Percent, Tally }
-import ./scans { Scan }
-import ./scenario { Scenario, Step }
+import ./scans { Scan, are_distinct }
+import ./scenario { Scenario, Step, scanning_steps }
+
+part proofs/simulation
 
 pub data Conditions {
   seed: Int = 1,
@@ -26,33 +28,66 @@ pub data Outcome {
 
 // After the last step, every desk restarts and comes online, and they swap until they agree.
 pub fn run(scenario: Scenario, conditions: Conditions) -> Outcome {
+  // No scan is made up, altered, counted twice or lost, whatever the conditions.
+  claim are_recorded(result.merged, scenario) and has_every_scan(result.merged, scenario)
+  claim every snapshot in result.snapshots { are_recorded(snapshot.scans, scenario) }
+
   var world = World {
+    scenario: proof_only(scenario),
     nodes: scenario.desks.map(name => Node { desk: Desk.new(name) }),
     network: Network.new(conditions.faults, random.stream(conditions.seed, 0)),
     crash_rate: conditions.crashes,
     rng: random.stream(conditions.seed, 1),
   }
 
-  for step in scenario.steps {
+  for at, step in scenario.steps {
+    invariant identical(world.scenario, scenario) and world.has_played(scenario.steps[..at])
+
     world.run_until(step.at)
+    proof is_next_scan(scenario.steps, at)
     world.perform(step)
   }
 
   world.run_until(scenario.end)
   world.settle()
+  merged = agreed_scans(world.nodes)
+  proof has_the_recorded_scans(merged, world)
   Outcome {
     snapshots: world.snapshots,
-    merged: agreed_scans(world.nodes),
+    merged,
     traffic: world.network.tally,
     cut_off: world.cut_off,
     crashes: world.crashes,
   }
 }
 
+spec fn are_recorded(scans: [Scan], scenario: Scenario) -> Bool {
+  are_distinct(scans) and every scan in scans { scenario.records(scan) }
+}
+
+spec fn has_every_scan(scans: [Scan], scenario: Scenario) -> Bool {
+  every desk, name in scenario.desks {
+    every number in 1..=scanning_steps(scenario.steps, desk).size {
+      any scan in scans { scan.desk == name and scan.number == number }
+    }
+  }
+}
+
 fn agreed_scans(nodes: [Node]) -> List<Scan> {
-  held = nodes.map(node => node.desk.scans().sorted_by(scan => (scan.desk[..], scan.number)))
+  claim nodes.size > 0 and are_distinct(result)
+  claim every node in nodes {
+    every scan: Scan { result.has(scan) == node.desk.holds(scan) }
+  }
+
+  held = nodes.map(node => sorted_scans(node.desk))
   if held.any(scans => scans != held[0]) { panic("desks with the same counts have the same scans") }
   held[0]
+}
+
+fn sorted_scans(desk: Desk) -> List<Scan> {
+  claim are_distinct(result) and every scan: Scan { result.has(scan) == desk.holds(scan) }
+
+  desk.scans().sorted_by(scan => (scan.desk[..], scan.number))
 }
 
 data Node { desk: Desk, is_online: Bool = true, is_running: Bool = true }
@@ -60,6 +95,7 @@ data Node { desk: Desk, is_online: Bool = true, is_running: Bool = true }
 fn Node.is_reachable(self) -> Bool { @is_online and @is_running }
 
 type World {
+  scenario: ProofOnly<Scenario>,
   nodes: List<Node>,
   network: Network,
   crash_rate: Percent,
@@ -71,8 +107,29 @@ type World {
   cut_off: Int = 0,
   crashes: Int = 0,
 }
+  // Wherever a scan is, a desk recorded it.
+  claim every node in @nodes { holds_only_recorded(node.desk, @scenario) }
+  claim carries_only_recorded(@network, @scenario)
+  claim every snapshot in @snapshots { are_recorded(snapshot.scans, @scenario) }
+  claim @nodes.size == @scenario.desks.size
+    and every at, node in @nodes { node.desk.name == @scenario.desks[at] }
+  claim every method { identical(@scenario, old @scenario) }
+  // Only a step of the scenario changes how many scans a desk has of its own.
+  claim every method except [perform] {
+    every at, node in @nodes { node.own_count() == (old @nodes)[at].own_count() }
+  }
 
 fn World.perform(edit self, step: Step) {
+  proved require if step.event is :scan(_, _, _) and @nodes.get(step.desk) is some(node) {
+    scanning_steps(@scenario.steps, step.desk).get(node.own_count()) == step
+  }
+
+  claim every at, node in @nodes {
+    node.own_count()
+      == (old @nodes)[at].own_count()
+        + if at == step.desk and step.event is :scan(_, _, _) { 1 } else { 0 }
+  }
+
   edit node = @nodes[step.desk]
   match step.event {
     :scan(barcode, action, bounds) => node.desk.record(barcode, action, bounds)
@@ -141,6 +198,8 @@ fn World.run_round(edit self) {
 }
 
 fn World.deliver(edit self, packet: Packet) {
+  proved require has_only_recorded(packet.message, @scenario)
+
   edit node = @nodes[packet.to]
   if not node.is_reachable() {
     @cut_off += 1
