@@ -119,3 +119,58 @@ test "every scan is in a loan or a dispute, and every loan's days are explained"
     }
   }
 }
+
+test "handovers that overlap are in one dispute, and no others are" (sketches: List<Sketch>) {
+  for book in ledger.books_of(scans_of(sketches), 120) {
+    runs = find(book, 120).filter(dispute => dispute is :unclear_order(_)).map(run => run.scans())
+    for scan in book.handovers {
+      overlapping = book.handovers.filter(
+        other => other.bounds.earliest <= scan.bounds.latest
+          and scan.bounds.earliest <= other.bounds.latest
+      )
+      own = runs.filter(run => run.has(scan))
+      expect own.size == if overlapping.size > 1 { 1 } else { 0 }
+      expect own.all(run => overlapping.all(other => run.has(other)))
+    }
+  }
+}
+
+test "one wide scan joins the handovers that it overlaps, whether it's shown first or last" {
+  for scans in [
+    [out("ann", 1, 9), back(2), out("bo", 5)],
+    [out("ann", 2), back(5), out("bo", 1, 9)],
+  ] {
+    numbered = List.filled_by(3, at => from("van", at + 1, scans[at]))
+    expect disputes_of(numbered).filter(dispute => dispute is :unclear_order(_))
+      == [:unclear_order(numbered)]
+  }
+}
+
+test "a late renewal is about its cardholder's last loan before it" {
+  scans =
+    scattered([out("ann", 1), back(5), out("ann", 6), back(9), renew("ann", 10), out("ann", 11)])
+  expect disputes_of(scans) == [:late_renewal(scans[2], scans[3], scans[4])]
+}
+
+test "a renewal after the return is late, even if it overlaps the checkout" {
+  scans = scattered([out("ann", 1, 9), back(2), renew("ann", 5)])
+  expect disputes_of(scans)
+    == [:unclear_order(copy scans[..2]), :late_renewal(scans[0], scans[1], scans[2])]
+}
+
+test "waived days name the return that could have ended the loan soonest" {
+  scans = scattered([back(0), out("ann", 1), back(45), back(40, 60)])
+  expect disputes_of(scans).filter(dispute => dispute is :waived_days(_, _, _))
+    == [:waived_days(scans[1], scans[3], 5)]
+}
+
+test "a return that's dated after the report waives no days" {
+  expect disputes_of(scattered([out("ann", 1), back(200)])) == []
+}
+
+test "two desks' rescans are two disputes, in order of desk" {
+  east = [from("east", 1, out("bo", 1)), from("east", 2, out("bo", 1))]
+  van = [from("van", 1, out("ann", 1)), from("van", 2, out("ann", 1))]
+  expect disputes_of(copy van[..] + east).first_items(2)
+    == [:rescanned_checkout(east), :rescanned_checkout(van)]
+}
