@@ -31,9 +31,11 @@
 - Each loan gets the timing that suits it best, even if two loans' best timings can't both be true.
 - Where bounds overlap, the history that's shown keeps each desk's own order, and then prefers a
   return for a copy on loan and a checkout for one on the shelf. Other ties go to the scan whose
-  latest time is sooner, and then by desk name and scan number.
+  latest time is sooner, and then by desk name and scan number. If slips that were entered late
+  leave no order that keeps both the bounds and a desk's own order, the bounds win.
 - A renewal counts only for its own cardholder, and for each of their loans that it could have come
-  during. It never begins or ends a loan.
+  during. It never begins or ends a loan. One that surely came after the ending that's shown doesn't
+  count, even if another order would have left the loan open.
 - A return or a renewal that fits no loan is kept and listed as a dispute, and takes effect if its
   checkout arrives.
 - A checkout to the cardholder who already has the copy closes their loan and begins a new one,
@@ -43,6 +45,8 @@
 - A checkout and all its rescans are one dispute, listed by scan number, to which the loan refers.
   It goes before its copy's disputes of other kinds that begin at the same time, and two such go by
   desk name and scan number. A rescan is in no other dispute.
+- A report lists cardholders by name, and their loans by the checkouts' earliest times. An inferred
+  return is dated by the latest time of the checkout that closed the loan.
 - A desk's report uses only the scans that it has, so its overdue days can rise or fall as more
   arrive.
 - A desk saves its own scans at once, and those that it receives on the next hour.

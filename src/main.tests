@@ -256,3 +256,11 @@ test "a checkout with other times isn't a rescan" with scenarios {
       """,
   )
 }
+
+test "the loss, the repeats and the seed each reach the network" with scenarios {
+  with_tool(() => {
+    lossy = run_command("run in --loss 50 --repeats 0").stdout
+    expect lossy.contains(" 0 repeated") and not lossy.contains(" 0 lost")
+    expect run_command("run in --loss 50 --repeats 0 --seed 2").stdout != lossy
+  })
+}

@@ -1,4 +1,4 @@
-import ./samples { Reading, from, out, read_repeatedly }
+import ./samples { Reading, back, from, out, read_repeatedly, renew }
 
 test "an open loan is counted up to the day of the report, from its first minute" {
   scans = [from("main", 1, out("ann", 1))]
@@ -49,4 +49,27 @@ test "each loan is printed once, under its cardholder's one line of totals" (
   (names, rows) = read_back(of_scans("main", 120 * 1440, scans))
   expect rows.sorted() == expected.sorted()
   expect names == Set.of(expected.map(row => row.cardholder)).keys().sorted()
+}
+
+test "a cardholder's loans are in order of their earliest times" {
+  scans = [
+    from("main", 1, out("ann", 2)),
+    from("van", 1, Scan { ..out("ann", 1, 3), barcode: "emma" }),
+  ]
+  (_, rows) = read_back(of_scans("main", 9 * 1440, scans))
+  expect rows.map(row => row.barcode) == ["emma", "dune"]
+}
+
+test "an inferred return is dated by the latest time of the next checkout" {
+  scans = [from("main", 1, out("ann", 1)), from("van", 1, out("bo", 5, 7))]
+  expect of_scans("main", 9 * 1440, scans).contains("return inferred by {format_day(7)}")
+}
+
+test "a loan refers to each dispute about its checkout or its return, once and in order" {
+  scans = [
+    from("main", 1, out("ann", 1, 3)),
+    from("van", 1, back(2)),
+    from("east", 1, renew("ann", 9)),
+  ]
+  expect of_scans("main", 9 * 1440, scans).contains("  see disputes 1, 2\n")
 }

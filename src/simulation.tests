@@ -205,3 +205,35 @@ test "with exact clocks, the ledger is what really happened" (weather: Weather) 
 
   expect shown == true_loans(script)
 }
+
+test "each report has its own desk and time" {
+  outcome = play([(1, "van", :report), (5000, "main", :report)])
+  expect outcome.snapshots.map(snapshot => (snapshot.desk, Int(snapshot.at)))
+    == [("van", 1), ("main", 5000)]
+}
+
+test "a desk saves on the hour even if it's offline" {
+  outcome = play([
+    (1, "van", scan_of("a")),
+    (hour + 1, "main", :change(:offline)),
+    (2 * hour, "main", :change(:crash)),
+    (2 * hour, "main", :change(:restart)),
+    (2 * hour, "main", :report),
+  ])
+  expect reported(outcome) == ["a"]
+}
+
+test "a desk that's down answers nobody" {
+  outcome = play([
+    (1, "van", scan_of("a")),
+    (2, "van", :change(:crash)),
+    (3, "east", scan_of("b")),
+    (hour, "main", :report),
+  ])
+  expect reported(outcome) == ["b"] and outcome.cut_off > 0
+}
+
+test "a random crash loses the scans that just arrived" {
+  outcome = play([(1, "van", scan_of("a")), (hour, "main", :report)], Conditions { crashes: 99 })
+  expect reported(outcome) == [""] and barcodes(outcome.merged) == "a"
+}
