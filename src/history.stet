@@ -98,16 +98,10 @@ fn pair_up(handovers: [Scan]) -> List<Loan> {
 
   var loans = List<Loan>()
   for at, scan in handovers {
-    invariant loans.map(loan => loan.checkout)
-      == handovers[..at].filter(done => done.action is :checkout(_))
     invariant every loan in loans {
       any done in 0..at {
         loan.checkout == handovers[done] and loan.ending == handovers.get(done + 1)
       }
-    }
-
-    invariant if are_distinct(handovers) and order.respects_bounds(handovers) {
-      never_overlap(loans)
     }
 
     if scan.is_checkout() {

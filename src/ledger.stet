@@ -24,6 +24,8 @@ pub data Book {
 // Returns the books in order of barcode.
 pub fn books_of(scans: [Scan], today: Day) -> List<Book> {
   claim lending.is_ledger_of(result, scans, today)
+
+  // This is for the proofs below that compare two ledgers.
   claim every book in result {
     is_made_from(book, lending.of_copy(scans, book.barcode), today)
   }
@@ -35,12 +37,9 @@ pub fn books_of(scans: [Scan], today: Day) -> List<Book> {
     own = lending.of_copy(scans, book.barcode)
     lending.is_book_of(book, own, today) and is_made_from(book, own, today)
   } by {
-    prove copies[at] == lending.of_copy(sorted, book.barcode)
     book_ignores_order(book, copies[at], lending.of_copy(scans, book.barcode), today)
   }
 
-  prove every scan in scans { sorted.has(scan) }
-  prove every at, same in copies { books[at].barcode == same[0].barcode }
   books
 }
 

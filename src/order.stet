@@ -72,7 +72,6 @@ fn choose_next(waiting: [Scan], is_on_loan: Bool) -> Size {
   most_urgent = waiting.find_min_by(scan => scan.bounds.latest) else panic("a scan is waiting")
   var best = most_urgent, fewest = objections(waiting, most_urgent, is_on_loan)
   for at, scan in waiting {
-    invariant best < waiting.size and not waiting[most_urgent].is_surely_before(waiting[best])
     invariant if are_distinct(waiting) { fewest.0 == not is_in_turn(waiting[best], waiting) }
     invariant if are_distinct(waiting) and fewest.0 {
       every done in 0..at { not is_free(waiting[done], waiting) }

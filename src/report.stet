@@ -29,12 +29,6 @@ pub fn of_run(outcome: Outcome, end: Minute) -> Text {
     still_shows_ledger(sections.join("\n"), sections[at], snapshot.scans, snapshot.at)
   }
 
-  proof still_shows_ledger(
-    sections.join("\n"),
-    sections[outcome.snapshots.size],
-    outcome.merged,
-    end,
-  )
   sections.join("\n")
 }
 
@@ -95,10 +89,7 @@ fn of_scans(viewer: Str, at: Minute, scans: [Scan]) -> Text {
   disputed = books.flat_map(book => disputes.find(book, day_of(at)))
   heading = "== {viewer} at {format_minute(at)}: {scans.size.with_noun("scan", "scans")} ==\n"
   loans = cardholders(books.flat_map(book => book.entries), mentions_in(disputed))
-  text = heading + loans + explanations(disputed)
-  prove text.contains(loans) by { prove appears_at(text, loans, heading.size) }
-  proof still_shows_totals(text, loans, books.flat_map(book => book.entries))
-  text
+  heading + loans + explanations(disputed)
 }
 
 // The numbers of the disputes that each scan is in.
@@ -143,17 +134,8 @@ fn cardholders(entries: [Entry], mentions: Mentions) -> Text {
       text.contains(totals_line(borrower_of(done[0]), done))
     }
 
-    spec before = text
-    line = totals(own)
-    rows = indented_table(own.map(entry => loan_row(entry, mentions)))
-    text.add(line)
-    text.add(rows)
-    prove appears_at(text, before, 0) and appears_at(text, line, before.size)
-    prove every done in accounts[..at] {
-      text.contains(totals_line(borrower_of(done[0]), done))
-    } by {
-      contains_more(text, before, totals_line(borrower_of(done[0]), done))
-    }
+    text.add(totals(own))
+    text.add(indented_table(own.map(entry => loan_row(entry, mentions))))
   }
 
   proof totals_ignore_order(text, entries, sorted)

@@ -21,9 +21,6 @@ proof fn catches_up(before: Desk, after: Desk, peer: Desk, sent: [Scan]) {
     origin == before.name or after.scans_from(origin).size >= peer.scans_from(origin).size
   } by {
     run = made_at(origin, sent)
-    count = before.scans_from(origin).size
-    prove every at, scan in run { scan.number == count + at + 1 }
-    prove follows_on(run, count)
     prove if run.size > 0 { run[run.size - 1].number == peer.scans_from(origin).size }
   }
 }

@@ -48,8 +48,6 @@ proof fn has_same_books(books: [Book], others: [Book], a: [Scan], b: [Scan], tod
   claim every book in books { others.has(book) }
 
   prove every book in books { others.has(book) } by {
-    copy_was_scanned(book, a, today)
-    prove any other in others { other.barcode == book.barcode }
     prove every other in others {
       if other.barcode == book.barcode { other == book }
     } by {
@@ -62,13 +60,6 @@ proof fn has_same_books(books: [Book], others: [Book], a: [Scan], b: [Scan], tod
       )
     }
   }
-}
-
-proof fn copy_was_scanned(book: Book, scans: [Scan], today: Day) {
-  require lending.is_book_of(book, lending.of_copy(scans, book.barcode), today)
-  claim any scan in scans { scan.barcode == book.barcode }
-
-  prove scans.has(lending.of_copy(scans, book.barcode)[0])
 }
 
 proof fn is_the_only_book(book: Book, other: Book, a: [Scan], b: [Scan], today: Day) {

@@ -107,8 +107,6 @@ proof fn listed_book_survives(
   require book.barcode == other.barcode, gives(before, book, today), gives(after, other, today)
   claim lending.survives(book, other, renewal)
 
-  prove after.has(renewal)
-
   at = after.find(renewal) else return
   rescans.adds_just_one(before, after, at)
   book_keeps_loans(book.barcode, before, after, renewal, at, today)
@@ -158,12 +156,9 @@ proof fn has_book_with_renewal(
   require are_books_of(others, after, today)
   claim any other in others { lending.survives(book, other, renewal) }
 
-  copy_was_scanned(book, before, today)
-  prove every scan in before { after.has(scan) }
   other = others.first_where(other => other.barcode == book.barcode) else return
   was = lending.of_copy(before, book.barcode)
   now = lending.of_copy(after, book.barcode)
-  permutation_filter(after, before + [renewal], scan => scan.barcode == book.barcode)
   if renewal.barcode == book.barcode {
     book_survives(book, other, was, now, renewal, today)
   } else {

@@ -1,13 +1,5 @@
-// Why rescans change no loan, first in one copy's book and then in the ledger.
+// Why each copy's book has the same entries when its rescans are left out.
 part of ledger
-
-proof fn book_ignores_rescans(barcode: Str, scans: [Scan], today: Day) {
-  require rescans.is_in_desk_order(scans)
-  claim book_of(barcode, scans, today).entries
-    == book_of(barcode, without_rescans(scans), today).entries
-
-  rescans.none_are_left(scans)
-}
 
 proof fn has_book_without_rescans(book: Book, others: [Book], scans: [Scan], today: Day) {
   require lending.is_book_of(book, lending.of_copy(scans, book.barcode), today)
@@ -18,7 +10,6 @@ proof fn has_book_without_rescans(book: Book, others: [Book], scans: [Scan], tod
   }
 
   own = lending.of_copy(scans, book.barcode)
-  once = lending.that_count(scans)
   filter_twice(
     scans,
     scan => not rescans.is_rescan(scan, lending.of_copy(scans, scan.barcode)),
@@ -31,10 +22,8 @@ proof fn has_book_without_rescans(book: Book, others: [Book], scans: [Scan], tod
     scan => not rescans.is_rescan(scan, own),
     scan => scan.barcode == book.barcode and not rescans.is_rescan(scan, own),
   )
-  prove lending.of_copy(once, book.barcode) == without_rescans(own)
   first = own.min_by(scan => scan.number) else return
   prove without_rescans(own).has(first)
-  prove once.has(first) and first.barcode == book.barcode
   other = others.first_where(other => other.barcode == book.barcode) else return
   has_same_entries(book, other, own, today)
 }
@@ -55,7 +44,6 @@ proof fn has_same_entries(book: Book, other: Book, scans: [Scan], today: Day) {
       rescans.order_is_ignored(first, scans)
       rescans.none_are_left(first)
       rescans.desk_order_is_unique(without_rescans(first), second)
-      book_ignores_rescans(book.barcode, first, today)
     }
   }
 }

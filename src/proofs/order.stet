@@ -35,8 +35,6 @@ proof fn first_is_free(order: [Scan], waiting: [Scan]) {
   require waiting.size > 0, every scan in waiting { order.has(scan) }
   claim any scan in waiting { is_free(scan, waiting) }
 
-  prove order.has(waiting[0])
-
   first = order.find_where(scan => waiting.has(scan)) else return
   prove is_free(order[first], waiting)
 }

@@ -95,8 +95,6 @@ pub proof fn renewal_changes_none(before: [Scan], after: [Scan], renewal: Scan, 
 pub proof fn none_is_twice(scans: [Scan]) {
   require is_in_desk_order(scans)
   claim are_distinct(scans)
-
-  every_pair_is_in_order(scans)
 }
 
 pub proof fn order_is_ignored(a: [Scan], b: [Scan]) {
@@ -104,17 +102,13 @@ pub proof fn order_is_ignored(a: [Scan], b: [Scan]) {
   claim is_permutation(without_rescans(a), without_rescans(b))
   claim is_permutation(a.filter(scan => is_rescan(scan, a)), b.filter(scan => is_rescan(scan, b)))
 
-  permutation_has_same_items(a, b)
   prove every scan in a { is_rescan(scan, a) == is_rescan(scan, b) }
-  filter_same(a, scan => is_rescan(scan, a), scan => is_rescan(scan, b))
-  filter_same(a, scan => not is_rescan(scan, a), scan => not is_rescan(scan, b))
 }
 
 pub proof fn desk_order_is_unique(a: [Scan], b: [Scan]) {
   require is_permutation(a, b), is_in_desk_order(a), is_in_desk_order(b)
   claim a == b
 
-  every_pair_is_in_order(a)
   permutation_sorted(a, b, (x, y) => is_listed_before(x, y))
 }
 
@@ -123,9 +117,6 @@ pub proof fn adds_just_one(before: [Scan], after: [Scan], at: Size) {
   require at < after.size, is_permutation(after, before + [after[at]])
   claim at <= before.size and after == before[..at] + [after[at]] + before[at..]
 
-  every_pair_is_in_order(after)
   rest = after[..at] + after[at + 1..]
-  prove after == after[..at] + [after[at]] + after[at + 1..]
-  prove is_permutation(rest, before)
   desk_order_is_unique(rest, before)
 }

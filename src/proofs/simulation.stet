@@ -29,8 +29,6 @@ proof fn is_next_scan(steps: [Step], at: Int) {
     scanning_steps(steps, steps[at].desk).get(scanning_steps(steps[..at], steps[at].desk).size)
       == steps[at]
   }
-
-  prove steps == steps[..at] + [steps[at]] + steps[at + 1..]
 }
 
 proof fn has_the_recorded_scans(merged: [Scan], world: World) {
@@ -41,7 +39,6 @@ proof fn has_the_recorded_scans(merged: [Scan], world: World) {
 
   claim are_recorded(merged, world.scenario) and has_every_scan(merged, world.scenario)
 
-  prove every scan in merged { world.nodes[0].desk.holds(scan) }
   prove every at, name in world.scenario.desks {
     every number in 1..=scanning_steps(world.scenario.steps, at).size {
       any scan in merged { scan.desk == name and scan.number == number }
