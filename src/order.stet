@@ -11,7 +11,7 @@ pub spec fn respects_bounds(order: [Scan]) -> Bool {
 }
 
 // Whether any two scans of one desk are in the order of their numbers, if their bounds allow it.
-spec fn keeps_turns(order: [Scan]) -> Bool {
+pub spec fn keeps_turns(order: [Scan]) -> Bool {
   every later in 0..order.size {
     every earlier in 0..later { not has_earlier_turn(order[later], order[earlier]) }
   }
@@ -25,7 +25,9 @@ spec fn has_earlier_turn(scan: Scan, other: Scan) -> Bool {
 
 // Late slips can leave no order that does both, as when #3 overlaps #2, and #2 overlaps #1, but #3
 // is surely before #1.
-spec fn can_keep_turns(handovers: [Scan]) -> Bool {
+pub spec fn can_keep_turns(handovers: [Scan]) -> Bool {
+  opaque
+
   are_distinct(handovers) and any order: List<Scan> {
     is_permutation(order, handovers) and respects_bounds(order) and keeps_turns(order)
   }
