@@ -49,39 +49,69 @@ With no return in between, one closes the other. If their bounds overlap, neithe
 
 ## What's proved
 
-For any scans of one copy, sorted by desk and number with none twice (which is checked on every
-run):
+The proofs cover the runs that finish. [src/lending.stet](src/lending.stet) and
+[src/timelines.stet](src/timelines.stet) spell out the rules that the ledger is held to.
 
-- Just the rescans are set aside, and the loans, due dates and overdue days are the same as if they
-  were left out.
+For the ledger of any scans, of any copies:
 
-With rescans set aside:
-
-- Each checkout begins exactly one loan, and at most one loan is open.
-- A loan is closed if a checkout or a return surely came after it began. Only a recorded checkout or
-  return closes a loan, and never one that surely came before it.
+- Each copy has one history, made from just its own scans, and just the rescans are set aside.
+- Each of the other checkouts begins exactly one loan, and at most one loan of a copy is open.
+- A copy's loans come from one order of its checkouts and returns that the bounds allow, in which
+  the next one ends each loan. So a loan is closed if a checkout or a return surely came after it
+  began. No scan closes two loans, and no loan is closed by its own checkout.
+- Where one desk's scans overlap, that order is the desk's own, unless no order that the bounds
+  allow keeps every desk's.
+- A loan's renewals are just its cardholder's that could have come during it, and not surely after
+  the ending that's shown. It's due 21 days after the last day on which one of those, or the
+  checkout, could have been made.
 - A loan's overdue days are exactly the fewest over all the times and orders that the bounds allow.
-  [src/timelines.stet](src/timelines.stet) defines those.
-- Adding a renewal, whatever its times, changes no loan's beginning or ending.
+  None is charged up to its due date, after its return or after the day of the report, and a loan
+  that a checkout closed has none.
+- Adding a renewal, whatever its times, changes no loan's beginning or ending. If it surely came
+  after a loan's ending, that loan's due date, renewals and overdue days stay as they were too.
+- The loans, due dates and overdue days are the same as if the rescans were left out.
+- The same scans give the same ledger in any order of arrival.
+
+For the report's text:
+
+- For each ledger in it, it has every borrower's line of totals. Its loans, open loans and overdue
+  days are those that the rules above give on that ledger's day.
 
 For any desk:
 
 - It holds each desk's scans in sequence, with no repeat and no gap.
-- Recording, receiving and saving never remove or change a scan that it has, and a simulated crash
-  never loses one that it recorded itself.
+- It answers a request with just the scans that the asker lacks, and takes in nothing that it wasn't
+  sent. One request and its reply give the asker at least as many of every other desk's scans as its
+  peer has.
+- Recording, receiving and saving never remove or change a scan that it has. Saving covers all that
+  it has, and a crash loses just what wasn't saved, which is never a scan of its own.
+
+For any scenario, under any outages, losses, repeats, delays and crashes:
+
+- A desk's report and the merged ledger use only scans that the scenario records, unaltered and
+  none twice.
+- The merged ledger uses all of them. This rests on the first check below.
+
+## What's checked on every run
+
+The program stops if either of these fails.
+
+- The desks end up with the same scans.
+- No two scans of a copy have the same desk and number.
 
 ## What's only tested
 
-- That every scan reaches every desk, under generated outages, losses, repeats, delays and crashes.
-  That the desks end up with the same scans is also checked on every run.
-- That the same scans give the same loans in any order of arrival, and that scans are sorted to the
-  right copies.
+- That a run finishes, with every scan at every desk, under generated outages, losses, repeats,
+  delays and crashes. Also when desks swap and save, and which scans a desk has at a given time.
 - That it makes no difference to the loans that a rescan raises the numbers of its desk's later
   scans.
-- Which order is shown when bounds overlap, the due dates and renewals that are shown, and the
-  disputes.
-- Reading scenarios and printing reports. Generated scenarios are compared with what really happened
-  in them.
+- Which order is shown when neither the bounds nor the desks' own orders decide. It's compared with
+  a slow model.
+- The disputes.
+- The rest of the report's text: the headings, each loan's row, and that each line of totals is
+  printed once, in the right place.
+- Reading scenarios and options, and giving each report its desk and time. Generated scenarios are
+  compared with what really happened in them.
 
 A year of 9 desks, 20,000 copies and 110,000 steps takes about a second and 400 MB. The work for one
 copy grows with the square of that copy's scans.
