@@ -83,3 +83,18 @@ fn order_by_the_rules(handovers: [Scan]) -> List<Scan> {
 
   order
 }
+
+// No order keeps both these bounds and these numbers, since #3 is surely before #1.
+fn tangled_van() -> List<Scan> {
+  [from("van", 1, out("bo", 8, 9)), from("van", 2, back(1, 9)), from("van", 3, back(2))]
+}
+
+test "one desk's late slip doesn't reorder another desk's scans" {
+  at_main = [from("main", 1, back(20)), from("main", 2, out("cy", 1, 20))]
+  expect likeliest(tangled_van() + at_main).last_items(2) == at_main
+}
+
+test "two late slips stay in the order that they were entered" {
+  order = likeliest(tangled_van() + [from("van", 4, out("cy", 2))])
+  expect order.map(scan => scan.number).filter(number => number >= 3) == [3, 4]
+}
