@@ -76,12 +76,12 @@ spec fn is_over_before(first: Loan, second: Loan) -> Bool {
 }
 
 // Whether these are all the checkouts and returns, in an order that their bounds allow. It
-// keeps each desk's own order too, if any does.
+// keeps each desk's own order too, outside a tangle.
 pub spec fn is_order_of(handovers: [Scan], scans: [Scan]) -> Bool {
   unordered = scans.filter(scan => scan.action is :checkout(_) | :checkin)
   is_permutation(handovers, unordered)
     and order.respects_bounds(handovers)
-    and (order.keeps_turns(handovers) or not order.can_keep_turns(unordered))
+    and (order.keeps_turns(handovers, unordered) or not are_distinct(unordered))
 }
 
 // Whether each checkout begins a loan, which the very next checkout or return ends.

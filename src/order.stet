@@ -10,10 +10,17 @@ pub spec fn respects_bounds(order: [Scan]) -> Bool {
   }
 }
 
-// Whether any two scans of one desk are in the order of their numbers, if their bounds allow it.
-pub spec fn keeps_turns(order: [Scan]) -> Bool {
+// Whether any two scans of one desk are in the order of their numbers, unless their bounds forbid
+// it or they're in a tangle.
+pub spec fn keeps_turns(order: [Scan], handovers: [Scan]) -> Bool {
   every later in 0..order.size {
-    every earlier in 0..later { not has_earlier_turn(order[later], order[earlier]) }
+    every earlier in 0..later { may_go_before(order[earlier], order[later], handovers) }
+  }
+}
+
+spec fn may_go_before(scan: Scan, other: Scan, handovers: [Scan]) -> Bool {
+  not has_earlier_turn(other, scan) or any third in handovers {
+    is_tangle(other, scan, third) or is_tangle(third, other, scan)
   }
 }
 
@@ -23,20 +30,18 @@ spec fn has_earlier_turn(scan: Scan, other: Scan) -> Bool {
     and scan.bounds.earliest <= other.bounds.latest
 }
 
-// Late slips can leave no order that does both, as when #3 overlaps #2, and #2 overlaps #1, but #3
-// is surely before #1.
-pub spec fn can_keep_turns(handovers: [Scan]) -> Bool {
-  opaque
-
-  are_distinct(handovers) and any order: List<Scan> {
-    is_permutation(order, handovers) and respects_bounds(order) and keeps_turns(order)
-  }
+// A late slip can leave no order that keeps both a desk's turns and the bounds: #1 overlaps #2, and
+// #2 overlaps #3, but #3 is surely before #1.
+spec fn is_tangle(first: Scan, second: Scan, third: Scan) -> Bool {
+  has_earlier_turn(first, second)
+    and has_earlier_turn(second, third)
+    and third.bounds.latest < first.bounds.earliest
 }
 
 pub fn likeliest(handovers: [Scan]) -> List<Scan> {
   claim is_permutation(result, handovers)
   claim respects_bounds(result)
-  claim if can_keep_turns(handovers) { keeps_turns(result) }
+  claim if are_distinct(handovers) { keeps_turns(result, handovers) }
 
   // Sorting first makes every desk break ties in the same way.
   var waiting = handovers.sorted_by(scan => (scan.desk[..], scan.number)), order = List<Scan>()
@@ -48,13 +53,12 @@ pub fn likeliest(handovers: [Scan]) -> List<Scan> {
 
     invariant is_by_desk(waiting)
     invariant if are_distinct(handovers) { are_distinct(waiting) }
-    invariant if can_keep_turns(handovers) {
-      keeps_turns(order) and every placed in order {
-        every scan in waiting { not has_earlier_turn(scan, placed) }
+    invariant if are_distinct(handovers) {
+      keeps_turns(order, handovers) and every placed in order {
+        every scan in waiting { may_go_before(placed, scan, handovers) }
       }
     }
 
-    proof one_is_free(handovers, waiting)
     next = choose_next(waiting, is_on_loan: order.last() is some(last) and last.is_checkout())
     order.push(waiting.remove(next))
   }
@@ -67,8 +71,8 @@ fn choose_next(waiting: [Scan], is_on_loan: Bool) -> Size {
   proved require is_by_desk(waiting)
   claim result < waiting.size
   claim every scan in waiting { not scan.is_surely_before(waiting[result]) }
-  claim if are_distinct(waiting) and any scan in waiting { is_free(scan, waiting) } {
-    is_in_turn(waiting[result], waiting)
+  claim if are_distinct(waiting) {
+    every scan in waiting { may_go_before(waiting[result], scan, waiting) }
   }
 
   most_urgent = waiting.find_min_by(scan => scan.bounds.latest) else panic("a scan is waiting")
