@@ -32,7 +32,8 @@
 - Where bounds overlap, the history that's shown keeps each desk's own order, and then prefers a
   return for a copy on loan and a checkout for one on the shelf. Other ties go to the scan whose
   latest time is sooner, and then by desk name and scan number. If slips that were entered late
-  leave no order that keeps both the bounds and a desk's own order, the bounds win.
+  leave no order that keeps both the bounds and a desk's own order, the bounds win, and only the
+  scans in that contradiction go out of turn.
 - A renewal counts only for its own cardholder, and for each of their loans that it could have come
   during. It never begins or ends a loan. One that surely came after the ending that's shown doesn't
   count, even if another order would have left the loan open.

@@ -59,8 +59,9 @@ For the ledger of any scans, of any copies:
 - A copy's loans come from one order of its checkouts and returns that the bounds allow, in which
   the next one ends each loan. So a loan is closed if a checkout or a return surely came after it
   began. No scan closes two loans, and no loan is closed by its own checkout.
-- Where one desk's scans overlap, that order is the desk's own, unless no order that the bounds
-  allow keeps every desk's.
+- Where two scans of a desk overlap, that order is the desk's own, unless the two are in a *tangle*.
+  That's three of its scans that no order can keep in turn, as after a late slip: #1 overlaps #2,
+  and #2 overlaps #3, but #3 is surely before #1.
 - A loan's renewals are just its cardholder's that could have come during it, and not surely after
   the ending that's shown. It's due 21 days after the last day on which one of those, or the
   checkout, could have been made.

@@ -78,9 +78,9 @@ fn choose_next(waiting: [Scan], is_on_loan: Bool) -> Size {
   most_urgent = waiting.find_min_by(scan => scan.bounds.latest) else panic("a scan is waiting")
   var best = most_urgent, fewest = objections(waiting, most_urgent, is_on_loan)
   for at, scan in waiting {
-    invariant if are_distinct(waiting) { fewest.0 == not is_in_turn(waiting[best], waiting) }
-    invariant if are_distinct(waiting) and fewest.0 {
-      every done in 0..at { not is_free(waiting[done], waiting) }
+    invariant fewest.0 == not is_in_turn(waiting, best)
+    invariant if fewest.0 {
+      every done in 0..at { not is_free(waiting, done) }
     }
 
     if waiting[most_urgent].is_surely_before(scan) { continue }
@@ -91,34 +91,64 @@ fn choose_next(waiting: [Scan], is_on_loan: Bool) -> Size {
     }
   }
 
-  best
+  (is_out_of_turn, _, _) = fewest
+  if is_out_of_turn { untangle(waiting, most_urgent, is_on_loan) } else { best }
+}
+
+// If all the scans that could go next are out of turn, the most urgent one's desk has a tangle.
+// This chooses its second or its third scan, so that no other turn is broken.
+fn untangle(waiting: [Scan], most_urgent: Size, is_on_loan: Bool) -> Size {
+  require most_urgent < waiting.size
+  proved require is_by_desk(waiting)
+  proved require every scan in waiting { waiting[most_urgent].bounds.latest <= scan.bounds.latest }
+  proved require every at in 0..waiting.size { not is_free(waiting, at) }
+  claim never panics
+  claim result < waiting.size and not waiting[most_urgent].is_surely_before(waiting[result])
+  claim if are_distinct(waiting) {
+    every scan in waiting { may_go_before(waiting[result], scan, waiting) }
+  }
+
+  urgent = waiting[most_urgent]
+  second = waiting.find_where(
+    scan => scan.desk == urgent.desk and not urgent.is_surely_before(scan)
+  ) else panic("the most urgent scan could go next")
+  first = earlier_turn(waiting, second) else panic("every scan that could go next is out of turn")
+  third = waiting.find_where(scan => {
+    scan.desk == urgent.desk
+      and not urgent.is_surely_before(scan)
+      and scan.is_surely_before(waiting[first])
+  }) else panic("the most urgent scan is surely before one that can't go next")
+
+  prefers_third = objections(waiting, third, is_on_loan) < objections(waiting, second, is_on_loan)
+  if prefers_third { third } else { second }
 }
 
 // What's wrong with taking this scan next, with the weightiest reason first. Less is better.
 fn objections(waiting: [Scan], at: Size, is_on_loan: Bool) -> (Bool, Bool, Int) {
   require at < waiting.size
-  claim if is_by_desk(waiting) and are_distinct(waiting) {
-    result.0 == not is_in_turn(waiting[at], waiting)
-  }
+  claim if is_by_desk(waiting) { result.0 == not is_in_turn(waiting, at) }
 
   scan = waiting[at]
   needs_explaining = scan.is_checkout() == is_on_loan
-  (is_out_of_turn(waiting, at), needs_explaining, scan.bounds.latest)
+  (earlier_turn(waiting, at) is not none, needs_explaining, scan.bounds.latest)
 }
 
-// Whether an earlier scan of its desk is still waiting, and could go first. A scan that was entered
-// late, as from a paper slip, has bounds that overrule its number.
-fn is_out_of_turn(waiting: [Scan], at: Size) -> Bool {
+// Finds an earlier scan of its desk that's still waiting, and could go first. A scan that was
+// entered late, as from a paper slip, has bounds that overrule its number.
+fn earlier_turn(waiting: [Scan], at: Size) -> Size? {
   require at < waiting.size
-  claim if is_by_desk(waiting) and are_distinct(waiting) {
-    result == not is_in_turn(waiting[at], waiting)
+  claim if is_by_desk(waiting) {
+    match result {
+      some(earlier) => earlier < at and holds_back(waiting[earlier], waiting[at])
+      none => is_in_turn(waiting, at)
+    }
   }
 
   scan = waiting[at]
   for earlier in reverse 0..at {
-    if waiting[earlier].desk != scan.desk { return false }
-    if not scan.is_surely_before(waiting[earlier]) { return true }
+    if waiting[earlier].desk != scan.desk { return none }
+    if not scan.is_surely_before(waiting[earlier]) { return earlier }
   }
 
-  false
+  none
 }

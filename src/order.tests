@@ -67,21 +67,33 @@ fn order_by_the_rules(handovers: [Scan]) -> List<Scan> {
     allowed =
       waiting.filter(scan => waiting.all(other => scan.bounds.earliest <= other.bounds.latest))
     is_on_loan = order.last()?.action is some(:checkout(_))
-    next = allowed.min_by(scan => {
-      skips_a_turn = waiting.any(other => {
-        other.desk == scan.desk
-          and other.number < scan.number
-          and other.bounds.earliest <= scan.bounds.latest
-      })
-
+    in_turn = allowed.filter(scan => ahead_of(scan, waiting).is_empty())
+    choices = if in_turn.is_empty() { ways_out_of_a_tangle(allowed, waiting) } else { in_turn }
+    next = choices.min_by(scan => {
       is_expected = if is_on_loan { scan.action is :checkin } else { scan.action is :checkout(_) }
-      (skips_a_turn, not is_expected, scan.bounds.latest, scan.desk[..], scan.number)
+      (not is_expected, scan.bounds.latest, scan.desk[..], scan.number)
     })
 
     order.push(next else panic("some scan can go next"))
   }
 
   order
+}
+
+fn ahead_of(scan: Scan, waiting: [Scan]) -> List<Scan> {
+  waiting.filter(other => {
+    other.desk == scan.desk
+      and other.number < scan.number
+      and other.bounds.earliest <= scan.bounds.latest
+  })
+}
+
+fn ways_out_of_a_tangle(allowed: [Scan], waiting: [Scan]) -> List<Scan> {
+  urgent = allowed.min_by(scan => (scan.bounds.latest, scan.desk[..])) else panic("one is allowed")
+  own = allowed.filter(scan => scan.desk == urgent.desk).sorted_by(scan => scan.number)
+  ahead = ahead_of(own[0], waiting)
+  skipped = ahead.max_by(scan => scan.number) else panic("none is in turn")
+  [own[0], own.filter(scan => scan.bounds.latest < skipped.bounds.earliest)[0]]
 }
 
 // No order keeps both these bounds and these numbers, since #3 is surely before #1.
@@ -97,4 +109,17 @@ test "one desk's late slip doesn't reorder another desk's scans" {
 test "two late slips stay in the order that they were entered" {
   order = likeliest(tangled_van() + [from("van", 4, out("cy", 2))])
   expect order.map(scan => scan.number).filter(number => number >= 3) == [3, 4]
+}
+
+test "a tangle is undone in whichever way needs no explaining" {
+  expect is_kept([
+    from("van", 2, out("ann", 1, 9)),
+    from("van", 3, back(2)),
+    from("van", 1, out("bo", 8, 9)),
+  ])
+  expect is_kept([
+    from("van", 3, out("ann", 2)),
+    from("van", 1, back(8, 9)),
+    from("van", 2, out("bo", 1, 9)),
+  ])
 }
