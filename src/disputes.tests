@@ -174,3 +174,8 @@ test "two desks' rescans are two disputes, in order of desk" {
   expect disputes_of(copy van[..] + east).first_items(2)
     == [:rescanned_checkout(east), :rescanned_checkout(van)]
 }
+
+test "a late renewal that overlaps the return is listed with the checkout that rules it out" {
+  scans = scattered([out("ann", 1), back(2, 30), out("bo", 10), renew("ann", 20)])
+  expect disputes_of(scans)[0].scans() == scans
+}
