@@ -179,3 +179,17 @@ test "a late renewal that overlaps the return is listed with the checkout that r
   scans = scattered([out("ann", 1), back(2, 30), out("bo", 10), renew("ann", 20)])
   expect disputes_of(scans)[0].scans() == scans
 }
+
+test "the scans that a late renewal lists are enough to refuse it" (sketches: List<Sketch>) {
+  for book in ledger.books_of(scans_of(sketches), 120) {
+    for dispute in find(book, 120) {
+      :late_renewal(checkout, _, renewal) = dispute else continue
+      expect dispute.scans().any(scan => {
+        scan != checkout
+          and scan.is_handover()
+          and scan.bounds.latest < renewal.bounds.earliest
+          and checkout.bounds.earliest <= scan.bounds.latest
+      })
+    }
+  }
+}
