@@ -37,6 +37,8 @@
 - A renewal counts only for its own cardholder, and for each of their loans that it could have come
   during. It never begins or ends a loan. One that surely came after the ending that's shown doesn't
   count, even if another order would have left the loan open.
+- A late renewal's dispute lists the loan's checkout and ending. If that ending's bounds leave room
+  for the renewal, it also lists the scan by which the loan was surely over.
 - A return or a renewal that fits no loan is kept and listed as a dispute, and takes effect if its
   checkout arrives.
 - A checkout to the cardholder who already has the copy closes their loan and begins a new one,

@@ -1,5 +1,6 @@
 // Finds the places where a copy's scans don't tell one plain story.
 import ./calendar { Day, day_of }
+import ./history { Loan }
 import ./ledger { Book, Entry }
 import ./overdue
 import ./rescans { Rescan }
@@ -11,7 +12,7 @@ pub type Dispute =
   | missing_return(checkout: Scan, next_checkout: Scan)
   | stray_return(Scan)                               // No loan was open.
   | doubtful_renewal(checkout: Scan, renewal: Scan)  // It counted, but may be outside the loan.
-  | late_renewal(checkout: Scan, ending: Scan, renewal: Scan)
+  | late_renewal(checkout: Scan, endings: List<Scan>, renewal: Scan)
   | stray_renewal(Scan)  // Its cardholder hadn't borrowed the copy.
   | waived_days(checkout: Scan, earlier_ending: Scan, days: Int)  // Another order is kinder.
 
@@ -23,7 +24,7 @@ pub fn Dispute.scans(self) -> List<Scan> {
     :missing_return(first, second)
       | :doubtful_renewal(first, second)
       | :waived_days(first, second, _) => [first, second]
-    :late_renewal(checkout, ending, renewal) => [checkout, ending, renewal]
+    :late_renewal(checkout, endings, renewal) => [checkout] + endings + [renewal]
   }
 }
 
@@ -92,14 +93,32 @@ fn unused_renewals(book: Book) -> List<Dispute> {
     })
 
     if last_loan is some(entry) {
-      ending = entry.loan.ending else panic("an open loan takes any renewal since its checkout")
-      disputes.push(:late_renewal(entry.loan.checkout, ending, renewal))
+      endings = endings_before(renewal, entry.loan, book.handovers)
+      disputes.push(:late_renewal(entry.loan.checkout, endings, renewal))
     } else {
       disputes.push(:stray_renewal(renewal))
     }
   }
 
   disputes
+}
+
+// The loan's ending, and if that alone leaves room for the renewal, the scan that doesn't.
+fn endings_before(renewal: Scan, loan: Loan, handovers: [Scan]) -> List<Scan> {
+  ending = loan.ending else panic("an open loan takes any renewal since its checkout")
+  if ending.is_surely_before(renewal) { return [ending] }
+
+  [ending, sooner_limit(loan, handovers) else panic("only a sure ending makes a renewal late")]
+}
+
+// The scan by which the loan was surely over, if that's sooner than by the ending that's shown.
+fn sooner_limit(loan: Loan, handovers: [Scan]) -> Scan? {
+  limit = try overdue.surely_ended_by(handovers, loan.checkout)
+  if (try loan.ending).bounds.latest <= limit { return none }
+
+  handovers.first_where(
+    scan => loan.checkout.is_surely_before(scan) and scan.bounds.latest == limit
+  )
 }
 
 // Explains an entry whose overdue days are fewer than its own dates would make them. A missing

@@ -30,7 +30,7 @@ test "a renewal that touches either end of its loan is doubtful" {
 
 test "a renewal after the loan ended is late" {
   scans = scattered([out("ann", 1), back(5), renew("ann", 6)])
-  expect disputes_of(scans) == [:late_renewal(scans[0], scans[1], scans[2])]
+  expect disputes_of(scans) == [:late_renewal(scans[0], [scans[1]], scans[2])]
 }
 
 test "a renewal by someone else, or before the checkout, is stray" {
@@ -149,13 +149,13 @@ test "one wide scan joins the handovers that it overlaps, whether it's shown fir
 test "a late renewal is about its cardholder's last loan before it" {
   scans =
     scattered([out("ann", 1), back(5), out("ann", 6), back(9), renew("ann", 10), out("ann", 11)])
-  expect disputes_of(scans) == [:late_renewal(scans[2], scans[3], scans[4])]
+  expect disputes_of(scans) == [:late_renewal(scans[2], [scans[3]], scans[4])]
 }
 
 test "a renewal after the return is late, even if it overlaps the checkout" {
   scans = scattered([out("ann", 1, 9), back(2), renew("ann", 5)])
   expect disputes_of(scans)
-    == [:unclear_order(copy scans[..2]), :late_renewal(scans[0], scans[1], scans[2])]
+    == [:unclear_order(copy scans[..2]), :late_renewal(scans[0], [scans[1]], scans[2])]
 }
 
 test "waived days name the return that could have ended the loan soonest" {

@@ -80,7 +80,7 @@ spec fn could_close(scans: [Scan], checkout_at: Int, at: Int) -> Bool {
 }
 
 // The latest time at which the loan could have ended, or none if it could still be open.
-fn surely_ended_by(scans: [Scan], checkout: Scan) -> Minute? {
+pub fn surely_ended_by(scans: [Scan], checkout: Scan) -> Minute? {
   claim every scan in scans {
     if surely_closes(scan, checkout) { result is some(end) and end <= scan.bounds.latest }
   }
