@@ -73,3 +73,23 @@ test "a loan refers to each dispute about its checkout or its return, once and i
   ]
   expect of_scans("main", 9 * 1440, scans).contains("  see disputes 1, 2\n")
 }
+
+test "a return that waives overdue days isn't said to change nothing" {
+  scans = [from("main", 1, back(1)), from("main", 2, out("ann", 1)), from("main", 3, back(52))]
+  text = of_scans("main", 60 * 1440, scans)
+  expect text.contains("ended with main#1.\n  So it has 30 overdue days fewer")
+  expect not text.contains("changes nothing")
+}
+
+test "a return that rules out a renewal isn't said to change nothing" {
+  scans = [
+    from("main", 1, out("ann", 1)),
+    from("main", 2, renew("ann", 40)),
+    from("van", 1, back(30, 50)),
+  ]
+  expect of_scans("main", 60 * 1440, scans).contains("0 open, 0 overdue days")
+
+  text = of_scans("main", 60 * 1440, scans + [from("van", 2, back(35))])
+  expect text.contains("0 open, 8 overdue days")
+  expect not text.contains("changes nothing")
+}
