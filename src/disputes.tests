@@ -193,3 +193,28 @@ test "the scans that a late renewal lists are enough to refuse it" (sketches: Li
     }
   }
 }
+
+test "a scan that's said to change nothing could be left out" (sketches: List<Sketch>) {
+  // Few generated loans are overdue, so the scans are also tried around one that is.
+  overdue_loan = [from("east", 1, out("ann", 1)), from("east", 2, back(30, 50))]
+  drawn = scans_of(sketches)
+  for book in ledger.books_of(drawn, 120) + ledger.books_of(drawn + overdue_loan, 120) {
+    for dispute in find(book, 120) {
+      if dispute is :stray_return(idle) | :stray_renewal(idle) | :late_renewal(_, _, idle) {
+        expect_same_entries_without(idle, book)
+      }
+    }
+  }
+}
+
+fn expect_same_entries_without(idle: Scan, book: Book) {
+  rest = book.scans.filter(scan => scan != idle)
+  others = ledger.books_of(rest, 120).flat_map(other => other.entries)
+  for entry in book.entries {
+    other = others.first_where(found => found.loan.checkout == entry.loan.checkout)
+    expect other?.overdue_days == entry.overdue_days
+
+    // A return holds a place in its desk's order, so without it, a tie may go the other way.
+    if other?.loan == entry.loan { expect other == entry }
+  }
+}

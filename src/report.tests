@@ -93,3 +93,10 @@ test "a return that rules out a renewal isn't said to change nothing" {
   expect text.contains("0 open, 8 overdue days")
   expect not text.contains("changes nothing")
 }
+
+test "a return that keeps a checkout from being a rescan isn't said to change nothing" {
+  scans = [from("van", 1, out("ann", 5)), from("van", 2, back(1)), from("van", 3, out("ann", 5))]
+  text = of_scans("main", 60 * 1440, scans)
+  expect text.contains("ann: 2 loans")
+  expect not text.contains("changes nothing")
+}
