@@ -40,7 +40,8 @@
 - A late renewal's dispute lists the loan's checkout and ending. If that ending's bounds leave room
   for the renewal, it also lists the scan by which the loan was surely over.
 - A return or a renewal that fits no loan is kept and listed as a dispute, and takes effect if its
-  checkout arrives.
+  checkout arrives. Such a return can still waive days, limit how long a loan lasted or keep a
+  checkout from being a rescan. Its dispute then says that it bears on the loans.
 - A checkout to the cardholder who already has the copy closes their loan and begins a new one,
   unless it's a rescan. README.md says what that is.
 - A rescan is still a recorded scan: it keeps its number, reaches every desk and counts in a

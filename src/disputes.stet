@@ -10,7 +10,8 @@ pub type Dispute =
   | rescanned_checkout(List<Scan>)  // A checkout and all its rescans, by number.
   | unclear_order(List<Scan>)       // Handovers whose bounds overlap, in the order that was chosen.
   | missing_return(checkout: Scan, next_checkout: Scan)
-  | stray_return(Scan)                               // No loan was open.
+  | stray_return(Scan)  // No loan was open.
+  | telling_return(Scan)  // No loan was open, but it bears on how one is counted.
   | doubtful_renewal(checkout: Scan, renewal: Scan)  // It counted, but may be outside the loan.
   | late_renewal(checkout: Scan, endings: List<Scan>, renewal: Scan)
   | stray_renewal(Scan)  // Its cardholder hadn't borrowed the copy.
@@ -20,7 +21,7 @@ pub type Dispute =
 pub fn Dispute.scans(self) -> List<Scan> {
   match self {
     :rescanned_checkout(scans) | :unclear_order(scans) => scans
-    :stray_return(scan) | :stray_renewal(scan) => [scan]
+    :stray_return(scan) | :telling_return(scan) | :stray_renewal(scan) => [scan]
     :missing_return(first, second)
       | :doubtful_renewal(first, second)
       | :waived_days(first, second, _) => [first, second]
@@ -30,12 +31,13 @@ pub fn Dispute.scans(self) -> List<Scan> {
 
 // Returns the disputes in order of their earliest scans. In a tie, a rescanned checkout goes first.
 pub fn find(book: Book, today: Day) -> List<Dispute> {
+  waived = book.entries.filter_map(entry => waived_days(entry, book.scans, today))
   disputes = rescanned_checkouts(book.rescans)
     + unclear_orders(book.handovers)
-    + unpaired_handovers(book.handovers)
+    + unpaired_handovers(book.handovers, telling_scans(book, waived))
     + book.entries.flat_map(entry => doubtful_renewals(entry))
     + unused_renewals(book)
-    + book.entries.filter_map(entry => waived_days(entry, book.scans, today))
+    + waived
   disputes.sorted_by(
     dispute => dispute.scans().map(scan => scan.bounds.earliest).min()
       else panic("a dispute has scans")
@@ -61,15 +63,31 @@ fn unclear_orders(handovers: [Scan]) -> List<Dispute> {
   disputes
 }
 
-fn unpaired_handovers(handovers: [Scan]) -> List<Dispute> {
+fn unpaired_handovers(handovers: [Scan], telling: Set<Scan>) -> List<Dispute> {
   var disputes = List<Dispute>()
   for at, scan in handovers {
     is_on_loan = at > 0 and handovers[at - 1].is_checkout()
     if is_on_loan and scan.is_checkout() { disputes.push(:missing_return(handovers[at - 1], scan)) }
-    if not is_on_loan and not scan.is_checkout() { disputes.push(:stray_return(scan)) }
+    if not is_on_loan and not scan.is_checkout() {
+      disputes.push(if telling.has(scan) { :telling_return(scan) } else { :stray_return(scan) })
+    }
   }
 
   disputes
+}
+
+// The scans that matter even if they close no loan: they waive days, limit how long a loan lasted,
+// or keep a checkout from being a rescan.
+fn telling_scans(book: Book, waived: [Dispute]) -> Set<Scan> {
+  var telling = Set.of(waived.flat_map(dispute => dispute.scans()))
+  telling.extend(book.entries.filter_map(entry => sooner_limit(entry.loan, book.handovers)))
+
+  by_desk = book.scans.filter(scan => scan.is_handover())
+  for at in 2..by_desk.size {
+    if rescans.is_same_checkout(by_desk[at - 2], by_desk[at]) { telling.add(by_desk[at - 1]) }
+  }
+
+  telling
 }
 
 fn doubtful_renewals(entry: Entry) -> List<Dispute> {

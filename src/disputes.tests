@@ -218,3 +218,8 @@ fn expect_same_entries_without(idle: Scan, book: Book) {
     if other?.loan == entry.loan { expect other == entry }
   }
 }
+
+test "a return that's scanned twice changes nothing the second time" {
+  scans = scattered([out("ann", 1), back(30, 50), back(30, 50)])
+  expect disputes_of(scans) == [:unclear_order(copy scans[1..]), :stray_return(scans[2])]
+}

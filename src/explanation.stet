@@ -12,6 +12,9 @@ pub fn of(dispute: Dispute) -> Text {
       + "It could have come back on time, so no days are overdue."
     :stray_return(_) => "No loan was open, so this return changes nothing.\n"
       + "Its checkout may not have arrived yet, or the copy was scanned twice."
+    :telling_return(_) =>
+      "No loan was open in the order that's shown, so this return closes none.\n"
+        + "But the copy did come back then, which bears on how its loans are counted."
     :doubtful_renewal(checkout, _) =>
       "This renewal may have come just outside {cardholder(checkout)}'s loan.\n"
         + "It could have come during the loan, so it counts."

@@ -15,7 +15,7 @@ pub data Entry { loan: Loan, renewals: List<Scan>, due: Int, overdue_days: Size 
 // One copy. Its handovers and entries are in the order that they're taken to have happened.
 pub data Book {
   barcode: Text,
-  scans: List<Scan>,      // All but the rescans.
+  scans: List<Scan>,      // All but the rescans, by desk and number.
   rescans: List<Rescan>,  // By desk and number.
   handovers: List<Scan>,
   entries: List<Entry>,

@@ -78,6 +78,7 @@ test "a return that waives overdue days isn't said to change nothing" {
   scans = [from("main", 1, back(1)), from("main", 2, out("ann", 1)), from("main", 3, back(52))]
   text = of_scans("main", 60 * 1440, scans)
   expect text.contains("ended with main#1.\n  So it has 30 overdue days fewer")
+  expect text.contains("so this return closes none.\n  But the copy did come back then")
   expect not text.contains("changes nothing")
 }
 

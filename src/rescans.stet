@@ -33,7 +33,7 @@ pub fn set_aside(scans: [Scan]) -> (List<Scan>, List<Rescan>) {
   (counted, rescans)
 }
 
-fn is_same_checkout(a: Scan, b: Scan) -> Bool {
+pub fn is_same_checkout(a: Scan, b: Scan) -> Bool {
   a.is_checkout() and a.bounds == b.bounds and a.desk == b.desk and a.action == b.action
 }
 
