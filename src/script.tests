@@ -67,3 +67,14 @@ test complaint {
   "2027-03-01T09:00 main return dune between 2027-03-01T08:00 and 2027-03-01T07:59" => "the earliest time"
   "2027-03-01T09:00 main renew dune Zoë"    => "accepted"
 }
+
+test "steps aren't taken for desks when lines end with CR alone" {
+  expect parse("desks main\r2027-03-01T10:00 van checkout dune ann\r") fails Error { line: 1, .. }
+}
+
+test "a step isn't taken for part of a comment that ends with CR alone" {
+  expect parse("desks main\n# Ann's back\r2027-03-01T10:00 main return dune\n") fails Error {
+    line: 2,
+    ..,
+  }
+}
