@@ -78,3 +78,11 @@ test "a step isn't taken for part of a comment that ends with CR alone" {
     ..,
   }
 }
+
+test "any other line break is refused, wherever it is" {
+  lines = sample.lines().filter(line => not line.is_empty())
+  at = each(1..lines.size)
+  line_break = each("\r", "\u{b}", "\u{c}", "\u{85}", "\u{2028}", "\u{2029}")
+  text = lines[..at].join("\n") + line_break + lines[at..].join("\n")
+  expect parse(text) fails Error { line: at, message: "lines have to end with LF or CR LF" }
+}
