@@ -16,7 +16,8 @@ the lending rules, and any open questions about them.
 
 ## Scenarios
 
-The first line names the desks. Each of the others is a step, in time order.
+The first line names the desks. Each of the others is a step, in time order. Blank lines are
+skipped, and so are those that begin with `#`. Lines end with LF or CR LF.
 
     desks main van
     # Ann returns a book at a branch before its checkout has been uploaded.

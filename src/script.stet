@@ -8,6 +8,7 @@ pub data Error { line: Int, message: Text }
 table Mistake     | message: Str {
   no_desks_line   | "expected the desks first, as in: desks main east van"
   unprintable     | "it has a control character"
+  odd_line_break  | "lines have to end with LF or CR LF"
   bad_time        | "expected a time such as 2027-03-01T09:30"
   bad_event       | "expected TIME wait, or TIME DESK and then checkout COPY CARD, renew COPY CARD, return COPY, offline, online, crash, restart or report"
   bad_bounds      | "a scan can only be followed by: between EARLIEST and LATEST"
@@ -17,8 +18,8 @@ table Mistake     | message: Str {
 pub fn parse(text: Str) -> Scenario {
   var so_far: Scenario? = none
   for index, line in text.trim_prefix("\u{feff}").lines() {
-    if line.is_blank() or line.trim().starts_with("#") { continue }
-    read_line(edit so_far, line.words().list()) catch e {
+    if line.is_blank() { continue }
+    read_line(edit so_far, line.trim()) catch e {
       message = match e {
         Mistake(mistake) => mistake.message
         scenario.Problem(problem) => problem.message
@@ -31,13 +32,20 @@ pub fn parse(text: Str) -> Scenario {
   so_far else fail Error { line: 1, message: Mistake.no_desks_line.message }
 }
 
-fn read_line(edit so_far: Scenario?, words: [Str]) {
+fn read_line(edit so_far: Scenario?, line: Str) {
+  // An editor may show what follows such a break as a step, so not even a comment can have one.
+  if line.chars.any(is_line_break) { fail Mistake.odd_line_break }
+  if line.starts_with("#") { return }
+
+  words = line.words().list()
   if words.any(word => word.chars.any(c => c.is_unsafe_to_print())) { fail Mistake.unprintable }
   if edit so_far is some(steps) { return read_step(edit steps, words) }
 
   if words.first() != "desks" { fail Mistake.no_desks_line }
   so_far = Scenario.new(words[1..].map(name => copy name))
 }
+
+fn is_line_break(c: Char) -> Bool { c is '\n'..='\r' | '\u{85}' | '\u{2028}' | '\u{2029}' }
 
 fn read_step(edit steps: Scenario, words: [Str]) {
   at = read_time(words[0])
