@@ -115,5 +115,5 @@ The program stops if either of these fails.
 - Reading scenarios and options, and giving each report its desk and time. Generated scenarios are
   compared with what really happened in them.
 
-A year of 9 desks, 20,000 copies and 110,000 steps takes about a second and 400 MB. The work for one
-copy grows with the square of that copy's scans.
+A year of 9 desks, 20,000 copies and 110,000 steps takes about a second and 200 MB, or 560 MB with
+the longest delay. The work for one copy grows with the square of that copy's scans.

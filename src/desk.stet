@@ -8,10 +8,14 @@ import ./scans { Action, Bounds, Scan, are_distinct }
 
 part proofs/desk
 
-pub type Message = request(counts: Map<Text, Size>) | reply(List<Scan>)
+// Logs and replies share their scans. On a slow network, hundreds of replies can be carrying the
+// same scan at once.
+pub type Message = request(counts: Map<Text, Size>) | reply(List<Frozen<Scan>>)
+
+pub spec fn values_of(scans: [Frozen<Scan>]) -> [Scan] { scans.map(scan => scan.value) }
 
 // The first `saved` scans are on disk, and the rest only in memory.
-data ScanLog { scans: List<Scan> = [], saved: Size = 0 }
+data ScanLog { scans: List<Frozen<Scan>> = [], saved: Size = 0 }
 
 pub type Desk { pub readonly name: Text, logs: Map<Text, ScanLog> }
   // No scan is held twice, and none is skipped.
@@ -30,11 +34,11 @@ pub fn Desk.new(name: Str) -> Desk {
 }
 
 pub spec fn Desk.scans_from(self, origin: Text) -> [Scan] {
-  if @logs.get(origin) is some(log) { log.scans } else { [] }
+  if @logs.get(origin) is some(log) { values_of(log.scans) } else { [] }
 }
 
 spec fn Desk.saved_from(self, origin: Text) -> [Scan] {
-  if @logs.get(origin) is some(log) { log.scans[..log.saved] } else { [] }
+  if @logs.get(origin) is some(log) { values_of(log.scans)[..log.saved] } else { [] }
 }
 
 pub spec fn Desk.holds(self, scan: Scan) -> Bool { @scans_from(scan.desk).has(scan) }
@@ -60,7 +64,14 @@ pub fn Desk.record(edit self, barcode: Str, action: Action, bounds: Bounds) {
   }
 
   edit own = @logs.get_or_insert(@name, ScanLog {})
-  own.scans.push(Scan { desk: @name, number: own.scans.size + 1, barcode, action, bounds })
+  own.scans.push(Frozen.of(Scan {
+    desk: @name,
+    number: own.scans.size + 1,
+    barcode,
+    action,
+    bounds,
+  }))
+
   own.saved = own.scans.size
 }
 
@@ -89,11 +100,13 @@ pub fn Desk.receive(edit self, message: Message) -> Message? {
   claim keeps_all(old self, self)
   claim if message is :request(counts) { identical(self, old self) and @is_answer(result, counts) }
   claim if result is some(:reply(scans)) {
-    every scan in scans { @holds(scan) }
+    every scan in values_of(scans) { @holds(scan) }
   }
 
   claim if message is :reply(scans) {
-    result is none and adds_only(old self, self, scans) and takes_in(old self, self, scans)
+    result is none
+      and adds_only(old self, self, values_of(scans))
+      and takes_in(old self, self, values_of(scans))
   }
 
   match message {
@@ -112,7 +125,7 @@ pub fn Desk.receive(edit self, message: Message) -> Message? {
 spec fn Desk.is_answer(self, answer: Message?, counts: Map<Text, Size>) -> Bool {
   match answer {
     none => @are_missing([], counts)
-    some(:reply(scans)) => scans.size > 0 and @are_missing(scans, counts)
+    some(:reply(scans)) => scans.size > 0 and @are_missing(values_of(scans), counts)
     some(:request(_)) => false
   }
 }
@@ -154,20 +167,20 @@ spec fn follows_on(run: [Scan], count: Int) -> Bool {
 }
 
 // This includes other desks' scans, so two desks that are never online together still agree.
-fn Desk.scans_after(self, counts: Map<Text, Size>) -> List<Scan> {
-  claim @are_missing(result, counts)
-  claim are_distinct(result) and every scan in result { @holds(scan) }
+fn Desk.scans_after(self, counts: Map<Text, Size>) -> List<Frozen<Scan>> {
+  claim @are_missing(values_of(result), counts)
+  claim are_distinct(values_of(result)) and every scan in values_of(result) { @holds(scan) }
 
-  var missing = List<Scan>()
+  var missing = List<Frozen<Scan>>()
   for origin, log in @logs {
     invariant every done: Text {
       held = @scans_from(done)
-      made_at(done, missing)
+      made_at(done, values_of(missing))
         == if _rest.has(done) { [] } else { held[min(counts.get(done) else 0, held.size)..] }
     }
 
-    invariant are_distinct(missing)
-      and every scan in missing { @holds(scan) and not _rest.has(scan.desk) }
+    invariant are_distinct(values_of(missing))
+      and every scan in values_of(missing) { @holds(scan) and not _rest.has(scan.desk) }
 
     known = counts.get(origin) else 0
     if known < log.scans.size { missing.extend(log.scans[known..]) }
@@ -176,14 +189,14 @@ fn Desk.scans_after(self, counts: Map<Text, Size>) -> List<Scan> {
   missing
 }
 
-fn Desk.accept_all(edit self, scans: [Scan]) {
+fn Desk.accept_all(edit self, scans: [Frozen<Scan>]) {
   claim keeps_all(old self, self)
-    and adds_only(old self, self, scans)
-    and takes_in(old self, self, scans)
+    and adds_only(old self, self, values_of(scans))
+    and takes_in(old self, self, values_of(scans))
 
   for at, scan in scans {
-    invariant keeps_all(old self, self) and adds_only(old self, self, scans)
-    invariant takes_in(old self, self, scans[..at])
+    invariant keeps_all(old self, self) and adds_only(old self, self, values_of(scans))
+    invariant takes_in(old self, self, values_of(scans)[..at])
 
     @accept(scan)
   }
@@ -191,12 +204,12 @@ fn Desk.accept_all(edit self, scans: [Scan]) {
 
 // Ignores a repeat. It also ignores a scan that would leave a gap, as when a reply was asked for
 // before a crash.
-fn Desk.accept(edit self, scan: Scan) {
+fn Desk.accept(edit self, scan: Frozen<Scan>) {
   claim keeps_all(old self, self)
   claim every origin: Text {
     held = (old self).scans_from(origin)
     is_next = origin == scan.desk and origin != @name and scan.number == held.size + 1
-    @scans_from(origin) == if is_next { held + [scan] } else { held }
+    @scans_from(origin) == if is_next { held + [scan.value] } else { held }
   }
 
   if scan.desk == @name { return }
@@ -234,7 +247,7 @@ pub fn Desk.scans(self) -> List<Scan> {
   claim every origin: Text { made_at(origin, result) == @scans_from(origin) }
   claim are_distinct(result) and every scan: Scan { result.has(scan) == @holds(scan) }
 
-  @scans_after(Map())
+  @scans_after(Map()).map(scan => scan.value)
 }
 
 // One request and its reply leave the asker with at least as many of every other desk's scans as
@@ -245,7 +258,12 @@ pub fn one_swap_catches_up(take asker: Desk, take peer: Desk) -> ProofOnly<Bool>
   spec before = asker
   if peer.receive(:request(asker.counts())) is some(reply) {
     _ = asker.receive(reply)
-    proof catches_up(before, asker, peer, if reply is :reply(scans) { scans } else { [] })
+    proof catches_up(
+      before,
+      asker,
+      peer,
+      if reply is :reply(scans) { values_of(scans) } else { [] },
+    )
   }
 
   proof_only(

@@ -22,7 +22,7 @@ test "a desk is sent just what it lacks, and a repeat adds nothing" {
   expect van.receive(:request(main.counts())) is none
 
   van.scan("b")
-  expect reply_to(main, edit van) == :reply([van.scans()[1]])
+  expect reply_to(main, edit van) == :reply([Frozen.of(van.scans()[1])])
 }
 
 test "a desk passes on other desks' scans" {

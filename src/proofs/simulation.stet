@@ -16,7 +16,7 @@ spec fn carries_only_recorded(network: Network, scenario: Scenario) -> Bool {
 }
 
 spec fn has_only_recorded(message: Message, scenario: Scenario) -> Bool {
-  message is not :reply(scans) or every scan in scans { scenario.records(scan) }
+  message is not :reply(scans) or every scan in desk.values_of(scans) { scenario.records(scan) }
 }
 
 spec fn World.has_played(self, steps: [Step]) -> Bool {
