@@ -38,7 +38,7 @@ pub spec fn Desk.scans_from(self, origin: Text) -> [Scan] {
 }
 
 spec fn Desk.saved_from(self, origin: Text) -> [Scan] {
-  if @logs.get(origin) is some(log) { values_of(log.scans)[..log.saved] } else { [] }
+  if @logs.get(origin) is some(log) { values_of(log.scans[..log.saved]) } else { [] }
 }
 
 pub spec fn Desk.holds(self, scan: Scan) -> Bool { @scans_from(scan.desk).has(scan) }
