@@ -3,7 +3,19 @@
 ## Open questions for the owner
 1. **Should a return or a renewal that's scanned twice count once too?** Only a checkout can be a
    rescan, so both count. A second renewal is shown as one more. A second return is a dispute, and
-   if its bounds overlap the next checkout, that next loan may be shown as returned.
+   if its bounds overlap the next checkout, that next loan may be shown as returned. Its
+   borrower's later renewal is then listed as late. Overdue days are the same either way. Counting
+   it once would avoid that, but would lose a real second return that has the same bounds.
+2. **Should the history that's shown be the one with the fewest inferred returns?** It's chosen a
+   scan at a time, by the rule below. Say the van lends a copy to Ann and takes it back, both
+   between March 1 and 4, and a branch lends it to Bo on March 3. Bo's loan is shown first, closed
+   by Ann's, and his later renewal is listed as late. The order Ann, return, Bo needs no inferred
+   return, and leaves the copy with Bo. Finding such orders takes a search, which can be slow.
+   Overdue days are the same either way.
+3. **Should names that look the same count as the same?** They're compared exactly. So a return of
+   `dune` with a no-break space after it is of another copy, and the loan stays open and goes
+   overdue. So does one whose accents are encoded another way. Such names could be refused, or
+   matched.
 
 ## Rules that must always hold
 1. A copy is on loan to at most one cardholder.

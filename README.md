@@ -11,8 +11,8 @@ command prints every cardholder's loans, and explains each disputed sequence.
     tmp/loans generate --days 120 --copies 20 | tmp/loans run -
 
 `run --help` and `generate --help` list the options. It exits with 1 for a mistake in a scenario, 2
-for a wrong option or a file that can't be read, and 3 if output was lost. [NOTES.md](NOTES.md) has
-the lending rules, and any open questions about them.
+for a wrong option or a file that can't be read, 3 if output was lost, and 141 if its reader closed
+the pipe. [NOTES.md](NOTES.md) has the lending rules, and any open questions about them.
 
 ## Scenarios
 
@@ -105,15 +105,18 @@ The program stops if either of these fails.
 
 - That a run finishes, with every scan at every desk, under generated outages, losses, repeats,
   delays and crashes. Also when desks swap and save, and which scans a desk has at a given time.
+- That the network delivers, loses, repeats and delays as often as it's asked to.
 - That it makes no difference to the loans that a rescan raises the numbers of its desk's later
   scans.
 - Which order is shown when neither the bounds nor the desks' own orders decide. It's compared with
   a slow model.
-- The disputes.
+- The disputes, including that a late renewal's scans are enough to refuse it, and that a scan
+  that's said to change nothing could be left out.
 - The rest of the report's text: the headings, each loan's row, and that each line of totals is
   printed once, in the right place.
 - Reading scenarios and options, and giving each report its desk and time. Generated scenarios are
   compared with what really happened in them.
 
 A year of 9 desks, 20,000 copies and 110,000 steps takes about a second and 200 MB, or 560 MB with
-the longest delay. The work for one copy grows with the square of that copy's scans.
+the longest delay. The work for one copy grows with the square of that copy's scans. Swapping grows
+with the cube of the number of desks: 90 days of 256 desks take half a minute.
