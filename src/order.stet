@@ -38,10 +38,61 @@ spec fn is_tangle(first: Scan, second: Scan, third: Scan) -> Bool {
     and third.bounds.latest < first.bounds.earliest
 }
 
+// Whether each group of up to 8 has the fewest surprises, going on from what's shown before it.
+pub spec fn has_fewest_surprises(order: [Scan]) -> Bool {
+  opaque
+
+  every end in 0..=order.size {
+    every start in 0..end {
+      if is_group(order, start, end) and end - start <= 8 {
+        is_least_surprising(order[start..end], ends_on_loan(order[..start]))
+      }
+    }
+  }
+}
+
+spec fn is_group(order: [Scan], start: Int, end: Int) -> Bool {
+  is_gap(order, start)
+    and is_gap(order, end)
+    and every at in start + 1..end { not is_gap(order, at) }
+}
+
+// Whether all the scans before this position are surely before all the others.
+spec fn is_gap(scans: [Scan], at: Int) -> Bool {
+  0 <= at <= scans.size and every later in at..scans.size {
+    every earlier in 0..at { scans[earlier].bounds.latest < scans[later].bounds.earliest }
+  }
+}
+
+spec fn ends_on_loan(order: [Scan]) -> Bool { order.last()?.action is some(:checkout(_)) }
+
+// A group with a tangle has no order to be compared with.
+pub spec fn is_least_surprising(group: [Scan], is_on_loan: Bool) -> Bool {
+  every other: List<Scan> {
+    if is_permutation(other, group) and keeps_bounds_and_turns(other) {
+      surprises(group, is_on_loan) <= surprises(other, is_on_loan)
+    }
+  }
+}
+
+pub spec fn keeps_bounds_and_turns(order: [Scan]) -> Bool {
+  respects_bounds(order) and every later in 0..order.size {
+    every earlier in 0..later { not has_earlier_turn(order[later], order[earlier]) }
+  }
+}
+
+// Counts the checkouts of a copy that's on loan, and the returns of one that's on the shelf.
+pub spec fn surprises(order: [Scan], is_on_loan: Bool) -> Int {
+  first = order.first() else return 0
+  is_lent = first.action is :checkout(_)
+  surprises(order[1..], is_lent) + if is_lent == is_on_loan { 1 } else { 0 }
+}
+
 pub fn likeliest(handovers: [Scan]) -> List<Scan> {
   claim is_permutation(result, handovers)
   claim respects_bounds(result)
   claim if are_distinct(handovers) { keeps_turns(result, handovers) }
+  claim has_fewest_surprises(result)
 
   // Sorting first makes every desk break ties in the same way.
   var waiting = handovers.sorted_by(scan => (scan.desk[..], scan.number)), order = List<Scan>()

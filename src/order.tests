@@ -59,21 +59,111 @@ test "the order is the one that the rules describe" (sketches: List<Sketch>) {
   expect likeliest(handovers) == order_by_the_rules(handovers)
 }
 
-// A slow model, which compares each waiting scan with all the others.
+// These come from four desks, and overlap so often that their groups are large.
+data Crowded { is_checkout: Bool, desk: Quarter, first: Quarter, width: Quarter }
+type Quarter = Int where 0 <= it <= 3
+type Crowd = List<Crowded> where it.size <= 10
+
+test "so is the order of a large group, after a checkout or a return" (
+  crowd: Crowd,
+  is_on_loan: Bool,
+) {
+  var handovers: List<Scan> = [from("main", 1, if is_on_loan { out("cy", 0) } else { back(0) })]
+  for at, drawn in crowd {
+    (first, last) = (1 + drawn.first, 1 + drawn.first + drawn.width)
+    scan = if drawn.is_checkout { out("ann", first, last) } else { back(first, last) }
+    handovers.push(from("desk{drawn.desk}", at + 1, scan))
+  }
+
+  expect likeliest(handovers) == order_by_the_rules(handovers)
+}
+
+test "a history that really happened, with every scan made, is shown with no surprise" (
+  crowd: Crowd,
+) {
+  var handovers = List<Scan>()
+  for at, drawn in crowd.first_items(8) {
+    // The scan was really made on day 10 + at, and its bounds reach the next one's.
+    (first, last) = (10 + at - 3 * drawn.first, 11 + at + 3 * drawn.width)
+    scan = if at % 2 == 0 { out("ann", first, last) } else { back(first, last) }
+    handovers.push(from("desk{drawn.desk}", at + 1, scan))
+  }
+
+  expect count_surprises(likeliest(handovers)) == 0
+}
+
+// A slow model, which tries every order of each small group.
 fn order_by_the_rules(handovers: [Scan]) -> List<Scan> {
   var order = List<Scan>()
   while order.size < handovers.size {
-    waiting = handovers.filter(scan => not order.has(scan))
-    allowed =
-      waiting.filter(scan => waiting.all(other => scan.bounds.earliest <= other.bounds.latest))
-    is_on_loan = order.last()?.action is some(:checkout(_))
+    group = earliest_group(handovers.filter(scan => not order.has(scan)))
+    if group.size > 8 or has_tangle(group) {
+      order = one_at_a_time(order, group)
+    } else {
+      order = every_order(order, group)
+          .min_by(found => (count_surprises(found), preferences(found)))
+        else panic("a group with no tangle has an order")
+    }
+  }
+
+  order
+}
+
+fn earliest_group(waiting: [Scan]) -> List<Scan> {
+  var group: List<Scan> = [waiting.min_by(scan => scan.bounds.earliest) else panic("one waits")]
+  loop {
+    grown = waiting.filter(scan => group.any(member => overlap(scan, member)))
+    if grown.size == group.size { return grown }
+    group = grown
+  }
+}
+
+fn overlap(a: Scan, b: Scan) -> Bool {
+  a.bounds.earliest <= b.bounds.latest and b.bounds.earliest <= a.bounds.latest
+}
+
+fn has_tangle(group: [Scan]) -> Bool {
+  group.any(third => {
+    ahead_of(third, group).any(second => {
+      ahead_of(second, group).any(first => third.bounds.latest < first.bounds.earliest)
+    })
+  })
+}
+
+// Every way to go on from `shown` that keeps the bounds and each desk's own order.
+fn every_order(shown: [Scan], waiting: [Scan]) -> List<List<Scan>> {
+  if waiting.is_empty() { return [copy shown] }
+
+  allowed_next(waiting)
+    .filter(scan => ahead_of(scan, waiting).is_empty())
+    .flat_map(scan => every_order(shown + [scan], waiting.filter(other => other != scan)))
+}
+
+fn allowed_next(waiting: [Scan]) -> List<Scan> {
+  waiting.filter(scan => waiting.all(other => scan.bounds.earliest <= other.bounds.latest))
+}
+
+fn count_surprises(order: [Scan]) -> Int { preferences(order).count(found => found.0) }
+
+fn preferences(order: [Scan]) -> List<(Bool, Int, Text, Int)> {
+  List.filled_by(order.size, at => preference_after(order[..at], order[at]))
+}
+
+fn preference_after(shown: [Scan], scan: Scan) -> (Bool, Int, Text, Int) {
+  is_on_loan = shown.last()?.action is some(:checkout(_))
+  is_expected = if is_on_loan { scan.action is :checkin } else { scan.action is :checkout(_) }
+  (not is_expected, scan.bounds.latest, scan.desk, scan.number)
+}
+
+// This compares each waiting scan with all the others.
+fn one_at_a_time(shown: [Scan], group: [Scan]) -> List<Scan> {
+  var order = copy shown
+  for _ in group {
+    waiting = group.filter(scan => not order.has(scan))
+    allowed = allowed_next(waiting)
     in_turn = allowed.filter(scan => ahead_of(scan, waiting).is_empty())
     choices = if in_turn.is_empty() { ways_out_of_a_tangle(allowed, waiting) } else { in_turn }
-    next = choices.min_by(scan => {
-      is_expected = if is_on_loan { scan.action is :checkin } else { scan.action is :checkout(_) }
-      (not is_expected, scan.bounds.latest, scan.desk[..], scan.number)
-    })
-
+    next = choices.min_by(scan => preference_after(order, scan))
     order.push(next else panic("some scan can go next"))
   }
 
