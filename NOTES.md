@@ -6,13 +6,7 @@
    if its bounds overlap the next checkout, that next loan may be shown as returned. Its
    borrower's later renewal is then listed as late. Overdue days are the same either way. Counting
    it once would avoid that, but would lose a real second return that has the same bounds.
-2. **Should the history that's shown be the one with the fewest inferred returns?** It's chosen a
-   scan at a time, by the rule below. Say the van lends a copy to Ann and takes it back, both
-   between March 1 and 4, and a branch lends it to Bo on March 3. Bo's loan is shown first, closed
-   by Ann's, and his later renewal is listed as late. The order Ann, return, Bo needs no inferred
-   return, and leaves the copy with Bo. Finding such orders takes a search, which can be slow.
-   Overdue days are the same either way.
-3. **Should names that look the same count as the same?** They're compared exactly. So a return of
+2. **Should names that look the same count as the same?** They're compared exactly. So a return of
    `dune` with a no-break space after it is of another copy, and the loan stays open and goes
    overdue. So does one whose accents are encoded another way. Such names could be refused, or
    matched.
@@ -28,6 +22,9 @@
 6. Desks that have the same scans show the same loans, in whatever order the scans reached them.
 7. However many times a checkout is rescanned, everyone has the same loans, due dates and overdue
    days as if it had been scanned once.
+8. If a group of up to 8 has an order with no surprise that keeps the bounds and each desk's own
+   order, the history that's shown has no surprise there. README.md says what those words mean.
+9. The order that's shown has no effect on any loan's overdue days.
 
 ## Other rules
 - Times are to the minute, in one time zone. Bounds include both ends, so scans that share a minute
@@ -41,11 +38,12 @@
   and lends it again, and the two scans' bounds overlap, the loans are shown in the desk's order,
   but neither has overdue days.
 - Each loan gets the timing that suits it best, even if two loans' best timings can't both be true.
-- Where bounds overlap, the history that's shown keeps each desk's own order, and then prefers a
-  return for a copy on loan and a checkout for one on the shelf. Other ties go to the scan whose
-  latest time is sooner, and then by desk name and scan number. If slips that were entered late
-  leave no order that keeps both the bounds and a desk's own order, the bounds win, and only the
-  scans in that contradiction go out of turn.
+- Among a group's orders with the fewest surprises, the one that's shown is chosen a scan at a time.
+  It prefers a scan that's no surprise, then the one whose latest time is sooner, and then goes by
+  desk name and scan number. A group of more than 8, or with a tangle, keeps each desk's own order
+  and then goes by those preferences alone.
+- A slip that was entered late goes before its desk's scans that are surely after it. In a tangle,
+  the bounds win, and only the scans in that contradiction go out of turn.
 - A renewal counts only for its own cardholder, and for each of their loans that it could have come
   during. It never begins or ends a loan. One that surely came after the ending that's shown doesn't
   count, even if another order would have left the loan open.

@@ -39,6 +39,16 @@ Every hour, each desk asks the others for the scans that it lacks. After the las
 come back and swap until they agree, and the merged loans are printed as of that step's time. In a
 dispute, `van#1` is the van's first scan.
 
+## Scans whose times overlap
+
+A *group* is the checkouts and returns that one "times overlap" dispute lists. A *surprise* is a
+checkout of a copy that's on loan, or a return of one that's on the shelf, going on from the history
+that's shown before the group. Of a group's orders that keep the bounds and each desk's own order,
+one with the fewest surprises is shown. Renewals play no part, and overdue days don't depend on it.
+
+That search is limited to groups of up to 8 scans with no tangle (see below). Any other group is
+ordered a scan at a time, so it may show the wrong reader with the copy although another order fits.
+
 ## Checkouts that are scanned twice
 
 A checkout is a *rescan* if that desk's previous checkout or return of that copy is a checkout to
@@ -63,6 +73,8 @@ For the ledger of any scans, of any copies:
 - Where two scans of a desk overlap, that order is the desk's own, unless the two are in a *tangle*.
   That's three of its scans that no order can keep in turn, as after a late slip: #1 overlaps #2,
   and #2 overlaps #3, but #3 is surely before #1.
+- In a group of up to 8 with no tangle, no order that keeps the bounds and each desk's own order has
+  fewer surprises than that one.
 - A loan's renewals are just its cardholder's that could have come during it, and not surely after
   the ending that's shown. It's due 21 days after the last day on which one of those, or the
   checkout, could have been made.
@@ -108,8 +120,8 @@ The program stops if either of these fails.
 - That the network delivers, loses, repeats and delays as often as it's asked to.
 - That it makes no difference to the loans that a rescan raises the numbers of its desk's later
   scans.
-- Which order is shown when neither the bounds nor the desks' own orders decide. It's compared with
-  a slow model.
+- Which order is shown when the bounds, the desks' own orders and the fewest surprises leave a
+  choice, as in a group of more than 8. It's compared with a slow model.
 - The disputes, including that a late renewal's scans are enough to refuse it, and that a scan
   that's said to change nothing could be left out.
 - The rest of the report's text: the headings, each loan's row, and that each line of totals is

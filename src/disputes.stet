@@ -2,6 +2,7 @@
 import ./calendar { Day, day_of }
 import ./history { Loan }
 import ./ledger { Book, Entry }
+import ./order
 import ./overdue
 import ./rescans { Rescan }
 import ./scans { Scan }
@@ -50,14 +51,12 @@ fn rescanned_checkouts(rescans: [Rescan]) -> List<Dispute> {
     .map(same => Dispute.rescanned_checkout([same[0].original] + same.map(rescan => rescan.scan)))
 }
 
-// Splits the handovers wherever all before are surely before all after, and keeps the longer runs.
 fn unclear_orders(handovers: [Scan]) -> List<Dispute> {
-  var disputes = List<Dispute>(), start = 0, run_latest = 0
-  for at, scan in handovers {
-    run_latest = max(run_latest, scan.bounds.latest)
-    if handovers[at + 1..].any(later => later.bounds.earliest <= run_latest) { continue }
-    if at > start { disputes.push(:unclear_order(copy handovers[start..at + 1])) }
-    start = at + 1
+  var disputes = List<Dispute>(), start = 0
+  while start < handovers.size {
+    group = order.first_group(handovers[start..])
+    if group.size > 1 { disputes.push(:unclear_order(copy group)) }
+    start += group.size
   }
 
   disputes

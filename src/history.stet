@@ -76,12 +76,13 @@ spec fn is_over_before(first: Loan, second: Loan) -> Bool {
 }
 
 // Whether these are all the checkouts and returns, in an order that their bounds allow. It
-// keeps each desk's own order too, outside a tangle.
+// keeps each desk's own order too, outside a tangle, and has the fewest surprises.
 pub spec fn is_order_of(handovers: [Scan], scans: [Scan]) -> Bool {
   unordered = scans.filter(scan => scan.action is :checkout(_) | :checkin)
   is_permutation(handovers, unordered)
     and order.respects_bounds(handovers)
     and (order.keeps_turns(handovers, unordered) or not are_distinct(unordered))
+    and order.has_fewest_surprises(handovers)
 }
 
 // Whether each checkout begins a loan, which the very next checkout or return ends.

@@ -1,6 +1,7 @@
 // Puts a copy's checkouts and returns in one order. The time bounds decide where they can. Where
-// they overlap, each desk's own order comes first, and then whatever needs the least explaining.
+// they overlap, each desk's own order comes first, and then whatever has the fewest surprises.
 import ./scans { Scan, are_distinct }
+import ./search
 
 part proofs/order
 
@@ -94,8 +95,65 @@ pub fn likeliest(handovers: [Scan]) -> List<Scan> {
   claim if are_distinct(handovers) { keeps_turns(result, handovers) }
   claim has_fewest_surprises(result)
 
+  by_time = handovers.sorted_by(scan => scan.bounds.earliest)
+  var order = List<Scan>()
+  while order.size < by_time.size {
+    invariant is_ordered_up_to(order, by_time, handovers)
+
+    group = first_group(by_time[order.size..])
+    next = order_of_group(group, order.last() is some(last) and last.is_checkout())
+    proof adds_a_group(order, next, by_time, handovers)
+    order.append(next)
+  }
+
+  order
+}
+
+// The shortest run at the start whose scans are all surely before all the rest. The handovers are
+// in an order that their bounds allow.
+pub fn first_group(handovers: [Scan]) -> [Scan] {
+  claim result.is_prefix_of(handovers) and (result.size > 0 or handovers.size == 0)
+  claim is_group(handovers, 0, result.size)
+
+  var latest = 0
+  for at, scan in handovers {
+    invariant every done in 0..at { handovers[done].bounds.latest <= latest }
+    invariant if at == 0 {
+      latest == 0
+    } else {
+      any done in 0..at { handovers[done].bounds.latest == latest }
+    }
+
+    invariant every end in 1..at + 1 { not is_gap(handovers, end) }
+
+    latest = max(latest, scan.bounds.latest)
+    if handovers[at + 1..].all(later => latest < later.bounds.earliest) {
+      return handovers[..at + 1]
+    }
+  }
+
+  handovers
+}
+
+fn order_of_group(group: [Scan], is_on_loan: Bool) -> List<Scan> {
+  claim is_group_order(result, group, is_on_loan)
+
   // Sorting first makes every desk break ties in the same way.
-  var waiting = handovers.sorted_by(scan => (scan.desk[..], scan.number)), order = List<Scan>()
+  by_desk = group.sorted_by(scan => (scan.desk[..], scan.number))
+  if group.size <= search.max_scans and search.least_surprising(by_desk, is_on_loan) is some(best) {
+    return best
+  }
+
+  one_at_a_time(by_desk, is_on_loan)
+}
+
+fn one_at_a_time(handovers: [Scan], was_on_loan: Bool) -> List<Scan> {
+  proved require is_by_desk(handovers)
+  claim is_permutation(result, handovers)
+  claim respects_bounds(result)
+  claim if are_distinct(handovers) { keeps_turns(result, handovers) }
+
+  var waiting = copy handovers, order = List<Scan>()
   while not waiting.is_empty() {
     invariant is_permutation(order + waiting, handovers) and respects_bounds(order)
     invariant every placed in order {
@@ -110,7 +168,8 @@ pub fn likeliest(handovers: [Scan]) -> List<Scan> {
       }
     }
 
-    next = choose_next(waiting, is_on_loan: order.last() is some(last) and last.is_checkout())
+    is_on_loan = if order.last() is some(last) { last.is_checkout() } else { was_on_loan }
+    next = choose_next(waiting, is_on_loan)
     order.push(waiting.remove(next))
   }
 
@@ -180,8 +239,7 @@ fn objections(waiting: [Scan], at: Size, is_on_loan: Bool) -> (Bool, Bool, Int) 
   claim if is_by_desk(waiting) { result.0 == not is_in_turn(waiting, at) }
 
   scan = waiting[at]
-  needs_explaining = scan.is_checkout() == is_on_loan
-  (earlier_turn(waiting, at) is not none, needs_explaining, scan.bounds.latest)
+  (earlier_turn(waiting, at) is not none, scan.is_surprise(is_on_loan), scan.bounds.latest)
 }
 
 // Finds an earlier scan of its desk that's still waiting, and could go first. A scan that was

@@ -98,7 +98,7 @@ fn order_by_the_rules(handovers: [Scan]) -> List<Scan> {
   while order.size < handovers.size {
     group = earliest_group(handovers.filter(scan => not order.has(scan)))
     if group.size > 8 or has_tangle(group) {
-      order = one_at_a_time(order, group)
+      order = by_preference_alone(order, group)
     } else {
       order = every_order(order, group)
           .min_by(found => (count_surprises(found), preferences(found)))
@@ -156,7 +156,7 @@ fn preference_after(shown: [Scan], scan: Scan) -> (Bool, Int, Text, Int) {
 }
 
 // This compares each waiting scan with all the others.
-fn one_at_a_time(shown: [Scan], group: [Scan]) -> List<Scan> {
+fn by_preference_alone(shown: [Scan], group: [Scan]) -> List<Scan> {
   var order = copy shown
   for _ in group {
     waiting = group.filter(scan => not order.has(scan))

@@ -20,6 +20,9 @@ pub fn Scan.is_handover(self) -> Bool { @action is not :renewal(_) }
 
 pub fn Scan.is_checkout(self) -> Bool { @action is :checkout(_) }
 
+// Whether this handover is a checkout of a copy that's on loan, or a return of one that isn't.
+pub fn Scan.is_surprise(self, is_on_loan: Bool) -> Bool { @is_checkout() == is_on_loan }
+
 // Whether this is a renewal by the cardholder who made that checkout.
 pub fn Scan.is_renewal_of(self, checkout: Scan) -> Bool {
   @action is :renewal(renewer) and checkout.action is :checkout(borrower) and renewer == borrower

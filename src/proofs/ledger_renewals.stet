@@ -63,6 +63,7 @@ proof fn book_ignores_late_renewal(
   require rescans.is_in_desk_order(before), rescans.is_in_desk_order(after)
   require renewal.action is :renewal(_)
   require at <= before.size and after == before[..at] + [renewal] + before[at..]
+  require book_of(barcode, before, today) returns _, book_of(barcode, after, today) returns _
   claim every index, entry in book_of(barcode, before, today).entries {
     if lending.is_too_late(renewal, entry.loan) {
       book_of(barcode, after, today).entries.get(index) == entry
