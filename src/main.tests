@@ -426,3 +426,120 @@ test "a group of 8 scans has the fewest surprises, and one of 9 is ordered a sca
       """,
   )
 }
+
+test "a return that's scanned twice leaves the next reader's loan open" with scenarios {
+  expect_report(
+    """
+      desks main van
+      2027-03-01T10:00 main checkout dune ann
+      2027-03-10T09:00 van return dune between 2027-03-10T08:00 and 2027-03-10T18:00
+      2027-03-10T09:00 van return dune between 2027-03-10T08:00 and 2027-03-10T18:00
+      2027-03-10T15:05 main checkout dune bo
+      2027-03-25T10:00 main renew dune bo
+      2027-04-01T18:00 wait
+      """,
+    """
+      == all desks, merged, at 2027-04-01T18:00: 5 scans ==
+
+      ann: 1 loan, 0 open, 0 overdue days
+        dune  out 2027-03-01  due 2027-03-22  returned 2027-03-10  0 overdue days  see disputes 1, 2
+
+      bo: 1 loan, 1 open, 0 overdue days
+        dune  out 2027-03-10  due 2027-04-15 (1 renewal)  on loan  0 overdue days  see dispute 2
+
+      Dispute 1, about dune
+        This return was scanned more than once, so it counts as one return.
+          van#1  return  2027-03-10T08:00..2027-03-10T18:00
+          van#2  return  2027-03-10T08:00..2027-03-10T18:00
+
+      Dispute 2, about dune
+        These scans' times overlap, so their order is uncertain. They're shown in the order below,
+        but each loan's overdue days use whichever order suits its cardholder best.
+          van#1   return          2027-03-10T08:00..2027-03-10T18:00
+          main#2  checkout to bo  2027-03-10T15:05
+
+      Network: 19 messages sent, 5 lost, 1 repeated, 0 cut off by outages. 0 crashes.
+      """,
+  )
+}
+
+test "a renewal and a return each count once, however often they're scanned" with scenarios {
+  expect_report(
+    """
+      desks main
+      2027-03-01T10:00 main checkout dune ann
+      2027-03-10T10:00 main renew dune ann
+      2027-03-10T10:00 main renew dune ann
+      2027-03-10T10:01 main renew dune ann
+      2027-03-11T09:00 main renew dune ann between 2027-03-10T10:00 and 2027-03-10T10:00
+      2027-04-10T09:00 main return dune
+      2027-04-10T09:00 main return dune
+      2027-04-10T09:00 main return dune
+      """,
+    """
+      == all desks, merged, at 2027-04-10T09:00: 8 scans ==
+
+      ann: 1 loan, 0 open, 10 overdue days
+        dune  out 2027-03-01  due 2027-03-31 (2 renewals)  returned 2027-04-10  10 overdue days  see disputes 1, 2
+
+      Dispute 1, about dune
+        This renewal was scanned more than once, so it counts as one renewal.
+          main#2  renewal by ann  2027-03-10T10:00
+          main#3  renewal by ann  2027-03-10T10:00
+          main#5  renewal by ann  2027-03-10T10:00
+
+      Dispute 2, about dune
+        This return was scanned more than once, so it counts as one return.
+          main#6  return  2027-04-10T09:00
+          main#7  return  2027-04-10T09:00
+          main#8  return  2027-04-10T09:00
+
+      Network: 0 messages sent, 0 lost, 0 repeated, 0 cut off by outages. 0 crashes.
+      """,
+  )
+}
+
+test "a stray return and a late renewal are each disputed once, apart from their rescans"
+    with scenarios {
+  expect_report(
+    """
+      desks main
+      2027-03-01T10:00 main checkout dune ann
+      2027-03-08T09:00 main return dune
+      2027-03-08T09:01 main return dune
+      2027-03-08T09:01 main return dune
+      2027-03-09T11:00 main renew dune ann
+      2027-03-09T11:00 main renew dune ann
+      """,
+    """
+      == all desks, merged, at 2027-03-09T11:00: 6 scans ==
+
+      ann: 1 loan, 0 open, 0 overdue days
+        dune  out 2027-03-01  due 2027-03-22  returned 2027-03-08  0 overdue days  see dispute 1
+
+      Dispute 1, about dune
+        This renewal came after ann's loan had ended.
+        The loan stays closed, and its due date is unchanged.
+          main#1  checkout to ann  2027-03-01T10:00
+          main#2  return           2027-03-08T09:00
+          main#5  renewal by ann   2027-03-09T11:00
+
+      Dispute 2, about dune
+        This return was scanned more than once, so it counts as one return.
+          main#3  return  2027-03-08T09:01
+          main#4  return  2027-03-08T09:01
+
+      Dispute 3, about dune
+        No loan was open, so this return changes nothing.
+        Its checkout may not have arrived yet, or the copy was scanned twice.
+          main#3  return  2027-03-08T09:01
+
+      Dispute 4, about dune
+        This renewal was scanned more than once, so it counts as one renewal.
+          main#5  renewal by ann  2027-03-09T11:00
+          main#6  renewal by ann  2027-03-09T11:00
+
+      Network: 0 messages sent, 0 lost, 0 repeated, 0 cut off by outages. 0 crashes.
+      """,
+  )
+}
