@@ -44,14 +44,20 @@ pub fn is_in_desk_order(scans: [Scan]) -> Bool {
 
 fn is_listed_before(a: Scan, b: Scan) -> Bool { (a.desk[..], a.number) < (b.desk[..], b.number) }
 
-// Whether this is a checkout whose desk's previous checkout or return of the copy is a checkout to
-// the same cardholder, with the same bounds. `scans` are all of one copy.
+// Whether this repeats its desk's previous checkout or return of the copy, or any of its desk's
+// earlier renewals, with the same cardholder and the same bounds. `scans` are all of one copy.
 pub spec fn is_rescan(scan: Scan, scans: [Scan]) -> Bool {
-  scan.action is :checkout(_) and any previous in scans {
-    is_previous_handover(previous, scan, scans)
-      and previous.action == scan.action
-      and previous.bounds == scan.bounds
-  }
+  any earlier in scans { is_rescan_of(scan, earlier, scans) }
+}
+
+spec fn is_rescan_of(scan: Scan, earlier: Scan, scans: [Scan]) -> Bool {
+  earlier.action == scan.action
+    and earlier.bounds == scan.bounds
+    and if scan.action is :renewal(_) {
+      earlier.desk == scan.desk and earlier.number < scan.number
+    } else {
+      is_previous_handover(earlier, scan, scans)
+    }
 }
 
 spec fn is_previous_handover(previous: Scan, scan: Scan, scans: [Scan]) -> Bool {

@@ -48,9 +48,9 @@ pub fn scans_of(sketches: [Sketch]) -> List<Scan> {
   made
 }
 
-// A scan of Dune or Emma. If its desk's last handover of Dune is then a checkout, the desk scans
-// that again `repeats` times.
-pub data Reading { sketch: Sketch, is_of_emma: Bool, repeats: Repeats }
+// A scan of Dune or Emma. Its desk then scans its last handover of Dune again `repeats` times, and
+// perhaps one of its last few renewals too.
+pub data Reading { sketch: Sketch, is_of_emma: Bool, repeats: Repeats, renewals_ago: Repeats? }
 pub type Repeats = Int where 0 <= it <= 3
 
 pub fn read_once(readings: [Reading]) -> List<Scan> {
@@ -67,10 +67,14 @@ pub fn read_repeatedly(readings: [Reading]) -> List<Scan> {
   var made = List<Scan>()
   for at, scan in read_once(readings) {
     made.push(Scan { ..scan, number: made.size + 1 })
+    renewals = made.filter(other => other.desk == scan.desk and not other.is_handover()).reversed()
+    if readings[at].renewals_ago is some(ago) and renewals.get(ago) is some(renewal) {
+      made.push(Scan { ..renewal, number: made.size + 1 })
+    }
+
     last = copy made.last_where(
       other => other.desk == scan.desk and other.barcode == "dune" and other.is_handover()
     ) else continue
-    if not last.is_checkout() { continue }
     for _ in 0..readings[at].repeats { made.push(Scan { ..last, number: made.size + 1 }) }
   }
 

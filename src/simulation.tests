@@ -146,12 +146,12 @@ fn true_loans(script: Scenario) -> List<TrueLoan> {
   loans.sorted_by(loan => loan.barcode[..])
 }
 
-// A generated scenario, in which each checkout is scanned from one to three times.
+// A generated scenario, in which each scan is made from one to three times.
 fn scenario_with_rescans(seed: Int) -> Scenario {
   plain = generator.scenario_for(generator.Library { seed, days: 150, copies: 3 })
   var script = Scenario.new(plain.desks), rng = random.new(seed)
   for step in plain.steps {
-    rescans = if step.event is :scan(_, :checkout(_), _) { rng.below(3) } else { 0 }
+    rescans = if step.event is :scan(_, _, _) { rng.below(3) } else { 0 }
     for _ in 0..=rescans { script.add(step.at, plain.desks[step.desk], step.event) }
   }
 

@@ -13,10 +13,10 @@ test "$checkouts" -gt 10000
 test "$(grep -c '^  copy[0-9]*  *out ' calm)" = "$checkouts"
 test -z "$(awk '/  on loan / { print $1 }' calm | sort | uniq -d)"
 
-# Scanning every checkout twice adds a dispute for each, and changes no loan.
+# Making every scan twice adds a dispute for each, and changes no loan.
 loans() { sed -n 's/ *see dispute.*//; /overdue days*$/p' "$1"; }
-sed '/ checkout /p' year | "$PROGRAM" run - > doubled
-test "$(grep -c 'scanned more than once' doubled)" = "$checkouts"
+sed -E '/ (checkout|renew|return) /p' year | "$PROGRAM" run - > doubled
+test "$(grep -c 'scanned more than once' doubled)" = "$(grep -cE ' (checkout|renew|return) ' year)"
 loans calm > once
 loans doubled > twice
 test "$(wc -l < once)" -gt "$checkouts"
