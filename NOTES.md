@@ -1,12 +1,7 @@
 # Notes
 
 ## Open questions for the owner
-1. **Should a return or a renewal that's scanned twice count once too?** Only a checkout can be a
-   rescan, so both count. A second renewal is shown as one more. A second return is a dispute, and
-   if its bounds overlap the next checkout, that next loan may be shown as returned. Its
-   borrower's later renewal is then listed as late. Overdue days are the same either way. Counting
-   it once would avoid that, but would lose a real second return that has the same bounds.
-2. **Should names that look the same count as the same?** They're compared exactly. So a return of
+1. **Should names that look the same count as the same?** They're compared exactly. So a return of
    `dune` with a no-break space after it is of another copy, and the loan stays open and goes
    overdue. So does one whose accents are encoded another way. Such names could be refused, or
    matched.
@@ -20,11 +15,12 @@
 5. A scan that a desk recorded is never lost or counted twice, whatever the outages, repeats and
    crashes.
 6. Desks that have the same scans show the same loans, in whatever order the scans reached them.
-7. However many times a checkout is rescanned, everyone has the same loans, due dates and overdue
+7. However many times any scan is rescanned, everyone has the same loans, due dates and overdue
    days as if it had been scanned once.
 8. If a group of up to 8 has an order with no surprise that keeps the bounds and each desk's own
    order, the history that's shown has no surprise there. README.md says what those words mean.
-9. The order that's shown has no effect on any loan's overdue days.
+9. No loan's overdue days depend on the order that's shown, or on setting aside the rescans of
+   returns and renewals.
 
 ## Other rules
 - Times are to the minute, in one time zone. Bounds include both ends, so scans that share a minute
@@ -51,14 +47,15 @@
   for the renewal, it also lists the scan by which the loan was surely over.
 - A return or a renewal that fits no loan is kept and listed as a dispute, and takes effect if its
   checkout arrives. Such a return can still waive days, limit how long a loan lasted or keep a
-  checkout from being a rescan. Its dispute then says that it bears on the loans.
+  checkout or a later return from being a rescan. Its dispute then says that it bears on the loans.
 - A checkout to the cardholder who already has the copy closes their loan and begins a new one,
   unless it's a rescan. README.md says what that is.
 - A rescan is still a recorded scan: it keeps its number, reaches every desk and counts in a
   report's heading.
-- A checkout and all its rescans are one dispute, listed by scan number, to which the loan refers.
-  It goes before its copy's disputes of other kinds that begin at the same time, and two such go by
-  desk name and scan number. A rescan is in no other dispute.
+- A scan and all its rescans are one dispute, listed by scan number. A loan refers to it if that
+  scan begins the loan, is the return that closes it, or is a renewal that counts for it. It goes
+  before its copy's other kinds of dispute that begin at the same time, and two such go by desk name
+  and scan number. A rescan is in no other dispute.
 - A report lists cardholders by name, and their loans by the checkouts' earliest times. An inferred
   return is dated by the latest time of the checkout that closed the loan.
 - A desk's report uses only the scans that it has, so its overdue days can rise or fall as more

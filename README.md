@@ -49,11 +49,18 @@ one with the fewest surprises is shown. Renewals play no part, and overdue days 
 That search is limited to groups of up to 8 scans with no tangle (see below). Any other group is
 ordered a scan at a time, so it may show the wrong reader with the copy although another order fits.
 
-## Checkouts that are scanned twice
+## Scans that are made twice
 
-A checkout is a *rescan* if that desk's previous checkout or return of that copy is a checkout to
-the same cardholder, with the same earliest and the same latest time. Renewals, and scans of other
-copies, may come between them. A rescan begins no loan and ends none, and is listed in a dispute.
+A *rescan* has the same earliest and the same latest time as an earlier scan of that copy at that
+desk. It changes no loan, and is listed in a dispute.
+
+- A checkout is a rescan if the desk's previous checkout or return of the copy is such a checkout,
+  to the same cardholder. Renewals, and scans of other copies, may come between them.
+- A return is a rescan if the desk's previous checkout or return of the copy is such a return.
+- A renewal is a rescan if the desk has any such renewal before it, by the same cardholder.
+
+So a real second return at one desk, with the same bounds and no checkout there in between, is taken
+for a rescan.
 
 Checkouts at different desks, or with different times, stay separate loans, even a minute apart.
 With no return in between, one closes the other. If their bounds overlap, neither is ever overdue.
@@ -122,8 +129,8 @@ The program stops if either of these fails.
   scans.
 - Which order is shown when the bounds, the desks' own orders and the fewest surprises leave a
   choice, as in a group of more than 8. It's compared with a slow model.
-- The disputes, including that a late renewal's scans are enough to refuse it, and that a scan
-  that's said to change nothing could be left out.
+- The disputes, including which scan each rescan is listed with, that a late renewal's scans are
+  enough to refuse it, and that a scan that's said to change nothing could be left out.
 - The rest of the report's text: the headings, each loan's row, and that each line of totals is
   printed once, in the right place.
 - Reading scenarios and options, and giving each report its desk and time. Generated scenarios are

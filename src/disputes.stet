@@ -8,8 +8,8 @@ import ./rescans { Rescan }
 import ./scans { Scan }
 
 pub type Dispute =
-  | rescanned_checkout(List<Scan>)  // A checkout and all its rescans, by number.
-  | unclear_order(List<Scan>)       // Handovers whose bounds overlap, in the order that was chosen.
+  | rescanned(List<Scan>)      // A scan and all its rescans, by number.
+  | unclear_order(List<Scan>)  // Handovers whose bounds overlap, in the order that was chosen.
   | missing_return(checkout: Scan, next_checkout: Scan)
   | stray_return(Scan)  // No loan was open.
   | telling_return(Scan)  // No loan was open, but it bears on how one is counted.
@@ -21,7 +21,7 @@ pub type Dispute =
 // The scans that a dispute is about.
 pub fn Dispute.scans(self) -> List<Scan> {
   match self {
-    :rescanned_checkout(scans) | :unclear_order(scans) => scans
+    :rescanned(scans) | :unclear_order(scans) => scans
     :stray_return(scan) | :telling_return(scan) | :stray_renewal(scan) => [scan]
     :missing_return(first, second)
       | :doubtful_renewal(first, second)
@@ -30,10 +30,10 @@ pub fn Dispute.scans(self) -> List<Scan> {
   }
 }
 
-// Returns the disputes in order of their earliest scans. In a tie, a rescanned checkout goes first.
+// Returns the disputes in order of their earliest scans. In a tie, a rescanned scan goes first.
 pub fn find(book: Book, today: Day) -> List<Dispute> {
   waived = book.entries.filter_map(entry => waived_days(entry, book.scans, today))
-  disputes = rescanned_checkouts(book.rescans)
+  disputes = rescanned_scans(book.rescans)
     + unclear_orders(book.handovers)
     + unpaired_handovers(book.handovers, telling_scans(book, waived))
     + book.entries.flat_map(entry => doubtful_renewals(entry))
@@ -45,10 +45,11 @@ pub fn find(book: Book, today: Day) -> List<Dispute> {
   )
 }
 
-fn rescanned_checkouts(rescans: [Rescan]) -> List<Dispute> {
+fn rescanned_scans(rescans: [Rescan]) -> List<Dispute> {
   rescans
+    .sorted_by(rescan => (rescan.original.desk[..], rescan.original.number))
     .chunks_by(rescan => (rescan.original.desk[..], rescan.original.number))
-    .map(same => Dispute.rescanned_checkout([same[0].original] + same.map(rescan => rescan.scan)))
+    .map(same => Dispute.rescanned([same[0].original] + same.map(rescan => rescan.scan)))
 }
 
 fn unclear_orders(handovers: [Scan]) -> List<Dispute> {
@@ -76,14 +77,14 @@ fn unpaired_handovers(handovers: [Scan], telling: Set<Scan>) -> List<Dispute> {
 }
 
 // The scans that matter even if they close no loan: they waive days, limit how long a loan lasted,
-// or keep a checkout from being a rescan.
+// or keep a checkout or a return from being a rescan.
 fn telling_scans(book: Book, waived: [Dispute]) -> Set<Scan> {
   var telling = Set.of(waived.flat_map(dispute => dispute.scans()))
   telling.extend(book.entries.filter_map(entry => sooner_limit(entry.loan, book.handovers)))
 
   by_desk = book.scans.filter(scan => scan.is_handover())
   for at in 2..by_desk.size {
-    if rescans.is_same_checkout(by_desk[at - 2], by_desk[at]) { telling.add(by_desk[at - 1]) }
+    if rescans.reads_the_same(by_desk[at - 2], by_desk[at]) { telling.add(by_desk[at - 1]) }
   }
 
   telling

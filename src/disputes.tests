@@ -63,26 +63,25 @@ test "each checkout has its own dispute for its rescans" {
     from("main", 10, out("ann", 9)),
     from("main", 11, out("ann", 9)),
   ]
-  expect disputes_of(scans.reversed())
-    == [:rescanned_checkout(copy scans[..2]), :rescanned_checkout(copy scans[3..])]
+  expect disputes_of(scans.reversed()) == [:rescanned(copy scans[..2]), :rescanned(copy scans[3..])]
 }
 
-test "a rescan is in one dispute, after the checkout that began its loan" (
-  readings: List<Reading>,
-) {
+test "a rescan is in one dispute, after the scan that counts" (readings: List<Reading>) {
   scans = read_repeatedly(readings)
   for book in ledger.books_of(scans, 120) {
     disputes = find(book, 120)
     for scan in scans {
-      if scan.barcode != book.barcode or not scan.is_checkout() { continue }
+      if scan.barcode != book.barcode { continue }
       if book.entries.any(entry => entry.loan.checkout == scan) { continue }
+      if not scan.is_checkout() and book.scans.has(scan) { continue }
 
       found = disputes.filter(dispute => dispute.scans().has(scan))
-      [:rescanned_checkout(listed)] = found else panic("a rescan is in just its own dispute")
-      expect book.entries.any(entry => entry.loan.checkout == listed[0])
+      [:rescanned(listed)] = found else panic("a rescan is in just its own dispute")
+      expect book.scans.has(listed[0])
+      expect scan.is_checkout() == book.entries.any(entry => entry.loan.checkout == listed[0])
       expect listed.all(other => Scan { ..other, number: scan.number } == scan)
       expect listed.map(other => other.number).is_sorted()
-      expect disputes.count(other => other is :rescanned_checkout(all) and all.has(listed[0])) == 1
+      expect disputes.count(other => other is :rescanned(all) and all.has(listed[0])) == 1
     }
   }
 }
@@ -171,8 +170,7 @@ test "a return that's dated after the report waives no days" {
 test "two desks' rescans are two disputes, in order of desk" {
   east = [from("east", 1, out("bo", 1)), from("east", 2, out("bo", 1))]
   van = [from("van", 1, out("ann", 1)), from("van", 2, out("ann", 1))]
-  expect disputes_of(copy van[..] + east).first_items(2)
-    == [:rescanned_checkout(east), :rescanned_checkout(van)]
+  expect disputes_of(copy van[..] + east).first_items(2) == [:rescanned(east), :rescanned(van)]
 }
 
 test "a late renewal that overlaps the return is listed with the checkout that rules it out" {
@@ -219,7 +217,23 @@ fn expect_same_entries_without(idle: Scan, book: Book) {
   }
 }
 
-test "a return that's scanned twice changes nothing the second time" {
+test "a return that two desks scan changes nothing the second time" {
   scans = scattered([out("ann", 1), back(30, 50), back(30, 50)])
   expect disputes_of(scans) == [:unclear_order(copy scans[1..]), :stray_return(scans[2])]
+}
+
+test "rescans that are mixed together are listed with their own scans, in order of those" {
+  made = [out("ann", 1), renew("ann", 1, 2), renew("ann", 1, 2), out("ann", 1), renew("ann", 1, 2)]
+  scans = List.filled_by(5, at => from("main", at + 1, made[at]))
+  expect disputes_of(scans) == [
+    :rescanned([scans[0], scans[3]]),
+    :rescanned([scans[1], scans[2], scans[4]]),
+    :doubtful_renewal(scans[0], scans[1]),
+  ]
+}
+
+test "a stray return that keeps a later return from being a rescan bears on the loans" {
+  scans = [from("van", 1, back(5)), from("van", 2, back(1)), from("van", 3, back(5))]
+  expect disputes_of(scans).filter(dispute => dispute is :telling_return(_))
+    == [:telling_return(scans[1])]
 }

@@ -4,7 +4,11 @@ import ./scans { Scan }
 
 pub fn of(dispute: Dispute) -> Text {
   match dispute {
-    :rescanned_checkout(_) => "This checkout was scanned more than once, so it counts as one loan."
+    :rescanned(scans) => match scans[0].action {
+      :checkout(_) => "This checkout was scanned more than once, so it counts as one loan."
+      :renewal(_) => "This renewal was scanned more than once, so it counts as one renewal."
+      :checkin => "This return was scanned more than once, so it counts as one return."
+    }
     :unclear_order(_) =>
       "These scans' times overlap, so their order is uncertain. They're shown in the order below,\n"
         + "but each loan's overdue days use whichever order suits its cardholder best."

@@ -116,12 +116,9 @@ fn pair_up(handovers: [Scan]) -> List<Loan> {
   loans
 }
 
-// Wherever a renewal lands among the scans, and whatever its bounds, every loan ends as it did.
-pub proof fn renewal_reopens_nothing(before: [Scan], after: [Scan], renewal: Scan, at: Size) {
-  require renewal.action is :renewal(_)
-  require at <= before.size and after == before[..at] + [renewal] + before[at..]
+// Whatever renewals there are among the scans, and whatever their bounds, every loan ends as it
+// did.
+pub proof fn renewals_reopen_nothing(before: [Scan], after: [Scan]) {
+  require after.filter(scan => scan.is_handover()) == before.filter(scan => scan.is_handover())
   claim rebuild(after).loans == rebuild(before).loans
-
-  // The renewal is filtered out before anything else reads the scans.
-  prove after.filter(scan => scan.is_handover()) == before.filter(scan => scan.is_handover())
 }

@@ -92,13 +92,18 @@ fn of_scans(viewer: Str, at: Minute, scans: [Scan]) -> Text {
   heading + loans + explanations(disputed)
 }
 
-// The numbers of the disputes that each scan is in.
+// The numbers of the disputes that each scan is in. A renewal has only the one about its rescans,
+// since its others may be about another loan.
 type Mentions = Map<Scan, List<Int>>
 
 fn mentions_in(disputed: [Dispute]) -> Mentions {
   var mentions = Map<Scan, List<Int>>()
   for at, dispute in disputed {
-    for scan in dispute.scans() { mentions.get_or_insert(scan, []).push(at + 1) }
+    for scan in dispute.scans() {
+      if scan.is_handover() or dispute is :rescanned(_) {
+        mentions.get_or_insert(scan, []).push(at + 1)
+      }
+    }
   }
 
   mentions
@@ -186,16 +191,19 @@ fn loan_row(entry: Entry, mentions: Mentions) -> List<Text> {
     "due {format_day(entry.due)}{renewed}",
     status(entry.loan),
     overdue_days(entry.overdue_days),
-    references(entry.loan, mentions),
+    references(entry, mentions),
   ]
 }
 
-fn references(loan: Loan, mentions: Mentions) -> Text {
+fn references(entry: Entry, mentions: Mentions) -> Text {
   var numbers = List<Int>()
-  if mentions.get(loan.checkout) is some(found) { numbers.extend(found) }
+  if mentions.get(entry.loan.checkout) is some(found) { numbers.extend(found) }
+  for renewal in entry.renewals {
+    if mentions.get(renewal) is some(found) { numbers.extend(found) }
+  }
 
   // A checkout that ends the loan is left out, since its other disputes are about the next loan.
-  if loan.ending is some(ending)
+  if entry.loan.ending is some(ending)
       and not ending.is_checkout()
       and mentions.get(ending) is some(found) {
     numbers.extend(found)

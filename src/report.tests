@@ -101,3 +101,17 @@ test "a return that keeps a checkout from being a rescan isn't said to change no
   expect text.contains("ann: 2 loans")
   expect not text.contains("changes nothing")
 }
+
+test "each loan that a rescanned renewal counts for refers to that, and not to the other's doubt" {
+  scans = [
+    from("main", 1, out("ann", 1)),
+    from("main", 2, back(5)),
+    from("main", 3, out("ann", 9)),
+    from("van", 1, renew("ann", 4, 10)),
+    from("van", 2, renew("ann", 4, 10)),
+  ]
+  text = of_scans("main", 20 * 1440, scans)
+  expect text.contains("Dispute 2, about dune\n  This renewal was scanned more than once")
+  expect text.lines().filter_map(line => line.cut_text("see ").1)
+    == ["disputes 1, 2", "disputes 2, 3"]
+}

@@ -1,10 +1,9 @@
-// Scanners often read a barcode twice. The second checkout is a rescan, which begins no loan and
-// ends none.
-import ./scans { Scan, are_distinct }
+// Scanners often read a barcode twice. The second scan is a rescan, which changes no loan.
+import ./scans { Action, Bounds, Scan, are_distinct }
 
 part proofs/rescans
 
-// `original` is the checkout that began the loan.
+// `original` is the scan that counts.
 pub data Rescan { scan: Scan, original: Scan }
 
 // Splits one copy's scans into those that count and the rescans, and keeps their order.
@@ -14,27 +13,43 @@ pub fn set_aside(scans: [Scan]) -> (List<Scan>, List<Rescan>) {
   claim result.1.map(rescan => rescan.scan) == scans.filter(scan => is_rescan(scan, scans))
 
   var counted = List<Scan>(), rescans = List<Rescan>(), last_handover: Size? = none
+  var first_renewals = Map<Reading, Size>()
   for at, scan in scans {
     // A rescan repeats its original, so the last handover that counted can stand for the latest.
     invariant stands_for_latest(scans, last_handover, at)
+    invariant has_each_renewal(first_renewals, scans, at)
     invariant counted == scans[..at].filter(done => not is_rescan(done, scans))
     invariant rescans.map(rescan => rescan.scan)
       == scans[..at].filter(done => is_rescan(done, scans))
 
     proof last_handover_decides(scans, last_handover, at)
-    if last_handover is some(last) and is_same_checkout(scan, scans[last]) {
-      rescans.push(Rescan { scan, original: scans[last] })
+    proof first_renewals_decide(scans, first_renewals, at)
+    candidate = if scan.is_handover() {
+      last_handover
+    } else {
+      first_renewals.get(reading_of(scan))
+    }
+
+    if candidate is some(earlier) and reads_the_same(scan, scans[earlier]) {
+      rescans.push(Rescan { scan, original: scans[earlier] })
     } else {
       counted.push(scan)
-      if scan.is_handover() { last_handover = at }
+      if scan.is_handover() { last_handover = at } else { first_renewals[reading_of(scan)] = at }
     }
   }
 
   (counted, rescans)
 }
 
-pub fn is_same_checkout(a: Scan, b: Scan) -> Bool {
-  a.is_checkout() and a.bounds == b.bounds and a.desk == b.desk and a.action == b.action
+// All that a rescan has in common with its original.
+data Reading { desk: Text, action: Action, bounds: Bounds }
+
+fn reading_of(scan: Scan) -> Reading {
+  Reading { desk: scan.desk, action: scan.action, bounds: scan.bounds }
+}
+
+pub fn reads_the_same(a: Scan, b: Scan) -> Bool {
+  a.bounds == b.bounds and a.desk == b.desk and a.action == b.action
 }
 
 // Whether the scans are sorted by desk and then by number, with none twice.

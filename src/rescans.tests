@@ -22,12 +22,19 @@ test "a checkout or a return in between leaves no rescan, whatever its times" {
   expect rescans_among([out("ann", 1), between, out("ann", 1)]) == []
 }
 
-test "a return or a renewal is never a rescan" {
-  scan = each(back(1), renew("ann", 1))
-  expect rescans_among([out("ann", 1), scan, scan]) == []
+test "a return is a rescan only of its desk's previous checkout or return" {
+  expect rescans_among([back(1, 3), back(1, 3), renew("bo", 2), back(1, 3)]) == [(2, 1), (4, 1)]
+  expect rescans_among([back(1, 3), each(back(1, 2), back(2, 3), out("ann", 1, 3)), back(1, 3)])
+    == []
 }
 
-test "the same checkout at another desk isn't a rescan" {
-  scans = [from("main", 1, out("ann", 1)), from("van", 2, out("ann", 1))]
+test "a renewal is a rescan of any earlier one, whatever comes between" {
+  between = each(back(1), out("ann", 1), renew("bo", 1, 3), renew("ann", 1, 2), renew("ann", 2, 3))
+  expect rescans_among([renew("ann", 1, 3), between, renew("ann", 1, 3)]) == [(3, 1)]
+}
+
+test "the same scan at another desk isn't a rescan" {
+  scan = each(out("ann", 1), renew("ann", 1), back(1))
+  scans = [from("main", 1, scan), from("van", 2, scan)]
   expect set_aside(scans).0 == scans
 }

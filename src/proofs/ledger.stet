@@ -1,15 +1,7 @@
 // Why each copy's book depends only on which scans of that copy there are.
 part of ledger
 
-proof fn filter_twice(
-  scans: [Scan],
-  first: fn(Scan) -> Bool,
-  second: fn(Scan) -> Bool,
-  both: fn(Scan) -> Bool,
-) {
-  require every scan in scans { both(scan) == (first(scan) and second(scan)) }
-  claim scans.filter(first).filter(second) == scans.filter(both)
-}
+import ./filters { filter_twice }
 
 // Whether `book_of` gives this book for these scans, once they're sorted by desk and number.
 spec fn is_made_from(book: Book, scans: [Scan], today: Day) -> Bool {

@@ -2,32 +2,51 @@
 // ledger.
 part of ledger
 
+import /src/scans { are_distinct }
+
 proof fn entry_ignores_late_renewal(
   loan: Loan,
   before: [Scan],
   after: [Scan],
   renewal: Scan,
-  at: Size,
   today: Day,
 ) {
-  require renewal.action is :renewal(_), lending.is_too_late(renewal, loan)
-  require at <= before.size and after == before[..at] + [renewal] + before[at..]
+  require lending.is_too_late(renewal, loan)
+  require rescans.differ_by_renewals(before, after, renewal.bounds)
+  require are_distinct(before), are_distinct(after)
   require history.ends_properly(loan, before),
     before.has(loan.checkout),
     loan.checkout.action is :checkout(_)
   claim entry_of(loan, after, today) == entry_of(loan, before, today)
 
+  ending = loan.ending else return
+  kept = before.filter(scan => not rescans.is_renewal_at(scan, renewal.bounds))
+  prove every scan in before {
+    kept.has(scan) or rescans.is_renewal_at(scan, renewal.bounds)
+  }
+
+  prove every scan in after {
+    kept.has(scan) or rescans.is_renewal_at(scan, renewal.bounds)
+  }
+
+  prove every scan in kept { before.has(scan) and after.has(scan) }
+  prove overdue.lacks_only_late(before, after, ending)
+    and overdue.lacks_only_late(after, before, ending)
   filter_same(
     after,
     scan => lending.renews(scan, loan, after),
     scan => lending.renews(scan, loan, before),
   )
+  filters.agree_on_fewer(
+    before,
+    after,
+    scan => not rescans.is_renewal_at(scan, renewal.bounds),
+    scan => lending.renews(scan, loan, before),
+  )
   prove renewals_of(loan, after) == renewals_of(loan, before)
-  ending = loan.ending else return
   was = before.find(loan.checkout) else return
   now = after.find(loan.checkout) else return
-  prove now == if was < at { was } else { was + 1 }
-  overdue.ignores_late_renewal(before, after, renewal, at, was, now, ending, today)
+  overdue.ignores_late_renewals(before, after, was, now, ending, today)
 }
 
 // A renewal changes no loan's beginning or ending, even if it comes between a checkout and a
@@ -46,9 +65,14 @@ proof fn book_keeps_loans(
   claim book_of(barcode, after, today).entries.map(entry => entry.loan)
     == book_of(barcode, before, today).entries.map(entry => entry.loan)
 
-  rescans.renewal_changes_none(before, after, renewal, at)
-  place = before[..at].filter(scan => not rescans.is_rescan(scan, before)).size
-  history.renewal_reopens_nothing(without_rescans(before), without_rescans(after), renewal, place)
+  rescans.renewal_changes_no_other(before, after, renewal, at)
+  filters.agree_on_fewer(
+    without_rescans(before),
+    without_rescans(after),
+    scan => not rescans.is_renewal_at(scan, renewal.bounds),
+    scan => scan.is_handover(),
+  )
+  history.renewals_reopen_nothing(without_rescans(before), without_rescans(after))
 }
 
 // A renewal that was surely made after a loan ended changes nothing in that loan's entry.
@@ -71,10 +95,11 @@ proof fn book_ignores_late_renewal(
   }
 
   book_keeps_loans(barcode, before, after, renewal, at, today)
-  rescans.renewal_changes_none(before, after, renewal, at)
+  rescans.renewal_changes_no_other(before, after, renewal, at)
   rescans.none_are_left(before)
   rescans.none_is_twice(without_rescans(before))
-  place = before[..at].filter(scan => not rescans.is_rescan(scan, before)).size
+  rescans.none_are_left(after)
+  rescans.none_is_twice(without_rescans(after))
   was = book_of(barcode, before, today).entries
   now = book_of(barcode, after, today).entries
   prove every index, entry in was {
@@ -90,7 +115,6 @@ proof fn book_ignores_late_renewal(
       without_rescans(before),
       without_rescans(after),
       renewal,
-      place,
       today,
     )
   }

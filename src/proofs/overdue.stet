@@ -1,6 +1,7 @@
 // Why `fewest_days` is exactly the least over all timelines.
 part of overdue
 
+import /src/scans { are_distinct }
 import /src/timelines { Timeline, closes, is_allowed, is_overdue_by, minute_of, starts_period }
 
 // Whether the scan at `start` gives the loan 21 days in some timeline.
@@ -138,60 +139,68 @@ proof fn period_starts(scans: [Scan], minute: Int, loan: Int, start: Int) {
   claim minute_of(gathered_at(scans, minute, loan, start), start) == minute
 }
 
-// `was` and `now` are the checkout's positions before and after the renewal is added.
-pub proof fn ignores_late_renewal(
+// Whether `others` has all of these scans, apart from renewals that are surely after `ending`.
+pub spec fn lacks_only_late(others: [Scan], scans: [Scan], ending: Scan) -> Bool {
+  every scan in scans {
+    others.has(scan) or (not scan.is_handover() and ending.is_surely_before(scan))
+  }
+}
+
+// `was` and `now` are the checkout's positions before and after the late renewals change.
+pub proof fn ignores_late_renewals(
   before: [Scan],
   after: [Scan],
-  renewal: Scan,
-  at: Size,
   was: Size,
   now: Size,
   ending: Scan,
   today: Day,
 ) {
-  require renewal.action is :renewal(_)
-  require at <= before.size and after == before[..at] + [renewal] + before[at..]
-  require was < before.size and now == if was < at { was } else { was + 1 }
+  require are_distinct(before), are_distinct(after)
+  require lacks_only_late(before, after, ending), lacks_only_late(after, before, ending)
+  require was < before.size and now < after.size and before[was] == after[now]
   require before.has(ending), ending.is_handover(), ending != before[was]
-  require not ending.is_surely_before(before[was]), ending.is_surely_before(renewal)
+  require not ending.is_surely_before(before[was])
   claim fewest_days(after, now, today) == fewest_days(before, was, today)
 
   checkout = before[was]
-  prove after[now] == checkout
-  prove every index, scan in before {
-    after[if index < at { index } else { index + 1 }] == scan
-  }
-
-  prove every scan in after {
-    could_find_open(after, checkout, scan) == could_find_open(before, checkout, scan)
-  }
-
-  prove every index in 0..before.size {
-    could_close(before, was, index)
-        == could_close(after, now, if index < at { index } else { index + 1 })
-      and could_lend_next(before, was, index)
-        == could_lend_next(after, now, if index < at { index } else { index + 1 })
-  }
-
-  prove every index in 0..after.size {
-    could_close(after, now, index)
-        == (index != at and could_close(before, was, if index < at { index } else { index - 1 }))
-      and could_lend_next(after, now, index)
-        == (index != at
-          and could_lend_next(before, was, if index < at { index } else { index - 1 }))
-  }
-
+  has_every_closer(before, after, was, now, ending)
+  has_every_closer(after, before, now, was, ending)
   prove first_possible_end(after, now, today) == first_possible_end(before, was, today)
   prove (possible_next_checkout(after, now) is none)
     == (possible_next_checkout(before, was) is none)
   if checkout.is_surely_before(ending) {
-    filter_same(
-      after,
-      scan => could_renew(after, checkout, scan),
-      scan => could_renew(before, checkout, scan),
-    )
-    prove possible_renewals(after, checkout) == possible_renewals(before, checkout)
+    prove every scan in possible_renewals(after, checkout) {
+      possible_renewals(before, checkout).has(scan)
+    }
+
+    prove every scan in possible_renewals(before, checkout) {
+      possible_renewals(after, checkout).has(scan)
+    }
+
+    prove last_possible_due(checkout, possible_renewals(after, checkout))
+      == last_possible_due(checkout, possible_renewals(before, checkout))
   } else {
     prove first_possible_end(before, was, today) <= day_of(ending.bounds.earliest)
+  }
+}
+
+proof fn has_every_closer(scans: [Scan], others: [Scan], was: Size, now: Size, ending: Scan) {
+  require are_distinct(scans)
+  require lacks_only_late(scans, others, ending), lacks_only_late(others, scans, ending)
+  require was < scans.size and now < others.size and scans[was] == others[now]
+  claim every scan in scans {
+    could_find_open(scans, scans[was], scan) == could_find_open(others, scans[was], scan)
+  }
+
+  claim every at, scan in scans {
+    if could_close(scans, was, at) {
+      any index, other in others { other == scan and could_close(others, now, index) }
+    }
+  }
+
+  claim every at in 0..scans.size {
+    if could_lend_next(scans, was, at) {
+      any index in 0..others.size { could_lend_next(others, now, index) }
+    }
   }
 }

@@ -1,12 +1,14 @@
 // Why one pass over the sorted scans finds just the rescans, and why none are left after it.
 part of rescans
 
+import ./filters { filter_twice }
+
 // Whether `last` is a handover that all the later ones before `end` repeat, or there's no handover.
 spec fn stands_for_latest(scans: [Scan], last: Size?, end: Int) -> Bool {
   end <= scans.size and match last {
     none => every at in 0..end { not scans[at].is_handover() }
     some(first) => first < end and scans[first].is_handover() and every at in first + 1..end {
-      if scans[at].is_handover() { is_same_checkout(scans[at], scans[first]) }
+      if scans[at].is_handover() { reads_the_same(scans[at], scans[first]) }
     }
   }
 }
@@ -20,8 +22,9 @@ proof fn every_pair_is_in_order(scans: [Scan]) {
 
 proof fn last_handover_decides(scans: [Scan], last: Size?, at: Int) {
   require is_in_desk_order(scans), 0 <= at < scans.size, stands_for_latest(scans, last, at)
-  claim is_rescan(scans[at], scans)
-    == (last is some(first) and is_same_checkout(scans[at], scans[first]))
+  claim if scans[at].is_handover() {
+    is_rescan(scans[at], scans) == (last is some(first) and reads_the_same(scans[at], scans[first]))
+  }
 
   every_pair_is_in_order(scans)
   if scans[..at].find_last_where(scan => scan.is_handover()) is some(previous) {
@@ -33,6 +36,26 @@ proof fn last_handover_decides(scans: [Scan], last: Size?, at: Int) {
       if is_previous_handover(scans[other], scans[at], scans) { other == previous }
     }
   }
+}
+
+// Whether the map has just the renewals before `end`, each with the position of one like it.
+spec fn has_each_renewal(positions: Map<Reading, Size>, scans: [Scan], end: Int) -> Bool {
+  end <= scans.size
+    and (every reading, at in positions { at < end and reading_of(scans[at]) == reading })
+    and every at in 0..end {
+      scans[at].is_handover() or positions.has(reading_of(scans[at]))
+    }
+}
+
+proof fn first_renewals_decide(scans: [Scan], positions: Map<Reading, Size>, at: Int) {
+  require is_in_desk_order(scans), 0 <= at < scans.size, has_each_renewal(positions, scans, at)
+  claim if not scans[at].is_handover() {
+    is_rescan(scans[at], scans)
+      == (positions.get(reading_of(scans[at])) is some(first)
+        and reads_the_same(scans[at], scans[first]))
+  }
+
+  every_pair_is_in_order(scans)
 }
 
 pub proof fn none_are_left(scans: [Scan]) {
@@ -49,6 +72,7 @@ proof fn stays_no_rescan(scans: [Scan], scan: Scan) {
   require is_in_desk_order(scans)
   claim if is_rescan(scan, without_rescans(scans)) { is_rescan(scan, scans) }
 
+  if not scan.is_handover() { return }
   kept = without_rescans(scans)
   previous = kept.first_where(
     other => is_previous_handover(other, scan, kept)
@@ -78,18 +102,40 @@ proof fn repeats_the_last_kept(scans: [Scan], scan: Scan, previous: Scan, betwee
   repeats_the_last_kept(scans, scan, previous, earlier)
 }
 
-pub proof fn renewal_changes_none(before: [Scan], after: [Scan], renewal: Scan, at: Size) {
+// Whether the lists are the same, once any renewal with these bounds is left out of both.
+pub spec fn differ_by_renewals(a: [Scan], b: [Scan], bounds: Bounds) -> Bool {
+  a.filter(scan => not is_renewal_at(scan, bounds))
+    == b.filter(scan => not is_renewal_at(scan, bounds))
+}
+
+pub spec fn is_renewal_at(scan: Scan, bounds: Bounds) -> Bool {
+  scan.action is :renewal(_) and scan.bounds == bounds
+}
+
+// The new renewal may be a rescan, or may make one of a later renewal that's just like it.
+pub proof fn renewal_changes_no_other(before: [Scan], after: [Scan], renewal: Scan, at: Size) {
   require renewal.action is :renewal(_)
   require at <= before.size and after == before[..at] + [renewal] + before[at..]
-  claim without_rescans(after)
-    == before[..at].filter(scan => not is_rescan(scan, before))
-      + [renewal]
-      + before[at..].filter(scan => not is_rescan(scan, before))
-  claim without_rescans(before)
-    == before[..at].filter(scan => not is_rescan(scan, before))
-      + before[at..].filter(scan => not is_rescan(scan, before))
+  claim differ_by_renewals(without_rescans(before), without_rescans(after), renewal.bounds)
 
-  filter_same(after, scan => not is_rescan(scan, after), scan => not is_rescan(scan, before))
+  bounds = renewal.bounds
+  prove every scan in after {
+    is_renewal_at(scan, bounds) or is_rescan(scan, after) == is_rescan(scan, before)
+  }
+
+  filter_twice(
+    before,
+    scan => not is_rescan(scan, before),
+    scan => not is_renewal_at(scan, bounds),
+    scan => not is_rescan(scan, before) and not is_renewal_at(scan, bounds),
+  )
+  filter_twice(
+    after,
+    scan => not is_rescan(scan, after),
+    scan => not is_renewal_at(scan, bounds),
+    scan => not is_rescan(scan, before) and not is_renewal_at(scan, bounds),
+  )
+  prove before == before[..at] + before[at..]
 }
 
 pub proof fn none_is_twice(scans: [Scan]) {
