@@ -543,3 +543,36 @@ test "a stray return and a late renewal are each disputed once, apart from their
       """,
   )
 }
+
+test "a return with a no-break space after the copy's name is refused" with scenarios {
+  scenario = """
+    desks main
+    2027-03-01T10:00 main checkout dune ann
+    2027-03-10T09:00 main return dune\u{a0}
+    2027-05-01T18:00 wait
+    """
+  with_tool(() => {
+    expect run_command("run -", input: "{scenario}\n")
+      == CommandResult { exit_code: 1, stderr: "loans: line 3: it has an invisible character\n" }
+  })
+}
+
+test "a byte order mark, a tab, accents and a comment's invisible characters are accepted"
+    with scenarios {
+  expect_report(
+    """
+      \u{feff}desks main
+      # Pasted\u{a0}from an e\u{200b}mail.
+      2027-03-01T10:00\tmain checkout café zoë
+      2027-03-10T09:00 main return café
+      """,
+    """
+      == all desks, merged, at 2027-03-10T09:00: 2 scans ==
+
+      zoë: 1 loan, 0 open, 0 overdue days
+        café  out 2027-03-01  due 2027-03-22  returned 2027-03-10  0 overdue days
+
+      Network: 0 messages sent, 0 lost, 0 repeated, 0 cut off by outages. 0 crashes.
+      """,
+  )
+}
