@@ -86,3 +86,82 @@ test "any other line break is refused, wherever it is" {
   text = lines[..at].join("\n") + line_break + lines[at..].join("\n")
   expect parse(text) fails Error { line: at, message: "lines have to end with LF or CR LF" }
 }
+
+table Unseen | message: Str {
+  line_break | "lines have to end with LF or CR LF"
+  direction  | "it has a control character"
+  other      | "it has an invisible character"
+}
+
+// Unicode's White_Space and Default_Ignorable_Code_Point, apart from the space, the tab and LF.
+const unseen: List<(Int, Int, Unseen)> = [
+  (0xb, 0xd, :line_break),
+  (0x85, 0x85, :line_break),
+  (0x2028, 0x2029, :line_break),
+  (0x61c, 0x61c, :direction),
+  (0x200e, 0x200f, :direction),
+  (0x202a, 0x202e, :direction),
+  (0x2066, 0x2069, :direction),
+  (0xa0, 0xa0, :other),
+  (0xad, 0xad, :other),
+  (0x34f, 0x34f, :other),
+  (0x115f, 0x1160, :other),
+  (0x1680, 0x1680, :other),
+  (0x17b4, 0x17b5, :other),
+  (0x180b, 0x180f, :other),
+  (0x2000, 0x200d, :other),
+  (0x202f, 0x202f, :other),
+  (0x205f, 0x2065, :other),
+  (0x206a, 0x206f, :other),
+  (0x3000, 0x3000, :other),
+  (0x3164, 0x3164, :other),
+  (0xfe00, 0xfe0f, :other),
+  (0xfeff, 0xfeff, :other),
+  (0xffa0, 0xffa0, :other),
+  (0xfff0, 0xfff8, :other),
+  (0x1bca0, 0x1bca3, :other),
+  (0x1d173, 0x1d17a, :other),
+  (0xe0000, 0xe0fff, :other),
+]
+
+fn char_at(code: Int) -> Char { Char.of(u32(code)) else panic("that's a character") }
+
+test "every character that can't be seen is refused outside a comment, wherever it is" {
+  (line, before, after) = each(
+    (1, "\u{feff}", "desks main"),
+    (1, "desks ma", "in"),
+    (2, "desks main\n", ""),
+    (2, "desks main\n \t", " \n2027-03-01T09:00 wait"),
+    (2, "desks main\n", "2027-03-01T09:00 wait"),
+    (2, "desks main\n2027-03-01T09:00 main", "report"),
+    (2, "desks main\n2027-03-01T09:00 main checkout du", "ne ann"),
+    (2, "desks main\n2027-03-01T09:00 main renew dune ann", "\r\n"),
+    (2, "desks main\n2027-03-01T09:00 main return dune ", ""),
+  )
+  for (first, last, kind) in unseen {
+    for code in first..=last {
+      expect parse("{before}{char_at(code)}{after}") fails Error { line, message: kind.message }
+    }
+  }
+}
+
+test "a comment may have any of them but a line break, and may end with a form feed or a CR" {
+  for (first, last, kind) in unseen {
+    for code in first..=last {
+      if kind is :line_break and code != 0xc and code != 0xd { continue }
+      rest = if kind is :line_break { "" } else { "b" }
+      expect parse("desks main\n # a{char_at(code)}{rest}") == parse("desks main")
+    }
+  }
+}
+
+test "any other character may be in a name, which is kept exactly" (c: Char) {
+  if c is ' ' | '\t' | '\n' or c.is_unsafe_to_print() { return }
+  if unseen.any(((first, last, _)) => first <= Int(c) <= last) { return }
+  expect parse("desks a{c} e\u{301}e \u{e9}e").desks == ["a{c}", "e\u{301}e", "\u{e9}e"]
+}
+
+test "a line that has a message of its own keeps it, beside an invisible character" {
+  expect complaint("2027-03-01T09:00 main return \u{a0}du\u{1b}ne") == "it has a"
+  expect complaint("2027-03-01T09:00 main return \u{a0}du\rne") == "lines have to"
+}
