@@ -1,10 +1,7 @@
 # Notes
 
 ## Open questions for the owner
-1. **Should names that look the same count as the same?** They're compared exactly. So a return of
-   `dune` with a no-break space after it is of another copy, and the loan stays open and goes
-   overdue. So does one whose accents are encoded another way. Such names could be refused, or
-   matched.
+None.
 
 ## Rules that must always hold
 1. A copy is on loan to at most one cardholder.
@@ -64,3 +61,6 @@
 - A scenario may record a scan after its latest time, as from a paper slip, but not before its
   earliest.
 - Names of desks, copies and cardholders are single words, and case matters.
+- A line that looks blank is refused too, if it has an invisible character. Line breaks, control
+  characters and marks of direction have their own messages, which come first. So a form feed or a
+  lone CR is refused as a line break, unless it's at either end of a comment.

@@ -19,6 +19,11 @@ the pipe. [NOTES.md](NOTES.md) has the lending rules, and any open questions abo
 The first line names the desks. Each of the others is a step, in time order. Blank lines are
 skipped, and so are those that begin with `#`. Lines end with LF or CR LF.
 
+Outside a comment, a line is refused if it has an invisible character: any Unicode space but a plain
+space or a tab, or any character that Unicode calls default ignorable, such as a zero-width space or
+a soft hyphen. The file may begin with a byte order mark. Names are otherwise compared exactly, so
+accents that are encoded in two ways make two names.
+
     desks main van
     # Ann returns a book at a branch before its checkout has been uploaded.
     2027-03-01T08:00 van offline

@@ -1,4 +1,5 @@
 // Reads and writes a scenario as text. README.md describes the format.
+import unicode
 import ./calendar { Minute, format_minute }
 import ./scans { Action, Bounds }
 import ./scenario { Change, Event, Scenario }
@@ -8,6 +9,7 @@ pub data Error { line: Int, message: Text }
 table Mistake     | message: Str {
   no_desks_line   | "expected the desks first, as in: desks main east van"
   unprintable     | "it has a control character"
+  invisible       | "it has an invisible character"
   odd_line_break  | "lines have to end with LF or CR LF"
   bad_time        | "expected a time such as 2027-03-01T09:30"
   bad_event       | "expected TIME wait, or TIME DESK and then checkout COPY CARD, renew COPY CARD, return COPY, offline, online, crash, restart or report"
@@ -17,9 +19,10 @@ table Mistake     | message: Str {
 
 pub fn parse(text: Str) -> Scenario {
   var so_far: Scenario? = none
-  for index, line in text.trim_prefix("\u{feff}").lines() {
-    if line.is_blank() { continue }
-    read_line(edit so_far, line.trim()) catch e {
+
+  // `lines` drops a byte order mark at the start.
+  for index, line in text.lines() {
+    read_line(edit so_far, line) catch e {
       message = match e {
         Mistake(mistake) => mistake.message
         scenario.Problem(problem) => problem.message
@@ -33,12 +36,17 @@ pub fn parse(text: Str) -> Scenario {
 }
 
 fn read_line(edit so_far: Scenario?, line: Str) {
-  // An editor may show what follows such a break as a step, so not even a comment can have one.
-  if line.chars.any(is_line_break) { fail Mistake.odd_line_break }
-  if line.starts_with("#") { return }
+  if line.trim().starts_with("#") {
+    // An editor may show what follows such a break as a step, so not even a comment can have one.
+    if line.trim().chars.any(is_line_break) { fail Mistake.odd_line_break }
+    return
+  }
 
+  if line.chars.any(is_line_break) { fail Mistake.odd_line_break }
   words = line.words().list()
   if words.any(word => word.chars.any(c => c.is_unsafe_to_print())) { fail Mistake.unprintable }
+  if words.any(word => word.chars.any(is_invisible)) { fail Mistake.invisible }
+  if words.is_empty() { return }
   if edit so_far is some(steps) { return read_step(edit steps, words) }
 
   if words.first() != "desks" { fail Mistake.no_desks_line }
@@ -46,6 +54,9 @@ fn read_line(edit so_far: Scenario?, line: Str) {
 }
 
 fn is_line_break(c: Char) -> Bool { c is '\n'..='\r' | '\u{85}' | '\u{2028}' | '\u{2029}' }
+
+// One of these in a name would make another name that looks the same.
+fn is_invisible(c: Char) -> Bool { c.is_space() or unicode.is_default_ignorable(c) }
 
 fn read_step(edit steps: Scenario, words: [Str]) {
   at = read_time(words[0])
