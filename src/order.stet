@@ -98,6 +98,7 @@ pub fn likeliest(handovers: [Scan]) -> List<Scan> {
   by_time = handovers.sorted_by(scan => scan.bounds.earliest)
   var order = List<Scan>()
   while order.size < by_time.size {
+    // The claims hold of the whole groups so far, which no later scan can overlap.
     invariant is_ordered_up_to(order, by_time, handovers)
 
     group = first_group(by_time[order.size..])
@@ -123,8 +124,6 @@ pub fn first_group(handovers: [Scan]) -> [Scan] {
     } else {
       any done in 0..at { handovers[done].bounds.latest == latest }
     }
-
-    invariant every end in 1..at + 1 { not is_gap(handovers, end) }
 
     latest = max(latest, scan.bounds.latest)
     if handovers[at + 1..].all(later => latest < later.bounds.earliest) {

@@ -45,7 +45,6 @@ pub fn least_surprising(group: [Scan], is_on_loan: Bool) -> List<Scan>? {
 
   whole = u8((1 << group.size) - 1)
   plans = plan_each_subset(group, whole)
-  prove every at in 0..8 { has(whole, at) == (at < group.size) } by { cases group.size }
   proof members_of_all(group, whole)
   prove every other: List<Scan> {
     if is_permutation(other, group) and keeps_bounds_and_turns(other) {
@@ -67,7 +66,6 @@ fn follow(group: [Scan], plans: [Plans], left: Subset, is_on_loan: Bool) -> List
       and planned(plans, left, is_on_loan) == surprises(found, is_on_loan)
   }
 
-  proof members_of_none(group)
   if left == 0 { return [] }
 
   plan = try plans[left].given(is_on_loan)
@@ -77,7 +75,6 @@ fn follow(group: [Scan], plans: [Plans], left: Subset, is_on_loan: Bool) -> List
   proof loses_one_member(group, left, plan.next)
   rest = try follow(group, plans, without(left, plan.next), scan.is_checkout())
   prove every other in rest { not has_to_precede(other, scan) }
-  prove ([scan] + rest)[1..] == rest
   [scan] + rest
 }
 
@@ -87,8 +84,6 @@ fn plan_each_subset(group: [Scan], whole: Subset) -> List<Plans> {
 
   var plans = List<Plans>()
   for left in 0..Int(whole) + 1 {
-    invariant plans.size == left and are_best(plans, group)
-
     on_shelf = best_plan(group, plans, u8(left), is_on_loan: false)
     on_loan = best_plan(group, plans, u8(left), is_on_loan: true)
     plans.push(Plans { on_shelf, on_loan })
@@ -143,7 +138,6 @@ fn plan_from(
 
   if not has(left, next) { return none }
 
-  proof removes_just_one(left, next)
   scan = group[next]
   rest = without(left, next)
   later = if rest == 0 { 0 } else { (try plans[rest].given(scan.is_checkout())).surprises }

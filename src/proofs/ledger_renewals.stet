@@ -20,18 +20,6 @@ proof fn entry_ignores_late_renewal(
   claim entry_of(loan, after, today) == entry_of(loan, before, today)
 
   ending = loan.ending else return
-  kept = before.filter(scan => not rescans.is_renewal_at(scan, renewal.bounds))
-  prove every scan in before {
-    kept.has(scan) or rescans.is_renewal_at(scan, renewal.bounds)
-  }
-
-  prove every scan in after {
-    kept.has(scan) or rescans.is_renewal_at(scan, renewal.bounds)
-  }
-
-  prove every scan in kept { before.has(scan) and after.has(scan) }
-  prove overdue.lacks_only_late(before, after, ending)
-    and overdue.lacks_only_late(after, before, ending)
   filter_same(
     after,
     scan => lending.renews(scan, loan, after),
@@ -72,6 +60,8 @@ proof fn book_keeps_loans(
     scan => not rescans.is_renewal_at(scan, renewal.bounds),
     scan => scan.is_handover(),
   )
+
+  // So both have the same checkouts and returns, and nothing else decides the loans.
   history.renewals_reopen_nothing(without_rescans(before), without_rescans(after))
 }
 

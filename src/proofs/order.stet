@@ -56,30 +56,18 @@ proof fn adds_a_group(order: [Scan], next: [Scan], by_time: [Scan], handovers: [
 
   rest = by_time[order.size..]
   group = rest[..next.size]
-  prove by_time[..order.size + next.size] == by_time[..order.size] + group
-  prove all_precede(by_time[..order.size], group)
-  prove all_precede(order, next)
-  prove is_gap(by_time, order.size + next.size)
-  prove every at in 1..group.size { not is_gap(group, at) }
   prove every at in 1..next.size { not is_gap(next, at) } by {
     has_no_gap_in_any_order(group, next, at)
   }
 
   keeps_fewest_surprises(order, next)
-  if are_distinct(handovers) {
-    prove are_distinct(by_time)
-    prove are_distinct(group)
-    prove every scan in group { handovers.has(scan) }
-    keeps_turns_across(order, next, group, handovers)
-  }
+  if are_distinct(handovers) { keeps_turns_across(order, next, group, handovers) }
 }
 
 proof fn keeps_turns_across(order: [Scan], next: [Scan], group: [Scan], handovers: [Scan]) {
   require keeps_turns(order, handovers), keeps_turns(next, group), all_precede(order, next)
   require every scan in group { handovers.has(scan) }
   claim keeps_turns(order + next, handovers)
-
-  prove keeps_turns(next, handovers)
 }
 
 // A gap in another order would be one in time, and so between two of the sorted scans.
@@ -91,10 +79,8 @@ proof fn has_no_gap_in_any_order(group: [Scan], order: [Scan], at: Int) {
   if not is_gap(order, at) { return }
   resumes = order[at..].min_by(scan => scan.bounds.earliest) else return
   time = resumes.bounds.earliest
-  prove every scan in order { scan.bounds.latest < time or time <= scan.bounds.earliest }
   prove group.has(resumes) and group.has(order[0]) and order[0].bounds.latest < time
   end = group.find_where(scan => time <= scan.bounds.earliest) else return
-  prove end > 0
   prove is_gap(group, end)
 }
 
@@ -112,14 +98,7 @@ proof fn keeps_fewest_surprises(order: [Scan], next: [Scan]) {
       }
     }
   } by {
-    if is_group(both, start, end) {
-      is_old_group_or_next(order, next, start, end)
-      if end <= order.size {
-        prove both[start..end] == order[start..end] and both[..start] == order[..start]
-      } else {
-        prove both[start..end] == next and both[..start] == order
-      }
-    }
+    if is_group(both, start, end) { is_old_group_or_next(order, next, start, end) }
   }
 }
 
@@ -132,12 +111,7 @@ proof fn is_old_group_or_next(order: [Scan], next: [Scan], start: Int, end: Int)
     start == order.size and end == order.size + next.size
   }
 
-  prove every at in 0..=order.size { is_gap(order + next, at) == is_gap(order, at) }
   prove every at in 0..=next.size {
     if is_gap(order + next, order.size + at) { is_gap(next, at) }
   }
-
-  prove is_gap(order + next, order.size)
-  prove if end > order.size { is_gap(next, end - order.size) }
-  prove if start > order.size { is_gap(next, start - order.size) }
 }

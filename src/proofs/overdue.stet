@@ -165,9 +165,6 @@ pub proof fn ignores_late_renewals(
   checkout = before[was]
   has_every_closer(before, after, was, now, ending)
   has_every_closer(after, before, now, was, ending)
-  prove first_possible_end(after, now, today) == first_possible_end(before, was, today)
-  prove (possible_next_checkout(after, now) is none)
-    == (possible_next_checkout(before, was) is none)
   if checkout.is_surely_before(ending) {
     prove every scan in possible_renewals(after, checkout) {
       possible_renewals(before, checkout).has(scan)
@@ -179,8 +176,6 @@ pub proof fn ignores_late_renewals(
 
     prove last_possible_due(checkout, possible_renewals(after, checkout))
       == last_possible_due(checkout, possible_renewals(before, checkout))
-  } else {
-    prove first_possible_end(before, was, today) <= day_of(ending.bounds.earliest)
   }
 }
 

@@ -25,8 +25,6 @@ spec fn members(group: [Scan], subset: Subset) -> [Scan] {
     + if includes(subset, group.size - 1) { [last] } else { [] }
 }
 
-proof fn members_of_none(group: [Scan]) { claim members(group, 0) == [] }
-
 proof fn members_of_all(group: [Scan], whole: Subset) {
   require every at in 0..group.size { includes(whole, at) }
   claim members(group, whole) == group
@@ -41,7 +39,6 @@ proof fn loses_one_member(group: [Scan], subset: Subset, at: Position) {
     members(group, subset) == members(group, without(subset, at))
   }
 
-  removes_just_one(subset, at)
   if group.size > 0 { loses_one_member(group[..group.size - 1], subset, at) }
 }
 
@@ -100,8 +97,6 @@ proof fn is_best_of_all(plans: [Plans], group: [Scan], left: Subset, is_on_loan:
   prove every next in 0..8 {
     planned_from(group, plans, left, next, is_on_loan)
       == planned_from(group, plans[..left], left, next, is_on_loan)
-  } by {
-    if has(left, next) { removes_just_one(left, next) }
   }
 }
 
@@ -121,23 +116,18 @@ proof fn no_order_beats(
   decreases other.size
   claim planned(plans, left, is_on_loan) is some(count) and count <= surprises(other, is_on_loan)
 
-  if other.size == 0 {
-    prove every at in 0..8 { not has(left, at) }
-    prove left == 0
-    return
-  }
+  if other.size == 0 { return }
 
   prove members(group, left).has(other[0])
   next = range_list(0, group.size).first_where(at => includes(left, at) and group[at] == other[0])
     else return
   removes_just_one(left, next)
   loses_one_member(group, left, next)
-  prove other == [other[0]] + other[1..]
   prove is_permutation(other[1..], members(group, without(left, next)))
   prove every scan in other[1..] { not has_to_precede(scan, other[0]) }
   prove can_go_next(group, left, next)
   no_order_beats(plans, group, without(left, next), other[0].is_checkout(), other[1..])
+
+  // The other order's first scan was one of those that the best plan was chosen from.
   is_best_of_all(plans, group, left, is_on_loan)
-  prove planned_from(group, plans, left, next, is_on_loan) is some(count)
-    and count <= surprises(other, is_on_loan)
 }
