@@ -21,3 +21,16 @@ loans calm > once
 loans doubled > twice
 test "$(wc -l < once)" -gt "$checkouts"
 cmp once twice
+
+# The largest groups that are searched: eight desks each scan a copy, with the same bounds. Half of
+# them lend it and half take it back, so every loan can be returned.
+awk 'BEGIN {
+  print "desks d0 d1 d2 d3 d4 d5 d6 d7"
+  bounds = "between 2027-03-01T08:00 and 2027-03-04T18:00"
+  for (item = 0; item < 5000; item++) for (desk = 0; desk < 8; desk++) {
+    scan = desk < 4 ? "return copy" item : "checkout copy" item " reader" item
+    print "2027-03-02T10:00 d" desk, scan, bounds
+  }
+}' | "$PROGRAM" run - > crowded
+test "$(grep -c ': 4 loans, 0 open, 0 overdue days$' crowded)" = 5000
+test "$(grep -c '^Dispute' crowded)" = 5000
