@@ -1,7 +1,11 @@
 # Notes
 
 ## Open questions for the owner
-None.
+1. **Should a stray return that decides the order be said to bear on the loans?** Say a branch takes
+   a copy back between March 1 and 4. The van takes it back between March 5 and 8, and then lends it
+   to Ann, between March 3 and 9. Both returns are said to change nothing, and Ann is shown with the
+   copy. But without the van's return, the branch's would close her loan. Overdue days are the same
+   either way.
 
 ## Rules that must always hold
 1. A copy is on loan to at most one cardholder.

@@ -135,12 +135,14 @@ The program stops if either of these fails.
 - Which order is shown when the bounds, the desks' own orders and the fewest surprises leave a
   choice, as in a group of more than 8. It's compared with a slow model.
 - The disputes, including which scan each rescan is listed with, that a late renewal's scans are
-  enough to refuse it, and that a scan that's said to change nothing could be left out.
+  enough to refuse it, and that leaving out a scan that's said to change nothing changes no overdue
+  days. It can change the order that's shown.
 - The rest of the report's text: the headings, each loan's row, and that each line of totals is
   printed once, in the right place.
 - Reading scenarios and options, and giving each report its desk and time. Generated scenarios are
   compared with what really happened in them.
 
 A year of 9 desks, 20,000 copies and 110,000 steps takes about a second and 200 MB, or 560 MB with
-the longest delay. The work for one copy grows with the square of that copy's scans. Swapping grows
-with the cube of the number of desks: 90 days of 256 desks take half a minute.
+the longest delay. As many steps take about 4 seconds if they're all in groups of 8. The work for
+one copy grows with the square of that copy's scans. Swapping grows with the cube of the number of
+desks: 90 days of 256 desks take half a minute.
