@@ -1,27 +1,36 @@
 # Notes
 
 ## Open questions for the owner
-1. **Should a stray return that decides the order be said to bear on the loans?** Say a branch takes
-   a copy back between March 1 and 4. The van takes it back between March 5 and 8, and then lends it
-   to Ann, between March 3 and 9. Both returns are said to change nothing, and Ann is shown with the
-   copy. But without the van's return, the branch's would close her loan. Overdue days are the same
-   either way.
+1. **Should a correction undo the whole of an earlier settlement?** The ticket's "no correction that
+   covers any of those" is taken to mean the scans that the dispute lists, and not all that the
+   settlement names. Say staff settle an overlap of three scans, and then void one of them. If the
+   other two still overlap, their dispute stays settled.
+2. **Should the message for an unknown step list the new steps?** Scenarios without them have to
+   print exactly as before, so it doesn't. A `void`, `retime`, `restore` or `settle` with the wrong
+   words after it has a message of its own, which does.
 
 ## Rules that must always hold
+The rules about loans apply to the scans as corrected.
+
 1. A copy is on loan to at most one cardholder.
 2. A later checkout that isn't a rescan closes the earlier loan, even if nobody scanned a return.
 3. With rescans set aside, each checkout begins exactly one loan, whose overdue days are the fewest
-   that the recorded time bounds allow.
+   that the time bounds allow.
 4. A renewal that arrives late never reopens a loan that I returned.
-5. A scan that a desk recorded is never lost or counted twice, whatever the outages, repeats and
-   crashes.
-6. Desks that have the same scans show the same loans, in whatever order the scans reached them.
+5. A scan, correction or settlement that a desk recorded is never lost or counted twice, whatever
+   the outages, repeats and crashes.
+6. Loans, due dates and overdue days are those of the scans as corrected, in whatever order the
+   scans and corrections reached a desk.
 7. However many times any scan is rescanned, everyone has the same loans, due dates and overdue
    days as if it had been scanned once.
 8. If a group of up to 8 has an order with no surprise that keeps the bounds and each desk's own
    order, the history that's shown has no surprise there. README.md says what those words mean.
 9. No loan's overdue days depend on the order that's shown, or on setting aside the rescans of
    returns and renewals.
+10. No correction destroys a scan: once it's restored, the loans are as if it had never been
+    corrected.
+11. Settling changes no loan, and never hides a dispute that lists a scan which the settlement
+    didn't name.
 
 ## Other rules
 - Times are to the minute, in one time zone. Bounds include both ends, so scans that share a minute
@@ -59,9 +68,16 @@
   and scan number. A rescan is in no other dispute.
 - A report lists cardholders by name, and their loans by the checkouts' earliest times. An inferred
   return is dated by the latest time of the checkout that closed the loan.
-- A desk's report uses only the scans that it has, so its overdue days can rise or fall as more
-  arrive.
-- A desk saves its own scans at once, and those that it receives on the next hour.
+- A desk's report uses only the scans, corrections and settlements that it has, so its overdue days
+  can rise or fall as more arrive.
+- A desk saves what it records at once, and what it receives on the next hour.
+- A correction that names a scan which the desk lacks is never shown as overruled.
+- A restore of a scan that was never corrected is accepted. Like any correction, it brings back the
+  settled disputes that list the scan.
+- A settlement needn't match a dispute. It also settles any that turn up later and list only scans
+  that it names. Naming a scan doesn't name its rescans.
+- A scan's name has to be written just as a dispute prints it, so `van#03` is no such scan. A desk's
+  name may have a `#` in it.
 - A scenario may record a scan after its latest time, as from a paper slip, but not before its
   earliest.
 - Names of desks, copies and cardholders are single words, and case matters.
