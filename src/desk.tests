@@ -1,8 +1,11 @@
+import ./records { scans_in }
+import ./scans { Bounds }
+
 fn Desk.scan(edit self, barcode: Str) {
-  @record(barcode, :checkin, Bounds { earliest: 0, latest: 0 })
+  @record(0, :scan(barcode, :checkin, Bounds { earliest: 0, latest: 0 }))
 }
 
-fn Desk.barcodes(self) -> List<Text> { @scans().map(scan => scan.barcode).sorted() }
+fn Desk.barcodes(self) -> List<Text> { scans_in(@records()).map(scan => scan.barcode).sorted() }
 
 fn desk_with(name: Str, barcodes: [Str]) -> Desk {
   var desk = Desk.new(name)
@@ -22,7 +25,7 @@ test "a desk is sent just what it lacks, and a repeat adds nothing" {
   expect van.receive(:request(main.counts())) is none
 
   van.scan("b")
-  expect reply_to(main, edit van) == :reply([Frozen.of(van.scans()[1])])
+  expect reply_to(main, edit van) == :reply([Frozen.of(van.records()[1])])
 }
 
 test "a desk passes on other desks' scans" {

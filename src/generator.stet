@@ -80,7 +80,7 @@ fn Town.visit(edit self, at: Minute, item: Int) {
 
   action = @next_action(item) else return
   bounds = bounds_around(at, @sites[place], action, edit @rng)
-  @scenario.add(at, @sites[place].name, Event.scan("copy{item}", action, bounds))
+  @scenario.add(at, @sites[place].name, Event.record(:scan("copy{item}", action, bounds)))
   if @rng.chance(0.03) {
     @sites[place].is_running = false
     @scenario.add(at, @sites[place].name, :change(:crash))

@@ -8,6 +8,7 @@ import ./ledger { Book, Entry }
 import ./lending
 import ./network { Tally }
 import ./proofs/groups
+import ./records { Record, scans_in }
 import ./scans { Scan }
 import ./simulation { Outcome }
 
@@ -16,17 +17,17 @@ part proofs/report
 // Each desk's report that the scenario asked for, and then the ledger that they all agree on.
 pub fn of_run(outcome: Outcome, end: Minute) -> Text {
   claim shows_ledger(result, outcome.merged, end)
-  claim every snapshot in outcome.snapshots { shows_ledger(result, snapshot.scans, snapshot.at) }
+  claim every snapshot in outcome.snapshots { shows_ledger(result, snapshot.records, snapshot.at) }
 
   var sections =
-    outcome.snapshots.map(snapshot => of_scans(snapshot.desk, snapshot.at, snapshot.scans))
-  sections.push(of_scans("all desks, merged,", end, outcome.merged))
+    outcome.snapshots.map(snapshot => of_records(snapshot.desk, snapshot.at, snapshot.records))
+  sections.push(of_records("all desks, merged,", end, outcome.merged))
   sections.push(traffic_line(outcome))
   proof join_contains_each(sections)
   prove every at, snapshot in outcome.snapshots {
-    shows_ledger(sections.join("\n"), snapshot.scans, snapshot.at)
+    shows_ledger(sections.join("\n"), snapshot.records, snapshot.at)
   } by {
-    still_shows_ledger(sections.join("\n"), sections[at], snapshot.scans, snapshot.at)
+    still_shows_ledger(sections.join("\n"), sections[at], snapshot.records, snapshot.at)
   }
 
   sections.join("\n")
@@ -34,11 +35,11 @@ pub fn of_run(outcome: Outcome, end: Minute) -> Text {
 
 // Whether the text has each cardholder's totals, as the lending rules make them on that minute's
 // day.
-spec fn shows_ledger(text: [u8], scans: [Scan], minute: Int) -> Bool {
+spec fn shows_ledger(text: [u8], records: [Record], minute: Int) -> Bool {
   opaque
 
   any books: List<Book> {
-    lending.is_ledger_of(books, scans, minute / 1440)
+    lending.is_ledger_of(books, records.filter_map(record => record.scan()), minute / 1440)
       and shows_totals(text, books.flat_map(book => book.entries))
   }
 }
@@ -82,12 +83,12 @@ fn traffic_line(outcome: Outcome) -> Text {
     + "{outcome.crashes.with_noun("crash", "crashes")}.\n"
 }
 
-fn of_scans(viewer: Str, at: Minute, scans: [Scan]) -> Text {
-  claim shows_ledger(result, scans, at)
+fn of_records(viewer: Str, at: Minute, records: [Record]) -> Text {
+  claim shows_ledger(result, records, at)
 
-  books = ledger.books_of(scans, day_of(at))
+  books = ledger.books_of(scans_in(records), day_of(at))
   disputed = books.flat_map(book => disputes.find(book, day_of(at)))
-  heading = "== {viewer} at {format_minute(at)}: {scans.size.with_noun("scan", "scans")} ==\n"
+  heading = "== {viewer} at {format_minute(at)}: {records.size.with_noun("scan", "scans")} ==\n"
   loans = cardholders(books.flat_map(book => book.entries), mentions_in(disputed))
   heading + loans + explanations(disputed)
 }

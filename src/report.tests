@@ -1,4 +1,8 @@
-import ./samples { Reading, back, from, out, read_repeatedly, renew }
+import ./samples { Reading, back, from, out, read_repeatedly, record_of, renew }
+
+fn of_scans(viewer: Str, at: Minute, scans: [Scan]) -> Text {
+  of_records(viewer, at, scans.map(record_of))
+}
 
 test "an open loan is counted up to the day of the report, from its first minute" {
   scans = [from("main", 1, out("ann", 1))]

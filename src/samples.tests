@@ -1,5 +1,6 @@
 // Short ways to write scans in tests. Their times are days, counted from an arbitrary start.
 import ./calendar { minutes_per_day }
+import ./records { Record }
 import ./scans { Action, Bounds, Scan }
 
 pub fn out(cardholder: Str, first: Int, last: Int? = none) -> Scan {
@@ -87,4 +88,14 @@ pub fn from(desk: Str, number: Size, scan: Scan) -> Scan { Scan { ..scan, desk, 
 // Numbers the scans as if each came from a desk of its own.
 pub fn scattered(scans: [Scan]) -> List<Scan> {
   List.filled_by(scans.size, at => from("desk{at}", 1, scans[at]))
+}
+
+// Records a scan at its earliest time.
+pub fn record_of(scan: Scan) -> Record {
+  Record {
+    desk: scan.desk,
+    number: scan.number,
+    at: scan.bounds.earliest,
+    deed: :scan(scan.barcode, scan.action, scan.bounds),
+  }
 }

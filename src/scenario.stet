@@ -1,8 +1,8 @@
 // A scenario is what happens at the desks, in order. It can't hold a step that makes no sense.
 import ./calendar { Minute }
-import ./scans { Action, Bounds, Scan }
+import ./records { Deed, Record }
 
-pub type Event = scan(barcode: Text, action: Action, bounds: Bounds) | change(Change) | report
+pub type Event = record(Deed) | change(Change) | report
 
 // An offline desk still scans. A desk that has crashed does nothing until it restarts.
 pub type Change = offline | online | crash | restart
@@ -52,26 +52,25 @@ fn problem_with(event: Event, at: Minute, is_down: Bool) -> Problem? {
   match event {
     :change(:offline | :online) => none
     :change(:restart) => if is_down { none } else { :desk_is_up }
-    :scan(_, _, bounds) if at < bounds.earliest => :scan_from_future
-    :scan(_, _, _) | :change(:crash) | :report => if is_down { :desk_is_down } else { none }
+    :record(:scan(_, _, bounds)) if at < bounds.earliest => :scan_from_future
+    :record(_) | :change(:crash) | :report => if is_down { :desk_is_down } else { none }
   }
 }
 
-// The steps in which the desk at that position records a scan.
-pub spec fn scanning_steps(steps: [Step], desk: Int) -> [Step] {
-  steps.filter(step => step.desk == desk and step.event is :scan(_, _, _))
+// The steps in which the desk at that position makes a record.
+pub spec fn recording_steps(steps: [Step], desk: Int) -> [Step] {
+  steps.filter(step => step.desk == desk and step.event is :record(_))
 }
 
-// Whether this is what its desk scanned in the scenario, under that number.
-pub spec fn Scenario.records(self, scan: Scan) -> Bool {
+// Whether this is what its desk recorded in the scenario, under that number.
+pub spec fn Scenario.records(self, record: Record) -> Bool {
   opaque
 
   any desk, name in @desks {
-    name == scan.desk
-      and scanning_steps(@steps, desk).get(scan.number - 1)?.event
-        is some(:scan(barcode, action, bounds))
-      and scan.barcode == barcode
-      and scan.action == action
-      and scan.bounds == bounds
+    name == record.desk
+      and recording_steps(@steps, desk).get(record.number - 1) is some(step)
+      and step.event is :record(deed)
+      and record.at == step.at
+      and record.deed == deed
   }
 }

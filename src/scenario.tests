@@ -1,5 +1,7 @@
+import ./scans { Bounds }
+
 fn scan_between(earliest: Minute, latest: Minute) -> Event {
-  :scan("dune", :checkin, Bounds { earliest, latest })
+  :record(:scan("dune", :checkin, Bounds { earliest, latest }))
 }
 
 test "desks need different names" {

@@ -1,6 +1,7 @@
 // Reads and writes a scenario as text. README.md describes the format.
 import unicode
 import ./calendar { Minute, format_minute }
+import ./records { Deed }
 import ./scans { Action, Bounds }
 import ./scenario { Change, Event, Scenario }
 
@@ -68,12 +69,16 @@ fn read_step(edit steps: Scenario, words: [Str]) {
 }
 
 fn read_event(words: [Str], at: Minute) -> Event {
+  if words is ["report"] { return :report }
+  if words is [word] and Change.from_name(word) is some(change) { return :change(change) }
+  :record(read_deed(words, at))
+}
+
+fn read_deed(words: [Str], at: Minute) -> Deed {
   match words {
     ["checkout", barcode, card, ..] => :scan(barcode, :checkout(card), read_bounds(words[3..], at))
     ["renew", barcode, card, ..] => :scan(barcode, :renewal(card), read_bounds(words[3..], at))
     ["return", barcode, ..] => :scan(barcode, :checkin, read_bounds(words[2..], at))
-    ["report"] => :report
-    [word] => :change(Change.from_name(word) else fail Mistake.bad_event)
     else => fail Mistake.bad_event
   }
 }
@@ -104,12 +109,18 @@ pub fn format(steps: Scenario) -> Text {
 
 fn format_event(event: Event, at: Minute) -> Text {
   match event {
+    :record(deed) => format_deed(deed, at)
+    :change(change) => change.name
+    :report => "report"
+  }
+}
+
+fn format_deed(deed: Deed, at: Minute) -> Text {
+  match deed {
     :scan(barcode, :checkout(card), bounds) =>
       "checkout {barcode} {card}{format_bounds(bounds, at)}"
     :scan(barcode, :renewal(card), bounds) => "renew {barcode} {card}{format_bounds(bounds, at)}"
     :scan(barcode, :checkin, bounds) => "return {barcode}{format_bounds(bounds, at)}"
-    :change(change) => change.name
-    :report => "report"
   }
 }
 

@@ -20,14 +20,18 @@ test "every kind of line is read" {
     Step {
       at: 2,
       desk: 1,
-      event: :scan("dune", :checkout("ann"), Bounds { earliest: 0, latest: 9 }),
+      event: :record(:scan("dune", :checkout("ann"), Bounds { earliest: 0, latest: 9 })),
     },
     Step {
       at: 3,
       desk: 0,
-      event: :scan("dune", :renewal("ann"), Bounds { earliest: 3, latest: 3 }),
+      event: :record(:scan("dune", :renewal("ann"), Bounds { earliest: 3, latest: 3 })),
     },
-    Step { at: 4, desk: 0, event: :scan("dune", :checkin, Bounds { earliest: 4, latest: 4 }) },
+    Step {
+      at: 4,
+      desk: 0,
+      event: :record(:scan("dune", :checkin, Bounds { earliest: 4, latest: 4 })),
+    },
     Step { at: 5, desk: 0, event: :report },
   ]
 }

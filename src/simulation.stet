@@ -4,23 +4,24 @@ import random
 import ./calendar { Minute, minutes_per_hour }
 import ./desk { Desk, Message }
 import ./network { Faults, Network, Packet, Percent, Tally }
-import ./scans { Scan, are_distinct }
-import ./scenario { Scenario, Step, scanning_steps }
+import ./records { Record, are_distinct }
+import ./scenario { Scenario, Step, recording_steps }
 
 part proofs/simulation
 
 pub data Conditions {
   seed: Int = 1,
   faults: Faults = Faults {},
-  crashes: Percent = 0,  // How often a desk crashes and restarts just after it receives new scans.
+  // How often a desk crashes and restarts just after it receives new records.
+  crashes: Percent = 0,
 }
 
-// The scans that a desk had when it was asked for a report.
-pub data Snapshot { desk: Text, at: Minute, scans: List<Scan> }
+// The records that a desk had when it was asked for a report.
+pub data Snapshot { desk: Text, at: Minute, records: List<Record> }
 
 pub data Outcome {
   snapshots: List<Snapshot>,
-  merged: List<Scan>,  // What every desk has in the end.
+  merged: List<Record>,  // What every desk has in the end.
   traffic: Tally,
   cut_off: Int,  // Messages that came to a desk while it was offline or down.
   crashes: Int,
@@ -28,9 +29,9 @@ pub data Outcome {
 
 // After the last step, every desk restarts and comes online, and they swap until they agree.
 pub fn run(scenario: Scenario, conditions: Conditions) -> Outcome {
-  // No scan is made up, altered, counted twice or lost, whatever the conditions.
-  claim are_recorded(result.merged, scenario) and has_every_scan(result.merged, scenario)
-  claim every snapshot in result.snapshots { are_recorded(snapshot.scans, scenario) }
+  // No record is made up, altered, counted twice or lost, whatever the conditions.
+  claim are_recorded(result.merged, scenario) and has_every_record(result.merged, scenario)
+  claim every snapshot in result.snapshots { are_recorded(snapshot.records, scenario) }
 
   var world = World {
     scenario: proof_only(scenario),
@@ -44,14 +45,14 @@ pub fn run(scenario: Scenario, conditions: Conditions) -> Outcome {
     invariant identical(world.scenario, scenario) and world.has_played(scenario.steps[..at])
 
     world.run_until(step.at)
-    proof is_next_scan(scenario.steps, at)
+    proof is_next_record(scenario.steps, at)
     world.perform(step)
   }
 
   world.run_until(scenario.end)
   world.settle()
-  merged = agreed_scans(world.nodes)
-  proof has_the_recorded_scans(merged, world)
+  merged = agreed_records(world.nodes)
+  proof has_all_recorded(merged, world)
   Outcome {
     snapshots: world.snapshots,
     merged,
@@ -61,33 +62,36 @@ pub fn run(scenario: Scenario, conditions: Conditions) -> Outcome {
   }
 }
 
-spec fn are_recorded(scans: [Scan], scenario: Scenario) -> Bool {
-  are_distinct(scans) and every scan in scans { scenario.records(scan) }
+spec fn are_recorded(records: [Record], scenario: Scenario) -> Bool {
+  are_distinct(records) and every record in records { scenario.records(record) }
 }
 
-spec fn has_every_scan(scans: [Scan], scenario: Scenario) -> Bool {
+spec fn has_every_record(records: [Record], scenario: Scenario) -> Bool {
   every desk, name in scenario.desks {
-    every number in 1..=scanning_steps(scenario.steps, desk).size {
-      any scan in scans { scan.desk == name and scan.number == number }
+    every number in 1..=recording_steps(scenario.steps, desk).size {
+      any record in records { record.desk == name and record.number == number }
     }
   }
 }
 
-fn agreed_scans(nodes: [Node]) -> List<Scan> {
+fn agreed_records(nodes: [Node]) -> List<Record> {
   claim nodes.size > 0 and are_distinct(result)
   claim every node in nodes {
-    every scan: Scan { result.has(scan) == node.desk.holds(scan) }
+    every record: Record { result.has(record) == node.desk.holds(record) }
   }
 
-  held = nodes.map(node => sorted_scans(node.desk))
-  if held.any(scans => scans != held[0]) { panic("desks with the same counts have the same scans") }
+  held = nodes.map(node => sorted_records(node.desk))
+  if held.any(records => records != held[0]) {
+    panic("desks with the same counts have the same records")
+  }
+
   held[0]
 }
 
-fn sorted_scans(desk: Desk) -> List<Scan> {
-  claim are_distinct(result) and every scan: Scan { result.has(scan) == desk.holds(scan) }
+fn sorted_records(desk: Desk) -> List<Record> {
+  claim are_distinct(result) and every record: Record { result.has(record) == desk.holds(record) }
 
-  desk.scans().sorted_by(scan => (scan.desk[..], scan.number))
+  desk.records().sorted_by(record => (record.desk[..], record.number))
 }
 
 data Node { desk: Desk, is_online: Bool = true, is_running: Bool = true }
@@ -107,34 +111,34 @@ type World {
   cut_off: Int = 0,
   crashes: Int = 0,
 }
-  // Wherever a scan is, a desk recorded it.
+  // Wherever a record is, a step of the scenario made it.
   claim every node in @nodes { holds_only_recorded(node.desk, @scenario) }
   claim carries_only_recorded(@network, @scenario)
-  claim every snapshot in @snapshots { are_recorded(snapshot.scans, @scenario) }
+  claim every snapshot in @snapshots { are_recorded(snapshot.records, @scenario) }
   claim @nodes.size == @scenario.desks.size
     and every at, node in @nodes { node.desk.name == @scenario.desks[at] }
   claim every method { identical(@scenario, old @scenario) }
-  // Only a step of the scenario changes how many scans a desk has of its own.
+  // Only a step of the scenario changes how many records a desk has of its own.
   claim every method except [perform] {
     every at, node in @nodes { node.own_count() == (old @nodes)[at].own_count() }
   }
 
 fn World.perform(edit self, step: Step) {
-  proved require if step.event is :scan(_, _, _) and @nodes.get(step.desk) is some(node) {
-    scanning_steps(@scenario.steps, step.desk).get(node.own_count()) == step
+  proved require if step.event is :record(_) and @nodes.get(step.desk) is some(node) {
+    recording_steps(@scenario.steps, step.desk).get(node.own_count()) == step
   }
 
   claim every at, node in @nodes {
     node.own_count()
       == (old @nodes)[at].own_count()
-        + if at == step.desk and step.event is :scan(_, _, _) { 1 } else { 0 }
+        + if at == step.desk and step.event is :record(_) { 1 } else { 0 }
   }
 
   edit node = @nodes[step.desk]
   match step.event {
-    :scan(barcode, action, bounds) => node.desk.record(barcode, action, bounds)
+    :record(deed) => node.desk.record(step.at, deed)
     :report =>
-      @snapshots.push(Snapshot { desk: node.desk.name, at: step.at, scans: node.desk.scans() })
+      @snapshots.push(Snapshot { desk: node.desk.name, at: step.at, records: node.desk.records() })
     :change(:offline) => node.is_online = false
     :change(:online) => node.is_online = true
     :change(:restart) => node.is_running = true

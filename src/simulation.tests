@@ -1,12 +1,15 @@
 import ./generator
 import ./ledger
+import ./records { scans_in }
 import ./scans { Bounds }
 import ./scenario { Event }
 
 const hour = 60
 const desk_names: List<Text> = ["main", "east", "van"]
 
-fn scan_of(barcode: Str) -> Event { :scan(barcode, :checkin, Bounds { earliest: 0, latest: 0 }) }
+fn scan_of(barcode: Str) -> Event {
+  :record(:scan(barcode, :checkin, Bounds { earliest: 0, latest: 0 }))
+}
 
 fn play(steps: [(Minute, Str, Event)], conditions: Conditions = Conditions {}) -> Outcome {
   var script = Scenario.new(desk_names)
@@ -14,10 +17,12 @@ fn play(steps: [(Minute, Str, Event)], conditions: Conditions = Conditions {}) -
   run(script, conditions)
 }
 
-fn barcodes(scans: [Scan]) -> Text { scans.map(scan => scan.barcode).sorted().join(" ") }
+fn barcodes(records: [Record]) -> Text {
+  scans_in(records).map(scan => scan.barcode).sorted().join(" ")
+}
 
 fn reported(outcome: Outcome) -> List<Text> {
-  outcome.snapshots.map(snapshot => barcodes(snapshot.scans))
+  outcome.snapshots.map(snapshot => barcodes(snapshot.records))
 }
 
 test "scans spread on the hour, but not to or from an offline desk" {
@@ -120,7 +125,7 @@ data TrueLoan {
 fn true_loans(script: Scenario) -> List<TrueLoan> {
   var loans = List<TrueLoan>(), last_handovers = Map<(Int, Text), Event>()
   for step in script.steps {
-    :scan(barcode, action, _) = step.event else continue
+    :record(:scan(barcode, action, _)) = step.event else continue
     if action is :checkout(_) and last_handovers.get((step.desk, barcode)) == step.event {
       continue
     }
@@ -151,7 +156,7 @@ fn scenario_with_rescans(seed: Int) -> Scenario {
   plain = generator.scenario_for(generator.Library { seed, days: 150, copies: 3 })
   var script = Scenario.new(plain.desks), rng = random.new(seed)
   for step in plain.steps {
-    rescans = if step.event is :scan(_, _, _) { rng.below(3) } else { 0 }
+    rescans = if step.event is :record(_) { rng.below(3) } else { 0 }
     for _ in 0..=rescans { script.add(step.at, plain.desks[step.desk], step.event) }
   }
 
@@ -161,7 +166,7 @@ fn scenario_with_rescans(seed: Int) -> Scenario {
 
 fn merged_entries(script: Scenario, weather: Weather) -> List<ledger.Entry> {
   merged = run(script, weather.conditions()).merged
-  ledger.books_of(merged, script.end / 1440).flat_map(book => book.entries)
+  ledger.books_of(scans_in(merged), script.end / 1440).flat_map(book => book.entries)
 }
 
 test "nobody is charged for more days than they were really overdue" (weather: Weather) {
@@ -186,8 +191,8 @@ test "with exact clocks, the ledger is what really happened" (weather: Weather) 
   var script = Scenario.new(unsure.desks)
   for step in unsure.steps {
     exact = Bounds { earliest: step.at, latest: step.at }
-    event = if step.event is :scan(barcode, action, _) {
-      Event.scan(barcode, action, exact)
+    event = if step.event is :record(:scan(barcode, action, _)) {
+      Event.record(:scan(barcode, action, exact))
     } else {
       step.event
     }

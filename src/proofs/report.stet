@@ -32,7 +32,7 @@ proof fn join_contains_each(sections: [Text]) {
   prove appears_at(text, sections[sections.size - 1], earlier.join("\n").size + 1)
 }
 
-proof fn still_shows_ledger(text: [u8], part: [u8], scans: [Scan], minute: Int) {
-  require text.contains(part), shows_ledger(part, scans, minute)
-  claim shows_ledger(text, scans, minute)
+proof fn still_shows_ledger(text: [u8], part: [u8], records: [Record], minute: Int) {
+  require text.contains(part), shows_ledger(part, records, minute)
+  claim shows_ledger(text, records, minute)
 }
