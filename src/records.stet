@@ -1,6 +1,6 @@
 // What desks number, save and swap. A record never changes once it's made.
 import ./calendar { Minute }
-import ./scans { Action, Bounds, Scan }
+import ./scans { Action, Bounds, Scan, ScanId }
 
 pub type Deed = | scan(barcode: Text, action: Action, bounds: Bounds)
 
@@ -10,6 +10,15 @@ pub data Record {
   at: Minute,
   deed: Deed,
 }
+
+// When a record was made. Of two stamps, the later goes by time, then desk name, then number.
+pub data Stamp { at: Minute, desk: Text, number: Size }
+
+pub Stamp is Ordered
+
+pub type Amendment = void | retime(Bounds) | restore
+
+pub data Correction { stamp: Stamp, named: ScanId, amendment: Amendment }
 
 // Whether no two have the same desk and number.
 pub spec fn are_distinct(records: [Record]) -> Bool {

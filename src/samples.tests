@@ -1,6 +1,6 @@
 // Short ways to write scans in tests. Their times are days, counted from an arbitrary start.
 import ./calendar { minutes_per_day }
-import ./records { Record }
+import ./records { Amendment, Correction, Record, Stamp }
 import ./scans { Action, Bounds, Scan }
 
 pub fn out(cardholder: Str, first: Int, last: Int? = none) -> Scan {
@@ -98,4 +98,30 @@ pub fn record_of(scan: Scan) -> Record {
     at: scan.bounds.earliest,
     deed: :scan(scan.barcode, scan.action, scan.bounds),
   }
+}
+
+// A correction of one of some scans. There are few times, so that their stamps often tie.
+pub data Fix { choice: u8, remedy: Remedy, at: Width, is_from_van: Bool }
+pub type Remedy = void | retime(Slot, Width) | restore
+
+// They're numbered after the scans.
+pub fn corrections_of(fixes: [Fix], scans: [Scan]) -> List<Correction> {
+  if scans.is_empty() { return [] }
+
+  List.filled_by(fixes.size, at => {
+    fix = fixes[at]
+    amendment: Amendment = match fix.remedy {
+      :void => :void
+      :retime(slot, width) =>
+        :retime(back(slot * days_per_slot, (slot + width) * days_per_slot).bounds)
+      :restore => :restore
+    }
+
+    desk = if fix.is_from_van { "van" } else { "main" }
+    Correction {
+      stamp: Stamp { at: fix.at, desk, number: scans.size + at + 1 },
+      named: scans[Int(fix.choice) % scans.size].id(),
+      amendment,
+    }
+  })
 }

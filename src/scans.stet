@@ -9,11 +9,16 @@ pub type Action = checkout(Text) | renewal(Text) | checkin
 
 pub data Scan {
   desk: Text,
-  number: Size,   // Each desk numbers its own scans from 1, so the desk and number identify a scan.
+  number: Size,   // Each desk numbers its records from 1, so the desk and number identify a scan.
   barcode: Text,  // The copy that was scanned.
   action: Action,
   bounds: Bounds,
 }
+
+// How a correction or a settlement names a scan.
+pub data ScanId { barcode: Text, desk: Text, number: Size }
+
+pub fn Scan.id(self) -> ScanId { ScanId { barcode: @barcode, desk: @desk, number: @number } }
 
 // A handover is a scan at which the copy changes hands, so it ends any loan that's open.
 pub fn Scan.is_handover(self) -> Bool { @action is not :renewal(_) }
