@@ -30,13 +30,11 @@ pub fn of(dispute: Dispute) -> Text {
         + "The checkout may not have arrived yet."
     :waived_days(checkout, ending, days) => {
       how = if ending.is_checkout() { "come back unscanned before" } else { "ended with" }
-      "In another order, {cardholder(checkout)}'s loan could have {how} {label(ending)}.\n"
+      "In another order, {cardholder(checkout)}'s loan could have {how} {ending.id().label()}.\n"
         + "So it has {days.with_noun("overdue day", "overdue days")} fewer than its dates suggest."
     }
   }
 }
-
-pub fn label(scan: Scan) -> Text { "{scan.desk}#{scan.number}" }
 
 pub fn action(scan: Scan) -> Text {
   match scan.action {

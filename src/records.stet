@@ -2,7 +2,9 @@
 import ./calendar { Minute }
 import ./scans { Action, Bounds, Scan, ScanId }
 
-pub type Deed = | scan(barcode: Text, action: Action, bounds: Bounds)
+pub type Deed =
+  | scan(barcode: Text, action: Action, bounds: Bounds)
+  | correction(named: ScanId, amendment: Amendment)
 
 pub data Record {
   desk: Text,
@@ -29,6 +31,17 @@ pub spec fn are_distinct(records: [Record]) -> Bool {
 pub fn scans_in(records: [Record]) -> List<Scan> { records.filter_map(record => record.scan()) }
 
 pub fn Record.scan(self) -> Scan? {
-  :scan(barcode, action, bounds) = @deed
+  :scan(barcode, action, bounds) = @deed else return none
   Scan { desk: @desk, number: @number, barcode, action, bounds }
 }
+
+pub fn corrections_in(records: [Record]) -> List<Correction> {
+  records.filter_map(record => record.correction())
+}
+
+pub fn Record.correction(self) -> Correction? {
+  :correction(named, amendment) = @deed else return none
+  Correction { stamp: @stamp(), named, amendment }
+}
+
+fn Record.stamp(self) -> Stamp { Stamp { at: @at, desk: @desk, number: @number } }

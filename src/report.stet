@@ -1,6 +1,7 @@
 // Words a desk's ledger for people.
 import unicode
 import ./calendar { Minute, day_of, format_day, format_minute }
+import ./corrections { Corrections }
 import ./disputes { Dispute }
 import ./explanation
 import ./history { Loan }
@@ -8,8 +9,8 @@ import ./ledger { Book, Entry }
 import ./lending
 import ./network { Tally }
 import ./proofs/groups
-import ./records { Record, scans_in }
-import ./scans { Scan }
+import ./records { Correction, Record, corrections_in, scans_in }
+import ./scans { Bounds, Scan }
 import ./simulation { Outcome }
 
 part proofs/report
@@ -86,11 +87,13 @@ fn traffic_line(outcome: Outcome) -> Text {
 fn of_records(viewer: Str, at: Minute, records: [Record]) -> Text {
   claim shows_ledger(result, records, at)
 
-  books = ledger.books_of(scans_in(records), day_of(at))
+  recorded = scans_in(records)
+  corrections = Corrections(recorded, corrections_in(records))
+  books = ledger.books_of(corrections.apply(recorded), day_of(at))
   disputed = books.flat_map(book => disputes.find(book, day_of(at)))
   heading = "== {viewer} at {format_minute(at)}: {records.size.with_noun("scan", "scans")} ==\n"
   loans = cardholders(books.flat_map(book => book.entries), mentions_in(disputed))
-  heading + loans + explanations(disputed)
+  heading + loans + explanations(disputed) + listing(corrections)
 }
 
 // The numbers of the disputes that each scan is in. A renewal has only the one about its rescans,
@@ -123,8 +126,32 @@ fn explanations(disputed: [Dispute]) -> Text {
 }
 
 fn scan_row(scan: Scan) -> List<Text> {
-  times = span(format_minute(scan.bounds.earliest), format_minute(scan.bounds.latest))
-  [explanation.label(scan), explanation.action(scan), times]
+  [scan.id().label(), explanation.action(scan), times_of(scan.bounds)]
+}
+
+fn listing(corrections: Corrections) -> Text {
+  if corrections.all.is_empty() { return "" }
+  lines = corrections.all.map(correction => "  {correction_line(correction, corrections)}\n")
+  "\nCorrections:\n{lines.join("")}"
+}
+
+fn correction_line(correction: Correction, corrections: Corrections) -> Text {
+  recorded = if corrections.original_for(correction) is some(scan) {
+    "{explanation.action(scan)}, {times_of(scan.bounds)}"
+  } else {
+    "not here yet"
+  }
+
+  named = "{correction.named.label()} ({correction.named.barcode}, {recorded})"
+  change = match correction.amendment {
+    :void => "voids {named}"
+    :retime(bounds) => "retimes {named} to {times_of(bounds)}"
+    :restore => "restores {named}"
+  }
+
+  stamp = correction.stamp
+  overruled = if corrections.is_overruled(correction) { ", overruled" } else { "" }
+  "{stamp.desk}#{stamp.number} at {format_minute(stamp.at)} {change}{overruled}"
 }
 
 fn cardholders(entries: [Entry], mentions: Mentions) -> Text {
@@ -229,6 +256,10 @@ fn overdue_days(days: Int) -> Text { days.with_noun("overdue day", "overdue days
 
 fn days_of(scan: Scan) -> Text {
   span(format_day(day_of(scan.bounds.earliest)), format_day(day_of(scan.bounds.latest)))
+}
+
+fn times_of(bounds: Bounds) -> Text {
+  span(format_minute(bounds.earliest), format_minute(bounds.latest))
 }
 
 fn span(first: Str, last: Str) -> Text {

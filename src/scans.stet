@@ -20,6 +20,8 @@ pub data ScanId { barcode: Text, desk: Text, number: Size }
 
 pub fn Scan.id(self) -> ScanId { ScanId { barcode: @barcode, desk: @desk, number: @number } }
 
+pub fn ScanId.label(self) -> Text { "{@desk}#{@number}" }
+
 // A handover is a scan at which the copy changes hands, so it ends any loan that's open.
 pub fn Scan.is_handover(self) -> Bool { @action is not :renewal(_) }
 

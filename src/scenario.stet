@@ -1,6 +1,7 @@
 // A scenario is what happens at the desks, in order. It can't hold a step that makes no sense.
 import ./calendar { Minute }
 import ./records { Deed, Record }
+import ./scans { ScanId }
 
 pub type Event = record(Deed) | change(Change) | report
 
@@ -15,6 +16,8 @@ pub type Scenario {
   pub readonly steps: List<Step> = [],
   pub readonly end: Minute = 0,
   crashed: Set<Size> = Set(),
+  // For each desk, the positions of the steps that made its records.
+  recorded_in: List<List<Size>>,
 }
   claim @desks.size > 0 and @desks.all_distinct(name => name)
 
@@ -26,12 +29,13 @@ pub table Problem  | message: Str {
   scan_from_future | "a scan can't be recorded before its earliest time"
   desk_is_down     | "that desk has crashed, and hasn't restarted"
   desk_is_up       | "that desk hasn't crashed"
+  no_such_scan     | "there's no such scan of that copy"
 }
 
 pub fn Scenario.new(take desks: List<Text>) -> Scenario {
   if desks.is_empty() { fail Problem.no_desks }
   if Set.of(desks).size < desks.size { fail Problem.repeated_desk }
-  Scenario { desks }
+  Scenario { recorded_in: List.filled(desks.size, []), desks }
 }
 
 pub fn Scenario.wait_until(edit self, at: Minute) {
@@ -42,17 +46,34 @@ pub fn Scenario.wait_until(edit self, at: Minute) {
 pub fn Scenario.add(edit self, at: Minute, desk_name: Str, take event: Event) {
   desk = @desks.find_where(name => name == desk_name) else fail Problem.unknown_desk
   if problem_with(event, at, is_down: @crashed.has(desk)) is some(problem) { fail problem }
+  if event is :record(deed) and not @has_scans_named_in(deed) { fail Problem.no_such_scan }
   @wait_until(at)
+  if event is :record(_) { @recorded_in[desk].push(@steps.size) }
   if event is :change(:crash) { @crashed.add(desk) }
   if event is :change(:restart) { @crashed.retain(other => other != desk) }
   @steps.push(Step { at, desk, event })
+}
+
+fn Scenario.has_scans_named_in(self, deed: Deed) -> Bool {
+  match deed {
+    :scan(_, _, _) => true
+    :correction(named, _) => @has_scan(named)
+  }
+}
+
+fn Scenario.has_scan(self, id: ScanId) -> Bool {
+  @desks.find(id.desk) is some(desk)
+    and @recorded_in[desk].get(id.number - 1) is some(at)
+    and @steps[at].event is :record(:scan(barcode, _, _))
+    and barcode == id.barcode
 }
 
 fn problem_with(event: Event, at: Minute, is_down: Bool) -> Problem? {
   match event {
     :change(:offline | :online) => none
     :change(:restart) => if is_down { none } else { :desk_is_up }
-    :record(:scan(_, _, bounds)) if at < bounds.earliest => :scan_from_future
+    :record(:scan(_, _, bounds) | :correction(_, :retime(bounds))) if at < bounds.earliest =>
+      :scan_from_future
     :record(_) | :change(:crash) | :report => if is_down { :desk_is_down } else { none }
   }
 }

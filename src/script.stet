@@ -2,7 +2,7 @@
 import unicode
 import ./calendar { Minute, format_minute }
 import ./records { Deed }
-import ./scans { Action, Bounds }
+import ./scans { Action, Bounds, ScanId }
 import ./scenario { Change, Event, Scenario }
 
 pub data Error { line: Int, message: Text }
@@ -14,6 +14,7 @@ table Mistake     | message: Str {
   odd_line_break  | "lines have to end with LF or CR LF"
   bad_time        | "expected a time such as 2027-03-01T09:30"
   bad_event       | "expected TIME wait, or TIME DESK and then checkout COPY CARD, renew COPY CARD, return COPY, offline, online, crash, restart or report"
+  bad_staff_step  | "expected TIME DESK and then void COPY SCAN, retime COPY SCAN between EARLIEST and LATEST or restore COPY SCAN"
   bad_bounds      | "a scan can only be followed by: between EARLIEST and LATEST"
   reversed_bounds | "the earliest time is after the latest"
 }
@@ -79,8 +80,21 @@ fn read_deed(words: [Str], at: Minute) -> Deed {
     ["checkout", barcode, card, ..] => :scan(barcode, :checkout(card), read_bounds(words[3..], at))
     ["renew", barcode, card, ..] => :scan(barcode, :renewal(card), read_bounds(words[3..], at))
     ["return", barcode, ..] => :scan(barcode, :checkin, read_bounds(words[2..], at))
+    ["void", barcode, label] => :correction(read_id(barcode, label), :void)
+    ["retime", barcode, label, "between", _, "and", _] =>
+      :correction(read_id(barcode, label), :retime(read_bounds(words[3..], at)))
+    ["restore", barcode, label] => :correction(read_id(barcode, label), :restore)
+    ["void" | "retime" | "restore", ..] => fail Mistake.bad_staff_step
     else => fail Mistake.bad_event
   }
+}
+
+// Reads a label such as van#3. The desk's name may have a # of its own.
+fn read_id(barcode: Str, label: Str) -> ScanId {
+  (desk, some(digits)) = label.cut_last('#') else fail scenario.Problem.no_such_scan
+  number = digits.to_int() else fail scenario.Problem.no_such_scan
+  if digits != "{number}" { fail scenario.Problem.no_such_scan }
+  ScanId { barcode, desk, number: Size.of(number) else fail scenario.Problem.no_such_scan }
 }
 
 // A scan with no bounds happened exactly at its line's time.
@@ -121,10 +135,18 @@ fn format_deed(deed: Deed, at: Minute) -> Text {
       "checkout {barcode} {card}{format_bounds(bounds, at)}"
     :scan(barcode, :renewal(card), bounds) => "renew {barcode} {card}{format_bounds(bounds, at)}"
     :scan(barcode, :checkin, bounds) => "return {barcode}{format_bounds(bounds, at)}"
+    :correction(named, :void) => "void {named.barcode} {named.label()}"
+    :correction(named, :retime(bounds)) =>
+      "retime {named.barcode} {named.label()} {between(bounds)}"
+    :correction(named, :restore) => "restore {named.barcode} {named.label()}"
   }
 }
 
 fn format_bounds(bounds: Bounds, at: Minute) -> Text {
   if bounds.earliest == at and bounds.latest == at { return "" }
-  " between {format_minute(bounds.earliest)} and {format_minute(bounds.latest)}"
+  " {between(bounds)}"
+}
+
+fn between(bounds: Bounds) -> Text {
+  "between {format_minute(bounds.earliest)} and {format_minute(bounds.latest)}"
 }

@@ -169,3 +169,72 @@ test "a line that has a message of its own keeps it, beside an invisible charact
   expect complaint("2027-03-01T09:00 main return \u{a0}du\u{1b}ne") == "it has a"
   expect complaint("2027-03-01T09:00 main return \u{a0}du\rne") == "lines have to"
 }
+
+// main#1 and main#3 are scans of dune, main#2 is a correction, and a#1#1 is a scan of emma.
+const corrected = """
+  desks main a#1 van
+  2027-03-01T09:00 main checkout dune ann
+  2027-03-01T09:00 main report
+  2027-03-01T09:00 main void dune main#1
+  2027-03-01T09:00 main renew dune ann
+  2027-03-01T09:00 a#1 return emma
+  2027-03-01T09:00 van crash
+  """
+
+// The message about one more step, on the next day.
+fn verdict(step: Str) -> Text {
+  _ = parse("{corrected}\n2027-03-02T09:00 {step}") catch e {
+    expect e.line == 8
+    return e.message
+  }
+
+  "accepted"
+}
+
+// Each step that names a scan.
+fn naming(scan: Str) -> List<Text> {
+  ["void {scan}", "retime {scan} between 2027-03-02T09:00 and 2027-03-02T09:00", "restore {scan}"]
+}
+
+test "any desk may name any scan, and the step reads back as it was written" {
+  for step in naming(each("dune main#1", "dune main#3", "emma a#1#1")) {
+    parsed = parse("{corrected}\n2027-03-02T09:00 a#1 {step}")
+    expect format(parsed).contains(" a#1 {step}\n") and parse(format(parsed)) == parsed
+  }
+}
+
+test "a step can only name an earlier scan of its copy, as a dispute would write it" {
+  labels = "main#0 main#2 main#4 main#5 a#1#1 a#1 van#1 east#1 Main#1 main main# #1 "
+    + "main#01 main#+1 main#-1 main#99999999999999999999"
+  for step in naming("dune {each(labels.words().list())}") {
+    expect verdict("main {step}") == "there's no such scan of that copy"
+  }
+}
+
+test "a crashed desk can't name a scan" {
+  for step in naming("dune main#1") {
+    expect verdict("van {step}") == "that desk has crashed, and hasn't restarted"
+  }
+}
+
+test "new bounds are checked as a scan's are, against the correction's time" {
+  (bounds, message) = each(
+    ("2027-03-02T09:00 and 2030-01-01T00:00", "accepted"),
+    ("2027-03-02T09:01 and 2030-01-01T00:00", "a scan can't be recorded before its earliest time"),
+    ("2027-03-01T09:01 and 2027-03-01T09:00", "the earliest time is after the latest"),
+    ("2027-03-01T09:00 and noon", "expected a time such as 2027-03-01T09:30"),
+  )
+  expect verdict("main retime dune main#1 between {bounds}") == message
+}
+
+test "a step that names a scan needs just its own words" {
+  step = each(
+    "void",
+    "void dune",
+    "void dune main#1 main#3",
+    "restore dune main#1 now",
+    "retime dune main#1",
+    "retime dune main#1 between 2027-03-01T09:00",
+  )
+  expect verdict("main {step}").starts_with("expected TIME DESK and then void COPY SCAN")
+}
