@@ -5,6 +5,10 @@ import ./scans { Action, Bounds, Scan, ScanId }
 pub type Deed =
   | scan(barcode: Text, action: Action, bounds: Bounds)
   | correction(named: ScanId, amendment: Amendment)
+  | settlement(Named)
+
+// Some scans of one copy, in any order and perhaps with repeats.
+pub type Named = List<ScanId> where it.size > 0 and every id in it { id.barcode == it[0].barcode }
 
 pub data Record {
   desk: Text,
@@ -21,6 +25,8 @@ pub Stamp is Ordered
 pub type Amendment = void | retime(Bounds) | restore
 
 pub data Correction { stamp: Stamp, named: ScanId, amendment: Amendment }
+
+pub data Settlement { stamp: Stamp, named: List<ScanId> }
 
 // Whether no two have the same desk and number.
 pub spec fn are_distinct(records: [Record]) -> Bool {
@@ -42,6 +48,15 @@ pub fn corrections_in(records: [Record]) -> List<Correction> {
 pub fn Record.correction(self) -> Correction? {
   :correction(named, amendment) = @deed else return none
   Correction { stamp: @stamp(), named, amendment }
+}
+
+pub fn settlements_in(records: [Record]) -> List<Settlement> {
+  records.filter_map(record => record.settlement())
+}
+
+pub fn Record.settlement(self) -> Settlement? {
+  :settlement(named) = @deed else return none
+  Settlement { stamp: @stamp(), named }
 }
 
 fn Record.stamp(self) -> Stamp { Stamp { at: @at, desk: @desk, number: @number } }

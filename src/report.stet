@@ -9,8 +9,9 @@ import ./ledger { Book, Entry }
 import ./lending
 import ./network { Tally }
 import ./proofs/groups
-import ./records { Correction, Record, corrections_in, scans_in }
+import ./records { Correction, Record, corrections_in, scans_in, settlements_in }
 import ./scans { Bounds, Scan }
+import ./settlements { Settlements }
 import ./simulation { Outcome }
 
 part proofs/report
@@ -90,10 +91,17 @@ fn of_records(viewer: Str, at: Minute, records: [Record]) -> Text {
   recorded = scans_in(records)
   corrections = Corrections(recorded, corrections_in(records))
   books = ledger.books_of(corrections.apply(recorded), day_of(at))
-  disputed = books.flat_map(book => disputes.find(book, day_of(at)))
+  settlements = Settlements(settlements_in(records))
+  var disputed = books.flat_map(book => disputes.find(book, day_of(at)))
+  found = disputed.size
+  disputed.retain(dispute => not settlements.settle(dispute.scans(), corrections))
   heading = "== {viewer} at {format_minute(at)}: {records.size.with_noun("scan", "scans")} ==\n"
   loans = cardholders(books.flat_map(book => book.entries), mentions_in(disputed))
-  heading + loans + explanations(disputed) + listing(corrections)
+  heading
+    + loans
+    + explanations(disputed)
+    + settled_line(found - disputed.size)
+    + listing(corrections)
 }
 
 // The numbers of the disputes that each scan is in. A renewal has only the one about its rescans,
@@ -127,6 +135,11 @@ fn explanations(disputed: [Dispute]) -> Text {
 
 fn scan_row(scan: Scan) -> List<Text> {
   [scan.id().label(), explanation.action(scan), times_of(scan.bounds)]
+}
+
+fn settled_line(count: Int) -> Text {
+  if count == 0 { return "" }
+  "\n{count.with_noun("settled dispute", "settled disputes")} not shown.\n"
 }
 
 fn listing(corrections: Corrections) -> Text {

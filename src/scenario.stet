@@ -58,6 +58,7 @@ fn Scenario.has_scans_named_in(self, deed: Deed) -> Bool {
   match deed {
     :scan(_, _, _) => true
     :correction(named, _) => @has_scan(named)
+    :settlement(named) => named.all(id => @has_scan(id))
   }
 }
 

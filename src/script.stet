@@ -14,7 +14,7 @@ table Mistake     | message: Str {
   odd_line_break  | "lines have to end with LF or CR LF"
   bad_time        | "expected a time such as 2027-03-01T09:30"
   bad_event       | "expected TIME wait, or TIME DESK and then checkout COPY CARD, renew COPY CARD, return COPY, offline, online, crash, restart or report"
-  bad_staff_step  | "expected TIME DESK and then void COPY SCAN, retime COPY SCAN between EARLIEST and LATEST or restore COPY SCAN"
+  bad_staff_step  | "expected TIME DESK and then void COPY SCAN, retime COPY SCAN between EARLIEST and LATEST, restore COPY SCAN or settle COPY SCAN..."
   bad_bounds      | "a scan can only be followed by: between EARLIEST and LATEST"
   reversed_bounds | "the earliest time is after the latest"
 }
@@ -84,7 +84,8 @@ fn read_deed(words: [Str], at: Minute) -> Deed {
     ["retime", barcode, label, "between", _, "and", _] =>
       :correction(read_id(barcode, label), :retime(read_bounds(words[3..], at)))
     ["restore", barcode, label] => :correction(read_id(barcode, label), :restore)
-    ["void" | "retime" | "restore", ..] => fail Mistake.bad_staff_step
+    ["settle", barcode, _, ..] => :settlement(words[2..].map(label => read_id(barcode, label)))
+    ["void" | "retime" | "restore" | "settle", ..] => fail Mistake.bad_staff_step
     else => fail Mistake.bad_event
   }
 }
@@ -139,6 +140,7 @@ fn format_deed(deed: Deed, at: Minute) -> Text {
     :correction(named, :retime(bounds)) =>
       "retime {named.barcode} {named.label()} {between(bounds)}"
     :correction(named, :restore) => "restore {named.barcode} {named.label()}"
+    :settlement(named) => "settle {named[0].barcode} {named.map(id => id.label()).join(" ")}"
   }
 }
 

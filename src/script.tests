@@ -193,7 +193,12 @@ fn verdict(step: Str) -> Text {
 
 // Each step that names a scan.
 fn naming(scan: Str) -> List<Text> {
-  ["void {scan}", "retime {scan} between 2027-03-02T09:00 and 2027-03-02T09:00", "restore {scan}"]
+  [
+    "void {scan}",
+    "retime {scan} between 2027-03-02T09:00 and 2027-03-02T09:00",
+    "restore {scan}",
+    "settle {scan}",
+  ]
 }
 
 test "any desk may name any scan, and the step reads back as it was written" {
@@ -230,6 +235,7 @@ test "new bounds are checked as a scan's are, against the correction's time" {
 test "a step that names a scan needs just its own words" {
   step = each(
     "void",
+    "settle dune",
     "void dune",
     "void dune main#1 main#3",
     "restore dune main#1 now",
@@ -237,4 +243,10 @@ test "a step that names a scan needs just its own words" {
     "retime dune main#1 between 2027-03-01T09:00",
   )
   expect verdict("main {step}").starts_with("expected TIME DESK and then void COPY SCAN")
+}
+
+test "a settlement may repeat its scans in any order, and each has to be there" {
+  expect verdict("main settle dune main#3 main#1 main#3") == "accepted"
+  labels = each("main#2 main#1", "main#1 a#1#1 main#3", "main#1 main#4")
+  expect verdict("main settle dune {labels}") == "there's no such scan of that copy"
 }
