@@ -3,6 +3,8 @@ import server/scenarios { CommandResult, run_command, start_command }
 
 const bookmobile: [u8] = embed "../scenarios/bookmobile.txt"
 const bookmobile_report: [u8] = embed "../test/bookmobile.out"
+const corrections: [u8] = embed "../scenarios/corrections.txt"
+const corrections_report: [u8] = embed "../test/corrections.out"
 const tangles: [u8] = embed "../scenarios/tangles.txt"
 const tangles_report: [u8] = embed "../test/tangles.out"
 
@@ -888,4 +890,32 @@ test "a settlement can't name another copy's scan" with scenarios {
       """,
     line: 4,
   )
+}
+
+test "desks that correct and settle at the same time agree, whatever the faults" with scenarios {
+  input = corrections.utf8_lossy()
+  with_tool(() => {
+    expect run_command("run -", input: input)
+      == CommandResult { stdout: corrections_report.utf8_lossy() }
+    for seed in 0..3 {
+      faults = "--seed {seed} --loss 80 --repeats 80 --delay 3000 --crashes 80"
+      expect merged_ledger(run_command("run - {faults}", input: input).stdout)
+        == merged_ledger(corrections_report.utf8_lossy())
+    }
+  })
+}
+
+test "voiding a return that's said to change nothing can change who has the copy" with scenarios {
+  scenario = """
+    desks main van
+    2027-03-04T18:00 main return dune between 2027-03-01T08:00 and 2027-03-04T18:00
+    2027-03-08T18:00 van return dune between 2027-03-05T08:00 and 2027-03-08T18:00
+    2027-03-09T18:00 van checkout dune ann between 2027-03-03T08:00 and 2027-03-09T18:00
+    """
+  with_tool(() => {
+    before = run_command("run -", input: scenario).stdout
+    expect before.count("this return changes nothing") == 2 and before.contains("1 loan, 1 open")
+    after = run_command("run -", input: "{scenario}\n2027-03-10T09:00 main void dune van#1").stdout
+    expect after.contains("1 loan, 0 open")
+  })
 }

@@ -1,4 +1,6 @@
-import ./samples { Reading, back, from, out, read_repeatedly, record_of, renew }
+import ./samples {
+  Fix, Reading, Width, back, corrections_of, from, out, read_repeatedly, record_of, renew,
+}
 
 fn of_scans(viewer: Str, at: Minute, scans: [Scan]) -> Text {
   of_records(viewer, at, scans.map(record_of))
@@ -118,4 +120,78 @@ test "each loan that a rescanned renewal counts for refers to that, and not to t
   expect text.contains("Dispute 2, about dune\n  This renewal was scanned more than once")
   expect text.lines().filter_map(line => line.cut_text("see ").1)
     == ["disputes 1, 2", "disputes 2, 3"]
+}
+
+// A report's disputes without their numbers, and its other lines down to the disputes. Each of
+// those comes with the disputes that it refers to.
+data Reread { disputes: List<Text>, lines: List<(Text, List<Text>)> }
+
+fn reread(text: Str) -> Reread {
+  parts = text.trim_end().split_text("\n\n").list()[1..].map(part => copy part)
+  disputes = parts.filter(part => part.starts_with("Dispute "))
+  for at, dispute in disputes { expect dispute.starts_with("Dispute {at + 1}, about ") }
+  bodies = disputes.map(dispute => copy (dispute.cut(',').1 else panic("it's about a copy")))
+  var lines = List<(Text, List<Text>)>()
+  for part in parts {
+    if not part.contains("overdue day") or part.starts_with("Dispute ") { continue }
+    for line in part.lines() {
+      (row, references) = line.cut_text("see dispute")
+      numbers = (references else "").words().filter_map(word => word.trim_suffix(",").to_int())
+      lines.push((row.trim_end(), numbers.map(number => bodies[number - 1])))
+    }
+  }
+
+  Reread { disputes: bodies, lines }
+}
+
+// A settlement of all the scans of one copy, but for a few.
+data Check { is_of_emma: Bool, skipped: List<u8>, at: Width }
+
+fn settlement_of(check: Check, number: Size, scans: [Scan]) -> Record? {
+  own = scans.filter(scan => (scan.barcode == "emma") == check.is_of_emma)
+  named = own
+    .filter(scan => not check.skipped.first_items(3).any(at => own[Int(at) % own.size] == scan))
+    .map(scan => scan.id())
+  if named.is_empty() { return none }
+  Record { desk: "main", number, at: check.at, deed: :settlement(named) }
+}
+
+test "settling changes no loan, and leaves out just the settled disputes and their references" (
+  readings: List<Reading>,
+  fixes: List<Fix>,
+  checks: List<Check>,
+) {
+  scans = read_repeatedly(readings.first_items(10))
+  made = corrections_of(fixes.first_items(3), scans)
+  unsettled = scans.map(record_of) + made.map(correction => Record {
+    desk: correction.stamp.desk,
+    number: correction.stamp.number,
+    at: correction.stamp.at,
+    deed: :correction(correction.named, correction.amendment),
+  })
+
+  var all = copy unsettled
+  for check in checks.first_items(3) {
+    if settlement_of(check, all.size + 1, scans) is some(record) { all.push(record) }
+  }
+
+  before = reread(of_records("main", 120 * 1440, unsettled))
+  corrections = Corrections(scans, made)
+  shown = before.disputes.filter(dispute => {
+    listed = scans.filter(scan => dispute.contains("\n    {scan.id().label()} "))
+    not settlements_in(all).any(settlement => listed.all(scan => {
+      is_undone = corrections.last_for(scan.id()) is some(last) and last.stamp > settlement.stamp
+      settlement.named.has(scan.id()) and not is_undone
+    }))
+  })
+
+  text = of_records("main", 120 * 1440, all)
+  after = reread(text)
+  expect after.disputes == shown
+  expect after.lines
+    == before.lines.map(((row, about)) => (row, about.filter(dispute => shown.has(dispute))))
+
+  hidden = before.disputes.size - shown.size
+  expect text.count(" not shown.") == min(hidden, 1)
+  expect hidden == 0 or text.contains("\n\n{hidden} settled dispute")
 }
