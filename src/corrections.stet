@@ -51,7 +51,8 @@ pub fn Corrections.is_overruled(self, correction: Correction) -> Bool {
   @last_for(correction.named) is some(last) and last != correction
 }
 
-pub fn Corrections.apply(self, scans: [Scan]) -> List<Scan> {
+pub fn Corrections.apply(self, take scans: List<Scan>) -> List<Scan> {
+  if @all.is_empty() { return scans }
   scans.filter_map(scan => amended(scan, @last_for(scan.id())?.amendment else :restore))
 }
 

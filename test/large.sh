@@ -34,3 +34,32 @@ awk 'BEGIN {
 }' | "$PROGRAM" run - > crowded
 test "$(grep -c ': 4 loans, 0 open, 0 overdue days$' crowded)" = 5000
 test "$(grep -c '^Dispute' crowded)" = 5000
+
+# Staff void 5,000 of the year's scans, which changes the loans. Then they restore them.
+sed '1s/$/ office/' year > staffed
+last=$(tail -n 1 year | cut -d ' ' -f 1)
+staff() {
+  awk -v at="$last" -v step="$1" '$3 ~ /^(checkout|renew|return)$/ {
+    number = ++count[$2]
+    if (++seen % 10 == 0 && ++made <= 5000) print at, "office", step, $4, $2 "#" number
+  }' year
+}
+{ cat staffed; staff void; } | "$PROGRAM" run - > voided
+{ cat staffed; staff void; staff restore; } | "$PROGRAM" run - > restored
+test "$(grep -c ' voids ' voided)" = 5000
+test "$(grep -c '^  copy[0-9]*  *out ' voided)" = "$((checkouts - $(grep -c ' voids .* checkout to ' voided)))"
+test "$(grep -c ' voids .*, overruled$' restored)" = 5000
+loans restored | cmp once -
+
+# They settle each of the year's disputes, and that changes no loan.
+disputes=$(grep -c '^Dispute' calm)
+test "$disputes" -gt 3000
+{
+  cat staffed
+  awk -v at="$last" '
+    /^Dispute/ { printf "\n%s office settle %s", at, $4 }
+    /^    [^ ]*#/ { printf " %s", $1 }' calm
+} | "$PROGRAM" run - > settled
+test "$(grep -c -e '^Dispute' -e 'see dispute' settled)" = 0
+test "$(tr -d , < settled | grep -cx "$disputes settled disputes not shown.")" = 1
+loans settled | cmp once -
