@@ -1,6 +1,7 @@
 // Words a desk's ledger for people.
 import unicode
 import ./calendar { Minute, day_of, format_day, format_minute }
+import ./correcting
 import ./corrections { Corrections }
 import ./disputes { Dispute }
 import ./explanation
@@ -9,7 +10,7 @@ import ./ledger { Book, Entry }
 import ./lending
 import ./network { Tally }
 import ./proofs/groups
-import ./records { Correction, Record, corrections_in, scans_in, settlements_in }
+import ./records { Correction, Record, are_distinct, corrections_in, scans_in, settlements_in }
 import ./scans { Bounds, Scan }
 import ./settlements { Settlements }
 import ./simulation { Outcome }
@@ -18,6 +19,8 @@ part proofs/report
 
 // Each desk's report that the scenario asked for, and then the ledger that they all agree on.
 pub fn of_run(outcome: Outcome, end: Minute) -> Text {
+  proved require are_distinct(outcome.merged)
+  proved require every snapshot in outcome.snapshots { are_distinct(snapshot.records) }
   claim shows_ledger(result, outcome.merged, end)
   claim every snapshot in outcome.snapshots { shows_ledger(result, snapshot.records, snapshot.at) }
 
@@ -36,13 +39,19 @@ pub fn of_run(outcome: Outcome, end: Minute) -> Text {
 }
 
 // Whether the text has each cardholder's totals, as the lending rules make them on that minute's
-// day.
+// day, from the scans as corrected.
 spec fn shows_ledger(text: [u8], records: [Record], minute: Int) -> Bool {
   opaque
 
   any books: List<Book> {
-    lending.is_ledger_of(books, records.filter_map(record => record.scan()), minute / 1440)
-      and shows_totals(text, books.flat_map(book => book.entries))
+    lending.is_ledger_of(
+      books,
+      correcting.corrected(
+        records.filter_map(record => record.scan()),
+        records.filter_map(record => record.correction()),
+      ),
+      minute / 1440,
+    ) and shows_totals(text, books.flat_map(book => book.entries))
   }
 }
 
@@ -86,8 +95,10 @@ fn traffic_line(outcome: Outcome) -> Text {
 }
 
 fn of_records(viewer: Str, at: Minute, records: [Record]) -> Text {
+  proved require are_distinct(records)
   claim shows_ledger(result, records, at)
 
+  proof keep_their_numbers(records)
   recorded = scans_in(records)
   corrections = Corrections(recorded, corrections_in(records))
   books = ledger.books_of(corrections.apply(recorded), day_of(at))

@@ -11,6 +11,7 @@ pub fn set_aside(scans: [Scan]) -> (List<Scan>, List<Rescan>) {
   require is_in_desk_order(scans)
   claim result.0 == without_rescans(scans)
   claim result.1.map(rescan => rescan.scan) == scans.filter(scan => is_rescan(scan, scans))
+  claim every rescan in result.1 { is_original(rescan.original, rescan.scan, scans) }
 
   var counted = List<Scan>(), rescans = List<Rescan>(), last_handover: Size? = none
   var first_renewals = Map<Reading, Size>()
@@ -21,6 +22,11 @@ pub fn set_aside(scans: [Scan]) -> (List<Scan>, List<Rescan>) {
     invariant counted == scans[..at].filter(done => not is_rescan(done, scans))
     invariant rescans.map(rescan => rescan.scan)
       == scans[..at].filter(done => is_rescan(done, scans))
+    invariant every rescan in rescans { is_original(rescan.original, rescan.scan, scans) }
+    invariant last_handover is not some(last) or not is_rescan(scans[last], scans)
+    invariant every _, first in first_renewals {
+      not is_rescan(scans[first], scans) and not scans[first].is_handover()
+    }
 
     proof last_handover_decides(scans, last_handover, at)
     proof first_renewals_decide(scans, first_renewals, at)
@@ -31,6 +37,7 @@ pub fn set_aside(scans: [Scan]) -> (List<Scan>, List<Rescan>) {
     }
 
     if candidate is some(earlier) and reads_the_same(scan, scans[earlier]) {
+      proof repeats_are_alike(scans, earlier, at)
       rescans.push(Rescan { scan, original: scans[earlier] })
     } else {
       counted.push(scan)
@@ -87,4 +94,21 @@ spec fn is_earlier_handover(other: Scan, scan: Scan) -> Bool {
 
 pub spec fn without_rescans(scans: [Scan]) -> [Scan] {
   scans.filter(scan => not is_rescan(scan, scans))
+}
+
+// Whether the two are among one scan and its rescans: they read the same, and if they're checkouts
+// or returns, so does each one that their desk made in between. `scans` are all of one copy.
+pub spec fn are_alike(a: Scan, b: Scan, scans: [Scan]) -> Bool {
+  a.desk == b.desk
+    and a.action == b.action
+    and a.bounds == b.bounds
+    and (a.action is :renewal(_) or every other in scans {
+      if is_earlier_handover(other, a) != is_earlier_handover(other, b) {
+        other.action == a.action and other.bounds == a.bounds
+      }
+    })
+}
+
+pub spec fn is_original(original: Scan, scan: Scan, scans: [Scan]) -> Bool {
+  scans.has(original) and not is_rescan(original, scans) and are_alike(original, scan, scans)
 }

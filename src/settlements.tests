@@ -1,4 +1,4 @@
-import ./records { Amendment, Correction }
+import ./records { Amendment, Stamp }
 import ./samples { back, from, out }
 
 // main#2 is a rescan of main#1.

@@ -36,3 +36,9 @@ proof fn still_shows_ledger(text: [u8], part: [u8], records: [Record], minute: I
   require text.contains(part), shows_ledger(part, records, minute)
   claim shows_ledger(text, records, minute)
 }
+
+proof fn keep_their_numbers(records: [Record]) {
+  require are_distinct(records)
+  claim scans.are_distinct(records.filter_map(record => record.scan()))
+  claim correcting.have_distinct_stamps(records.filter_map(record => record.correction()))
+}

@@ -166,3 +166,38 @@ pub proof fn adds_just_one(before: [Scan], after: [Scan], at: Size) {
   rest = after[..at] + after[at + 1..]
   desk_order_is_unique(rest, before)
 }
+
+proof fn repeats_are_alike(scans: [Scan], first: Size, at: Int) {
+  require is_in_desk_order(scans), first < at < scans.size, reads_the_same(scans[at], scans[first])
+  require not scans[at].is_handover() or stands_for_latest(scans, first, at)
+  claim are_alike(scans[first], scans[at], scans)
+
+  every_pair_is_in_order(scans)
+}
+
+pub proof fn alike_passes_on(a: Scan, b: Scan, c: Scan, scans: [Scan]) {
+  require are_alike(a, b, scans), are_alike(b, c, scans)
+  claim are_alike(a, c, scans)
+}
+
+pub proof fn share_an_original(a: Scan, b: Scan, x: Scan, y: Scan, scans: [Scan]) {
+  require are_distinct(scans), is_original(x, a, scans), is_original(y, b, scans)
+  claim (x == y) == are_alike(a, b, scans)
+
+  if x == y { alike_passes_on(a, x, b, scans) }
+  if not are_alike(a, b, scans) { return }
+  alike_passes_on(x, a, b, scans)
+  alike_passes_on(x, b, y, scans)
+  later_is_a_rescan(x, y, scans)
+  later_is_a_rescan(y, x, scans)
+}
+
+proof fn later_is_a_rescan(earlier: Scan, later: Scan, scans: [Scan]) {
+  require scans.has(earlier), are_alike(earlier, later, scans)
+  claim if earlier.number < later.number { is_rescan(later, scans) }
+
+  if not later.is_handover() or earlier.number >= later.number { return }
+  previous = scans.filter(other => is_earlier_handover(other, later)).max_by(other => other.number)
+    else return
+  prove is_rescan_of(later, previous, scans)
+}

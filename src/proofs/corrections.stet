@@ -1,0 +1,86 @@
+// Why two scans have the same original just when a correction of one covers the other.
+part of corrections
+
+import /src/lending { of_copy }
+import ./filters { filter_twice }
+
+// `own` are all the scans of one copy.
+spec fn is_original_in(id: ScanId, original: Scan, own: [Scan]) -> Bool {
+  opaque
+
+  claim if result {
+    any scan in own { scan.barcode == id.barcode }
+  }
+
+  any scan in own {
+    id_of(scan) == id and rescans.is_original(original, scan, own)
+  }
+}
+
+spec fn has_original(id: ScanId, original: Scan, scans: [Scan]) -> Bool {
+  is_original_in(id, original, of_copy(scans, id.barcode))
+}
+
+spec fn are_originals(originals: Map<ScanId, Scan>, scans: [Scan]) -> Bool {
+  every id, original in originals { has_original(id, original, scans) }
+}
+
+spec fn have_one_original(a: ScanId, b: ScanId, originals: Map<ScanId, Scan>) -> Bool {
+  originals.has(a) and originals.get(a) == originals.get(b)
+}
+
+proof fn originals_link(a: ScanId, b: ScanId, x: Scan, y: Scan, scans: [Scan]) {
+  require are_distinct(scans), has_original(a, x, scans), has_original(b, y, scans)
+  claim (x == y) == are_linked(a, b, scans)
+
+  own = of_copy(scans, a.barcode)
+  first = scans.first_where(scan => id_of(scan) == a) else return
+  second = scans.first_where(scan => id_of(scan) == b) else return
+  prove rescans.is_original(x, first, own)
+  prove rescans.is_original(y, second, of_copy(scans, b.barcode))
+  if a.barcode != b.barcode { return }
+  prove are_linked(a, b, scans) == rescans.are_alike(first, second, own)
+  rescans.share_an_original(first, second, x, y, own)
+}
+
+proof fn originals_tell_links(a: ScanId, b: ScanId, originals: Map<ScanId, Scan>, scans: [Scan]) {
+  require are_distinct(scans), are_originals(originals, scans)
+  require every scan in scans {
+    if scan.barcode == a.barcode { originals.has(id_of(scan)) }
+  }
+
+  claim are_linked(a, b, scans) == have_one_original(a, b, originals)
+
+  if originals.get(a) is some(x) and originals.get(b) is some(y) {
+    originals_link(a, b, x, y, scans)
+  }
+}
+
+proof fn order_keeps_original(original: Scan, scan: Scan, sorted: [Scan], own: [Scan]) {
+  require is_permutation(sorted, own), sorted.has(scan), rescans.is_original(original, scan, sorted)
+  claim is_original_in(id_of(scan), original, own)
+
+  prove rescans.is_original(original, scan, own)
+}
+
+// Whether the map has the last correction that names a scan of each original.
+spec fn are_last(
+  found: Map<Scan, Correction>,
+  all: [Correction],
+  originals: Map<ScanId, Scan>,
+) -> Bool {
+  (every original, last in found { originals.get(last.named) == original and all.has(last) })
+    and every correction in all {
+      if originals.get(correction.named) is some(original) {
+        found.get(original) is some(last) and not comes_after(correction.stamp, last.stamp)
+      }
+    }
+}
+
+proof fn applies_each(found: Corrections, scans: [Scan], corrections: [Correction]) {
+  require found.are_those_of(scans, corrections), have_distinct_stamps(corrections)
+  claim every scan in scans {
+    correcting.as_corrected(scan, scans, corrections)
+      == amended(scan, found.last_for(id_of(scan))?.amendment else :restore)
+  }
+}
