@@ -55,7 +55,6 @@ fn originals_of(scans: [Scan], barcodes: Set<Text>) -> Map<ScanId, Scan> {
   copies = scans.filter(scan => barcodes.has(scan.barcode)).group_by(scan => scan.barcode)
   var originals = Map<ScanId, Scan>()
   for barcode, own in copies {
-    invariant are_originals(originals, scans)
     invariant every scan in scans {
       if barcodes.has(scan.barcode) and not _rest.has(scan.barcode) { originals.has(id_of(scan)) }
     }

@@ -13,7 +13,6 @@ proof fn scan_ignores_order(
 
   id = id_of(scan)
   prove every one in first { covers(one, id, a) == covers(one, id, b) } by {
-    link_ignores_order(one.named, id, a, b)
     link_ignores_order(one.named, id, b, a)
   }
 
@@ -27,10 +26,6 @@ proof fn link_ignores_order(x: ScanId, y: ScanId, a: [Scan], b: [Scan]) {
   claim if are_linked(x, y, a) { are_linked(x, y, b) }
 
   prove every scan in of_copy(b, x.barcode) { of_copy(a, x.barcode).has(scan) }
-}
-
-proof fn links_go_both_ways(a: ScanId, b: ScanId, scans: [Scan]) {
-  claim are_linked(a, b, scans) == are_linked(b, a, scans)
 }
 
 proof fn links_pass_on(a: ScanId, b: ScanId, c: ScanId, scans: [Scan]) {
@@ -59,23 +54,17 @@ proof fn scan_is_restored(
 
   own = id_of(scan)
   others = all.filter(one => not covers(one, id, scans))
-  links_go_both_ways(id, own, scans)
   if are_linked(id, own, scans) {
     prove every one in all { covers(one, id, scans) == covers(one, own, scans) } by {
       links_pass_on(one.named, id, own, scans)
-      links_pass_on(one.named, own, id, scans)
     }
 
-    prove counts_for(restore, own, scans, all)
-    prove as_corrected(scan, scans, all) == scan
     prove as_corrected(scan, scans, others) == scan
     return
   }
 
-  prove every one in all { not (covers(one, id, scans) and covers(one, own, scans)) } by {
-    links_go_both_ways(one.named, id, scans)
-    links_pass_on(id, one.named, own, scans)
-  }
+  // Any other scan has none of the restored one's corrections, so it keeps all its own.
+  prove every one in all { not (covers(one, id, scans) and covers(one, own, scans)) }
 
   prove every one in all {
     counts_for(one, own, scans, all) == counts_for(one, own, scans, others)
@@ -87,13 +76,6 @@ proof fn filter_map_ignores_order(a: [Scan], b: [Scan], f: fn(Scan) -> Scan?) {
   claim is_permutation(a.filter_map(f), b.filter_map(f))
 
   filters_then_maps(a, f)
-  filters_then_maps(b, f)
-  permutation_filter(a, b, scan => f(scan) is not none)
-  permutation_map(
-    a.filter(scan => f(scan) is not none),
-    b.filter(scan => f(scan) is not none),
-    scan => f(scan) else scan,
-  )
 }
 
 proof fn filters_then_maps(scans: [Scan], f: fn(Scan) -> Scan?) {

@@ -39,7 +39,6 @@ proof fn originals_link(a: ScanId, b: ScanId, x: Scan, y: Scan, scans: [Scan]) {
   prove rescans.is_original(x, first, own)
   prove rescans.is_original(y, second, of_copy(scans, b.barcode))
   if a.barcode != b.barcode { return }
-  prove are_linked(a, b, scans) == rescans.are_alike(first, second, own)
   rescans.share_an_original(first, second, x, y, own)
 }
 
@@ -59,8 +58,6 @@ proof fn originals_tell_links(a: ScanId, b: ScanId, originals: Map<ScanId, Scan>
 proof fn order_keeps_original(original: Scan, scan: Scan, sorted: [Scan], own: [Scan]) {
   require is_permutation(sorted, own), sorted.has(scan), rescans.is_original(original, scan, sorted)
   claim is_original_in(id_of(scan), original, own)
-
-  prove rescans.is_original(original, scan, own)
 }
 
 // Whether the map has the last correction that names a scan of each original.

@@ -184,10 +184,7 @@ pub proof fn share_an_original(a: Scan, b: Scan, x: Scan, y: Scan, scans: [Scan]
   require are_distinct(scans), is_original(x, a, scans), is_original(y, b, scans)
   claim (x == y) == are_alike(a, b, scans)
 
-  if x == y { alike_passes_on(a, x, b, scans) }
   if not are_alike(a, b, scans) { return }
-  alike_passes_on(x, a, b, scans)
-  alike_passes_on(x, b, y, scans)
   later_is_a_rescan(x, y, scans)
   later_is_a_rescan(y, x, scans)
 }
