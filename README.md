@@ -7,6 +7,7 @@ command prints every cardholder's loans, and explains each disputed sequence.
 
     stet build -o tmp/loans
     tmp/loans run scenarios/bookmobile.txt
+    tmp/loans run scenarios/corrections.txt
     tmp/loans run scenarios/tangles.txt --seed 7 --loss 50 --repeats 50 --delay 600 --crashes 30
     tmp/loans generate --days 120 --copies 20 | tmp/loans run -
 
@@ -35,6 +36,8 @@ accents that are encoded in two ways make two names.
 | After the time | What it does |
 |-|-|
 | `DESK checkout COPY CARD`, `DESK renew COPY CARD`, `DESK return COPY` | Records a scan. Add `between EARLIEST and LATEST` if its time is uncertain. |
+| `DESK void COPY SCAN`, `DESK retime COPY SCAN between EARLIEST and LATEST`, `DESK restore COPY SCAN` | Records a correction of a scan. |
+| `DESK settle COPY SCAN...` | Records a settlement of the disputes among those scans. |
 | `DESK offline`, `DESK online` | Starts or ends an outage. An offline desk still scans. |
 | `DESK crash`, `DESK restart` | Stops the desk, which loses what it hasn't saved, or starts it again. |
 | `DESK report` | Prints the loans as that desk has them at that time. |
@@ -43,6 +46,40 @@ accents that are encoded in two ways make two names.
 Every hour, each desk asks the others for the scans that it lacks. After the last step, all desks
 come back and swap until they agree, and the merged loans are printed as of that step's time. In a
 dispute, `van#1` is the van's first scan.
+
+## Correcting scans and settling disputes
+
+Name a scan by its copy, and as a dispute does. Any desk may name any desk's scan, even one that it
+doesn't have yet, but an earlier line has to have recorded it as a checkout, renewal or return of
+that copy. Each of these steps takes its desk's next number, and is saved, swapped and counted in
+headings as a scan is. [scenarios/corrections.txt](scenarios/corrections.txt) uses them all.
+
+    desks main van
+    2027-03-01T10:00 van checkout dune ann
+    2027-03-01T11:00 main checkout emma cy
+    2027-03-10T10:00 main checkout emma di
+    2027-04-05T09:00 main return emma
+    # Cancel a checkout to the wrong card, and then think better of it.
+    2027-04-06T09:00 main void dune van#1
+    2027-04-06T09:05 main restore dune van#1
+    # Backdate a return from the book drop.
+    2027-04-06T09:10 main retime emma main#3 between 2027-03-30T17:00 and 2027-04-05T09:00
+    # Cy's return was never scanned. Clear that dispute by naming the scans that it lists.
+    2027-04-06T09:15 van settle emma main#1 main#2
+
+- `void` leaves a scan out of loans and disputes, `retime` replaces its bounds, and `restore` puts
+  it back as recorded. New bounds may lie outside the old ones, but can't begin after the line's
+  time.
+- A correction covers a scan and all its rescans as they were recorded, whichever it names. That
+  includes a rescan that's made after the correction, so to bring back a voided scan, restore it.
+- Of the corrections that cover a scan, only the last counts: by time, then desk name, then number.
+  A report lists them all after its disputes, and marks the others as overruled.
+- All the other rules then apply to the corrected scans. So voiding a return can reopen a loan.
+- **Voiding a return that's said to change nothing can change who's shown with the copy,** since
+  such a return can still decide the order that's shown.
+- A dispute is settled if one settlement names every scan that it lists, and no correction that
+  covers any of those comes after that settlement. A report leaves settled disputes out, and says
+  how many there are. Settling changes no loan, and a dispute comes back if another scan joins it.
 
 ## Scans whose times overlap
 
@@ -72,8 +109,9 @@ With no return in between, one closes the other. If their bounds overlap, neithe
 
 ## What's proved
 
-The proofs cover the runs that finish. [src/lending.stet](src/lending.stet) and
-[src/timelines.stet](src/timelines.stet) spell out the rules that the ledger is held to.
+The proofs cover the runs that finish. [src/lending.stet](src/lending.stet),
+[src/timelines.stet](src/timelines.stet) and [src/correcting.stet](src/correcting.stet) spell out
+the rules that the code is held to.
 
 For the ledger of any scans, of any copies:
 
@@ -98,12 +136,23 @@ For the ledger of any scans, of any copies:
 - The loans, due dates and overdue days are the same as if the rescans were left out.
 - The same scans give the same ledger in any order of arrival.
 
+For any scans, corrections and settlements that a desk has:
+
+- Each scan is voided, retimed or left as recorded by the last correction that covers it, and is
+  unchanged if none does.
+- The same scans and corrections give the same ledger in any order of arrival.
+- If the last correction that covers a scan restores it, the corrected scans are just what they'd be
+  without any of the corrections that cover it.
+- A dispute is judged settled just when one settlement names every scan that it lists, and no
+  correction that covers any of those comes after it. Leaving it out of the text is only tested.
+
 For the report's text:
 
 - For each ledger in it, it has every borrower's line of totals. Its loans, open loans and overdue
-  days are those that the rules above give on that ledger's day.
+  days are those that the rules above give on that ledger's day, for the scans as corrected.
+  Settlements play no part in them.
 
-For any desk:
+For any desk, where "scans" includes corrections and settlements:
 
 - It holds each desk's scans in sequence, with no repeat and no gap.
 - It answers a request with just the scans that the asker lacks, and takes in nothing that it wasn't
@@ -112,7 +161,8 @@ For any desk:
 - Recording, receiving and saving never remove or change a scan that it has. Saving covers all that
   it has, and a crash loses just what wasn't saved, which is never a scan of its own.
 
-For any scenario, under any outages, losses, repeats, delays and crashes:
+For any scenario, under any outages, losses, repeats, delays and crashes, and again including
+corrections and settlements:
 
 - A desk's report and the merged ledger use only scans that the scenario records, unaltered and
   none twice.
@@ -138,9 +188,11 @@ The program stops if either of these fails.
   enough to refuse it, and that leaving out a scan that's said to change nothing changes no overdue
   days. It can change the order that's shown.
 - The rest of the report's text: the headings, each loan's row, and that each line of totals is
-  printed once, in the right place.
-- Reading scenarios and options, and giving each report its desk and time. Generated scenarios are
-  compared with what really happened in them.
+  printed once, in the right place. Also that settling changes no row but for its references, how
+  the other disputes are numbered, and the list of corrections, with which are overruled.
+- Reading scenarios and options, refusing a step that names no such scan, sorting what a desk has
+  into scans, corrections and settlements, and giving each report its desk and time. Generated
+  scenarios are compared with what really happened in them.
 
 A year of 9 desks, 20,000 copies and 110,000 steps takes about a second and 200 MB, or 560 MB with
 the longest delay. As many steps take about 4 seconds if they're all in groups of 8. The work for
