@@ -80,12 +80,12 @@ fn agreed_records(nodes: [Node]) -> List<Record> {
     every record: Record { result.has(record) == node.desk.holds(record) }
   }
 
-  held = nodes.map(node => sorted_records(node.desk))
-  if held.any(records => records != held[0]) {
+  agreed = sorted_records(nodes[0].desk)
+  if nodes[1..].any(node => sorted_records(node.desk) != agreed) {
     panic("desks with the same counts have the same records")
   }
 
-  held[0]
+  agreed
 }
 
 fn sorted_records(desk: Desk) -> List<Record> {
