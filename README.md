@@ -194,7 +194,8 @@ The program stops if either of these fails.
   into scans, corrections and settlements, and giving each report its desk and time. Generated
   scenarios are compared with what really happened in them.
 
-A year of 9 desks, 20,000 copies and 110,000 steps takes about a second and 200 MB, or 560 MB with
-the longest delay. As many steps take about 4 seconds if they're all in groups of 8. The work for
-one copy grows with the square of that copy's scans. Swapping grows with the cube of the number of
-desks: 90 days of 256 desks take half a minute.
+A year of 9 desks, 20,000 copies and 110,000 steps takes about a second and 140 MB, or 470 MB with
+the longest delay. 10,000 corrections and settlements add less than a second. As many steps as that
+year's take about 4 seconds if they're all in groups of 8. The work for one copy grows with the
+square of that copy's scans. Swapping grows with the cube of the number of desks: 90 days of 256
+desks take half a minute.
