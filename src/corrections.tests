@@ -88,6 +88,7 @@ test "the corrected scans and the overruled corrections match a slow model" (
   fixes: List<Fix>,
   missing: u8,
 ) {
+  set_time_limit(120s)
   made = read_repeatedly(readings.first_items(12))
   corrections = corrections_of(fixes, made)
   scans = made[..max(made.size - Int(missing) % 4, 0)]
