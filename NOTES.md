@@ -1,13 +1,12 @@
 # Notes
 
 ## Open questions for the owner
-1. **Should a correction undo the whole of an earlier settlement?** The ticket's "no correction that
-   covers any of those" is taken to mean the scans that the dispute lists, and not all that the
-   settlement names. Say staff settle an overlap of three scans, and then void one of them. If the
-   other two still overlap, their dispute stays settled.
-2. **Should the message for an unknown step list the new steps?** Scenarios without them have to
-   print exactly as before, so it doesn't. A `void`, `retime`, `restore` or `settle` with the wrong
-   words after it has a message of its own, which does.
+1. **What should the chase list say of a loan whose days are waived?** The ticket counts a day for
+   each day after the due date, but rules 3 and 9 give fewer if the loan could have ended sooner in
+   another order. Say two desks lend a copy in the same minute, and the loan that's shown as open is
+   14 days past its due date. The full report gives it 0 overdue days. The rules outrank the ticket,
+   so its row in the chase list says `0 overdue days` too. It's still listed, since it's on loan and
+   past its due date. Should staff remind such a reader, or should a row with 0 days be left out?
 
 ## Rules that must always hold
 The rules about loans apply to the scans as corrected.
@@ -31,6 +30,8 @@ The rules about loans apply to the scans as corrected.
     corrected.
 11. Settling changes no loan, and never hides a dispute that lists a scan which the settlement
     didn't name.
+12. Nobody is chased for a loan that the full report shows as ended, or that isn't yet past its due
+    date there.
 
 ## Other rules
 - Times are to the minute, in one time zone. Bounds include both ends, so scans that share a minute
@@ -68,6 +69,9 @@ The rules about loans apply to the scans as corrected.
   and scan number. A rescan is in no other dispute.
 - A report lists cardholders by name, and their loans by the checkouts' earliest times. An inferred
   return is dated by the latest time of the checkout that closed the loan.
+- With `--overdue`, a report is a chase list: the loans that are still on loan and were due before
+  the report's day, by cardholder, then due date, then copy. Each has the due date and the overdue
+  days that the full report gives it.
 - A desk's report uses only the scans, corrections and settlements that it has, so its overdue days
   can rise or fall as more arrive.
 - A desk saves what it records at once, and what it receives on the next hour.
@@ -76,6 +80,10 @@ The rules about loans apply to the scans as corrected.
   settled disputes that list the scan.
 - A settlement needn't match a dispute. It also settles any that turn up later and list only scans
   that it names. Naming a scan doesn't name its rescans.
+- A correction brings back just the settled disputes that list a scan which it covers. If staff
+  settle an overlap of three scans and then void one, a dispute between the other two stays settled.
+- The message for an unknown step lists every step. A `void`, `retime`, `restore` or `settle` with
+  the wrong words after it has a message of its own, which lists just those four.
 - A scan's name has to be written just as a dispute prints it, so `van#03` is no such scan. A desk's
   name may have a `#` in it.
 - A scenario may record a scan after its latest time, as from a paper slip, but not before its
