@@ -919,3 +919,17 @@ test "voiding a return that's said to change nothing can change who has the copy
     expect after.contains("1 loan, 0 open")
   })
 }
+
+test "the message for an unknown step lists every step" with scenarios {
+  input = """
+    desks main
+    2027-03-01T10:00 main checkout dune ann
+    2027-03-02T10:00 main cancel dune main#1
+    """
+  stderr = "loans: line 3: expected TIME wait, or TIME DESK and then checkout COPY CARD, "
+    + "renew COPY CARD, return COPY, void COPY SCAN, retime COPY SCAN between EARLIEST and LATEST, "
+    + "restore COPY SCAN, settle COPY SCAN..., offline, online, crash, restart or report\n"
+  with_tool(() => {
+    expect run_command("run -", input: input) == CommandResult { exit_code: 1, stderr }
+  })
+}

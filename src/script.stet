@@ -13,7 +13,7 @@ table Mistake     | message: Str {
   invisible       | "it has an invisible character"
   odd_line_break  | "lines have to end with LF or CR LF"
   bad_time        | "expected a time such as 2027-03-01T09:30"
-  bad_event       | "expected TIME wait, or TIME DESK and then checkout COPY CARD, renew COPY CARD, return COPY, offline, online, crash, restart or report"
+  bad_event       | "expected TIME wait, or TIME DESK and then checkout COPY CARD, renew COPY CARD, return COPY, void COPY SCAN, retime COPY SCAN between EARLIEST and LATEST, restore COPY SCAN, settle COPY SCAN..., offline, online, crash, restart or report"
   bad_staff_step  | "expected TIME DESK and then void COPY SCAN, retime COPY SCAN between EARLIEST and LATEST, restore COPY SCAN or settle COPY SCAN..."
   bad_bounds      | "a scan can only be followed by: between EARLIEST and LATEST"
   reversed_bounds | "the earliest time is after the latest"
