@@ -8,6 +8,7 @@ command prints every cardholder's loans, and explains each disputed sequence.
     stet build -o tmp/loans
     tmp/loans run scenarios/bookmobile.txt
     tmp/loans run scenarios/corrections.txt
+    tmp/loans run scenarios/bookmobile.txt --overdue
     tmp/loans run scenarios/tangles.txt --seed 7 --loss 50 --repeats 50 --delay 600 --crashes 30
     tmp/loans generate --days 120 --copies 20 | tmp/loans run -
 
@@ -80,6 +81,25 @@ headings as a scan is. [scenarios/corrections.txt](scenarios/corrections.txt) us
 - A dispute is settled if one settlement names every scan that it lists, and no correction that
   covers any of those comes after that settlement. A report leaves settled disputes out, and says
   how many there are. Settling changes no loan, and a dispute comes back if another scan joins it.
+
+## Listing the copies to chase
+
+With `run --overdue`, each report keeps its heading, and then lists just the loans that are still on
+loan and were due before the report's day. The `Network:` line is left out.
+
+    == all desks, merged, at 2027-04-05T09:00: 7 scans ==
+
+    ann     dune     due 2027-03-22  14 overdue days
+    bertha  ivanhoe  due 2027-04-04  1 overdue day
+
+    2 copies to chase.
+
+- Rows go by cardholder, then due date, then copy. With no rows, it says `Nothing to chase.`
+- Corrections apply, and a desk's list uses only what that desk has.
+- The overdue days are the full report's: one for each day after the due date, up to and including
+  the report's day. **A row has fewer, or even 0, if the loan could have ended sooner in another
+  order,** so the reader may have brought the copy back. The full report has a dispute that says
+  why, unless it's settled.
 
 ## Scans whose times overlap
 

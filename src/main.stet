@@ -16,6 +16,7 @@ type Command =
   | generate(Library)                   // print a random scenario
 
 data Run {
+  overdue: Bool,          // list just the copies that are still out after their due date
   seed: Int = 1,          // the same seed gives the same faults
   loss: Percent = 10,     // the chance that a message is lost
   repeats: Percent = 10,  // the chance that a message arrives twice
@@ -42,6 +43,7 @@ fn run(file: cli.FileOrDash, options: Run) -> u8 {
   faults = Faults { loss: options.loss, repeats: options.repeats, max_delay: options.delay }
   outcome =
     simulation.run(scenario, Conditions { seed: options.seed, faults, crashes: options.crashes })
+  if options.overdue { return print(report.chase_lists(outcome, scenario.end)) }
   print(report.of_run(outcome, scenario.end))
 }
 

@@ -1,6 +1,7 @@
 // Words a desk's ledger for people.
 import unicode
 import ./calendar { Minute, day_of, format_day, format_minute }
+import ./chase
 import ./correcting
 import ./corrections { Corrections }
 import ./disputes { Dispute }
@@ -17,6 +18,8 @@ import ./simulation { Outcome }
 
 part proofs/report
 
+const all_desks = "all desks, merged,"
+
 // Each desk's report that the scenario asked for, and then the ledger that they all agree on.
 pub fn of_run(outcome: Outcome, end: Minute) -> Text {
   proved require are_distinct(outcome.merged)
@@ -26,7 +29,7 @@ pub fn of_run(outcome: Outcome, end: Minute) -> Text {
 
   var sections =
     outcome.snapshots.map(snapshot => of_records(snapshot.desk, snapshot.at, snapshot.records))
-  sections.push(of_records("all desks, merged,", end, outcome.merged))
+  sections.push(of_records(all_desks, end, outcome.merged))
   sections.push(traffic_line(outcome))
   proof join_contains_each(sections)
   prove every at, snapshot in outcome.snapshots {
@@ -106,13 +109,55 @@ fn of_records(viewer: Str, at: Minute, records: [Record]) -> Text {
   var disputed = books.flat_map(book => disputes.find(book, day_of(at)))
   found = disputed.size
   disputed.retain(dispute => not settlements.settle(dispute.scans(), corrections))
-  heading = "== {viewer} at {format_minute(at)}: {records.size.with_noun("scan", "scans")} ==\n"
   loans = cardholders(books.flat_map(book => book.entries), mentions_in(disputed))
-  heading
+  heading(viewer, at, records)
     + loans
     + explanations(disputed)
     + settled_line(found - disputed.size)
     + listing(corrections)
+}
+
+fn heading(viewer: Str, at: Minute, records: [Record]) -> Text {
+  "== {viewer} at {format_minute(at)}: {records.size.with_noun("scan", "scans")} ==\n"
+}
+
+// The same reports as `of_run`, each with just the copies to chase.
+pub fn chase_lists(outcome: Outcome, end: Minute) -> Text {
+  proved require are_distinct(outcome.merged)
+  proved require every snapshot in outcome.snapshots { are_distinct(snapshot.records) }
+
+  var sections =
+    outcome.snapshots.map(snapshot => chase_list(snapshot.desk, snapshot.at, snapshot.records))
+  sections.push(chase_list(all_desks, end, outcome.merged))
+  sections.join("\n")
+}
+
+fn chase_list(viewer: Str, at: Minute, records: [Record]) -> Text {
+  proved require are_distinct(records)
+
+  recorded = scans_in(records)
+  corrections = Corrections(recorded, corrections_in(records))
+  books = ledger.books_of(corrections.apply(recorded), day_of(at))
+  chased = chase.list(books.flat_map(book => book.entries), day_of(at))
+  heading(viewer, at, records) + chase_table(chased)
+}
+
+fn chase_table(chased: [Entry]) -> Text {
+  if chased.is_empty() { return "\nNothing to chase.\n" }
+
+  rows = unicode.format_table(chased.map(entry => chase_row(entry)), [])
+  "\n{rows}\n{chased.size.with_noun("copy", "copies")} to chase.\n"
+}
+
+// The overdue days are the ledger's. They're fewer than the days since the due date if the loan
+// could have ended sooner in another order.
+fn chase_row(entry: Entry) -> List<Text> {
+  [
+    entry.loan.cardholder(),
+    entry.loan.checkout.barcode,
+    "due {format_day(entry.due)}",
+    overdue_days(entry.overdue_days),
+  ]
 }
 
 // The numbers of the disputes that each scan is in. A renewal has only the one about its rescans,
