@@ -97,9 +97,9 @@ loan and were due before the report's day. The `Network:` line is left out.
 - Rows go by cardholder, then due date, then copy. With no rows, it says `Nothing to chase.`
 - Corrections apply, and a desk's list uses only what that desk has.
 - The overdue days are the full report's: one for each day after the due date, up to and including
-  the report's day. **A row has fewer, or even 0, if the loan could have ended sooner in another
-  order,** so the reader may have brought the copy back. The full report has a dispute that says
-  why, unless it's settled.
+  the report's day. **But a row has 0 if the loan could have ended in another order,** so that
+  reader may have brought the copy back. The full report has a dispute that says why, unless it's
+  settled.
 
 ## Scans whose times overlap
 

@@ -1,5 +1,6 @@
 import ./samples {
-  Fix, Reading, Width, back, corrections_of, from, out, read_repeatedly, record_of, renew,
+  Fix, Reading, Width, back, corrections_of, days_per_slot, from, out, read_repeatedly, record_of,
+  renew,
 }
 
 fn of_scans(viewer: Str, at: Minute, scans: [Scan]) -> Text {
@@ -20,7 +21,7 @@ Row is Ordered
 // Also returns the names in the lines of totals.
 fn read_back(text: Str) -> (List<Text>, List<Row>) {
   var names = List<Text>(), rows = List<Row>()
-  for line in text.cut_text("\nDispute 1,").0.lines()[1..] {
+  for line in text.cut_text("\nDispute 1,").0.cut_text("\nCorrections:").0.lines()[1..] {
     words = line.words().list()
     if words.is_empty() or line == "No loans." { continue }
     if not line.starts_with(" ") {
@@ -144,6 +145,15 @@ fn reread(text: Str) -> Reread {
   Reread { disputes: bodies, lines }
 }
 
+fn records_of(scans: [Scan], corrections: [Correction]) -> List<Record> {
+  scans.map(record_of) + corrections.map(correction => Record {
+    desk: correction.stamp.desk,
+    number: correction.stamp.number,
+    at: correction.stamp.at,
+    deed: :correction(correction.named, correction.amendment),
+  })
+}
+
 // A settlement of all the scans of one copy, but for a few.
 data Check { is_of_emma: Bool, skipped: List<u8>, at: Width }
 
@@ -163,13 +173,7 @@ test "settling changes no loan, and leaves out just the settled disputes and the
 ) {
   scans = read_repeatedly(readings.first_items(10))
   made = corrections_of(fixes.first_items(3), scans)
-  unsettled = scans.map(record_of) + made.map(correction => Record {
-    desk: correction.stamp.desk,
-    number: correction.stamp.number,
-    at: correction.stamp.at,
-    deed: :correction(correction.named, correction.amendment),
-  })
-
+  unsettled = records_of(scans, made)
   var all = copy unsettled
   for check in checks.first_items(3) {
     if settlement_of(check, all.size + 1, scans) is some(record) { all.push(record) }
@@ -194,4 +198,51 @@ test "settling changes no loan, and leaves out just the settled disputes and the
   hidden = before.disputes.size - shown.size
   expect text.count(" not shown.") == min(hidden, 1)
   expect hidden == 0 or text.contains("\n\n{hidden} settled dispute")
+}
+
+test "a chase list has just the full report's open loans that are past their due dates" (
+  readings: List<Reading>,
+  fixes: List<Fix>,
+) {
+  scans = read_repeatedly(readings.first_items(10))
+  records = records_of(scans, corrections_of(fixes.first_items(3), scans))
+
+  // Each slot's due date, and the day after it.
+  for slot in 0..=9 {
+    for today in [slot * days_per_slot + 21, slot * days_per_slot + 22] {
+      full = of_records("main", today * 1440, records)
+      late = read_back(full).1
+        .filter(row => row.is_open and row.due < format_day(today))
+        .sorted_by(row => (row.cardholder[..], row.due[..], row.barcode[..]))
+      lines = chase_list("main", today * 1440, records).lines().map(line => copy line)
+      expect lines[..2] == [full.lines()[0], ""]
+      if late.is_empty() {
+        expect lines[2..] == ["Nothing to chase."]
+        continue
+      }
+
+      expect lines[2..].map(line => line.words().list().join(" "))
+        == late.map(row => {
+          noun = if row.overdue_days == "1" { "day" } else { "days" }
+          "{row.cardholder} {row.barcode} due {row.due} {row.overdue_days} overdue {noun}"
+        }) + ["", if late.size == 1 { "1 copy to chase." } else { "{late.size} copies to chase." }]
+    }
+  }
+}
+
+test "a loan that's due after the calendar's end isn't chased" {
+  last_day = 3_652_424
+  scans = [from("main", 1, out("ann", last_day - 20))]
+  expect chase_list("main", last_day * 1440, scans.map(record_of)).ends_with("Nothing to chase.\n")
+}
+
+test "a chase list lines up wide names, and counts as the full report does" {
+  scans = [
+    from("main", 1, out("李明", 1)),
+    from("main", 2, Scan { ..out("Zoë", 1), barcode: "émile" }),
+  ]
+  expect chase_list("main", 1022 * 1440, scans.map(record_of)).lines()[2..4] == [
+    "Zoë   émile  due 0000-01-23  1,000 overdue days",
+    "李明  dune   due 0000-01-23  1,000 overdue days",
+  ]
 }
