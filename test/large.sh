@@ -13,6 +13,18 @@ test "$checkouts" -gt 10000
 test "$(grep -c '^  copy[0-9]*  *out ' calm)" = "$checkouts"
 test -z "$(awk '/  on loan / { print $1 }' calm | sort | uniq -d)"
 
+# The chase list has just the loans that are shown as on loan and due before the last day.
+last=$(tail -n 1 year | cut -d ' ' -f 1)
+expect_chase_list() {
+  tr -s ' ' | sed '1,2d; /^$/,$d' > listed
+  sed 's/ ([0-9]* renewals*)//' "$1" | awk -v today="${last%T*}" '
+    /^[^ ]*: / { cardholder = substr($1, 1, length($1) - 1) }
+    /  on loan / && $5 < today { print cardholder, $1, $4, $5, $8, $9, $10 }' |
+    LC_ALL=C sort -k 1,1 -k 4,4 -k 2,2 | cmp listed -
+  test "$(wc -l < listed)" -gt 500
+}
+"$PROGRAM" run year --overdue --loss 60 --repeats 60 --delay 600 --crashes 50 | expect_chase_list calm
+
 # Making every scan twice adds a dispute for each, and changes no loan.
 loans() { sed -n 's/ *see dispute.*//; /overdue days*$/p' "$1"; }
 sed -E '/ (checkout|renew|return) /p' year | "$PROGRAM" run - > doubled
@@ -37,7 +49,6 @@ test "$(grep -c '^Dispute' crowded)" = 5000
 
 # Staff void 5,000 of the year's scans, which changes the loans. Then they restore them.
 sed '1s/$/ office/' year > staffed
-last=$(tail -n 1 year | cut -d ' ' -f 1)
 staff() {
   awk -v at="$last" -v step="$1" '$3 ~ /^(checkout|renew|return)$/ {
     number = ++count[$2]
@@ -50,6 +61,7 @@ test "$(grep -c ' voids ' voided)" = 5000
 test "$(grep -c '^  copy[0-9]*  *out ' voided)" = "$((checkouts - $(grep -c ' voids .* checkout to ' voided)))"
 test "$(grep -c ' voids .*, overruled$' restored)" = 5000
 loans restored | cmp once -
+{ cat staffed; staff void; } | "$PROGRAM" run - --overdue | expect_chase_list voided
 
 # They settle each of the year's disputes, and that changes no loan.
 disputes=$(grep -c '^Dispute' calm)
