@@ -172,6 +172,12 @@ For the report's text:
   days are those that the rules above give on that ledger's day, for the scans as corrected.
   Settlements play no part in them.
 
+For the loans that are chosen for a chase list:
+
+- They're just those that the rules above leave open and due before the report's day, for the scans
+  as corrected. Each is there once, by cardholder, then due date, then copy.
+- None has more overdue days than have passed since its due date.
+
 For any desk, where "scans" includes corrections and settlements:
 
 - It holds each desk's scans in sequence, with no repeat and no gap.
@@ -210,12 +216,14 @@ The program stops if either of these fails.
 - The rest of the report's text: the headings, each loan's row, and that each line of totals is
   printed once, in the right place. Also that settling changes no row but for its references, how
   the other disputes are numbered, and the list of corrections, with which are overruled.
+- A chase list's text, and that it agrees with the full report where the rules leave a choice of
+  order. Also that a row has every day since its due date, or 0 if the loan could have ended.
 - Reading scenarios and options, refusing a step that names no such scan, sorting what a desk has
   into scans, corrections and settlements, and giving each report its desk and time. Generated
   scenarios are compared with what really happened in them.
 
 A year of 9 desks, 20,000 copies and 110,000 steps takes about a second and 140 MB, or 470 MB with
-the longest delay. 10,000 corrections and settlements add less than a second. As many steps as that
-year's take about 4 seconds if they're all in groups of 8. The work for one copy grows with the
-square of that copy's scans. Swapping grows with the cube of the number of desks: 90 days of 256
-desks take half a minute.
+the longest delay. Its chase list takes no more. 10,000 corrections and settlements add less than a
+second. As many steps as that year's take about 4 seconds if they're all in groups of 8. The work
+for one copy grows with the square of that copy's scans. Swapping grows with the cube of the number
+of desks: 90 days of 256 desks take half a minute.

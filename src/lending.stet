@@ -21,6 +21,10 @@ pub spec fn of_copy(scans: [Scan], barcode: Str) -> [Scan] {
   scans.filter(scan => scan.barcode == barcode)
 }
 
+pub spec fn borrower_of(entry: Entry) -> Str {
+  if entry.loan.checkout.action is :checkout(cardholder) { cardholder } else { "" }
+}
+
 // All but the rescans, among the scans of any copies.
 pub spec fn that_count(scans: [Scan]) -> [Scan] {
   scans.filter(scan => not is_rescan(scan, of_copy(scans, scan.barcode)))

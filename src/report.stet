@@ -8,7 +8,7 @@ import ./disputes { Dispute }
 import ./explanation
 import ./history { Loan }
 import ./ledger { Book, Entry }
-import ./lending
+import ./lending { borrower_of }
 import ./network { Tally }
 import ./proofs/groups
 import ./records { Correction, Record, are_distinct, corrections_in, scans_in, settlements_in }
@@ -86,10 +86,6 @@ spec fn loans_of(cardholder: Str, entries: [Entry]) -> [Entry] {
   entries.filter(entry => borrower_of(entry) == cardholder)
 }
 
-spec fn borrower_of(entry: Entry) -> Str {
-  if entry.loan.checkout.action is :checkout(cardholder) { cardholder } else { "" }
-}
-
 fn traffic_line(outcome: Outcome) -> Text {
   Tally { sent, lost, repeated } = outcome.traffic
   "Network: {sent.with_noun("message", "messages")} sent, {lost.with_commas()} lost, "
@@ -135,11 +131,36 @@ pub fn chase_lists(outcome: Outcome, end: Minute) -> Text {
 fn chase_list(viewer: Str, at: Minute, records: [Record]) -> Text {
   proved require are_distinct(records)
 
+  heading(viewer, at, records) + chase_table(loans_to_chase(records, at))
+}
+
+fn loans_to_chase(records: [Record], at: Minute) -> List<Entry> {
+  proved require are_distinct(records)
+  claim any books: List<Book> {
+    lending.is_ledger_of(
+      books,
+      correcting.corrected(
+        records.filter_map(record => record.scan()),
+        records.filter_map(record => record.correction()),
+      ),
+      at / 1440,
+    ) and chase.is_list_of(result, books.flat_map(book => book.entries), at / 1440)
+  }
+
+  // Nobody is chased for a loan that has ended or isn't past due, or for a day that isn't late.
+  claim every entry in result {
+    entry.loan.ending is none
+      and entry.due < at / 1440
+      and entry.overdue_days <= at / 1440 - entry.due
+  }
+
+  proof keep_their_numbers(records)
   recorded = scans_in(records)
   corrections = Corrections(recorded, corrections_in(records))
-  books = ledger.books_of(corrections.apply(recorded), day_of(at))
-  chased = chase.list(books.flat_map(book => book.entries), day_of(at))
-  heading(viewer, at, records) + chase_table(chased)
+  corrected = corrections.apply(recorded)
+  books = ledger.books_of(corrected, day_of(at))
+  proof none_is_overcharged(books, corrected, day_of(at))
+  chase.list(books.flat_map(book => book.entries), day_of(at))
 }
 
 fn chase_table(chased: [Entry]) -> Text {

@@ -42,3 +42,14 @@ proof fn keep_their_numbers(records: [Record]) {
   claim scans.are_distinct(records.filter_map(record => record.scan()))
   claim correcting.have_distinct_stamps(records.filter_map(record => record.correction()))
 }
+
+proof fn none_is_overcharged(books: [Book], scans: [Scan], today: Int) {
+  require lending.is_ledger_of(books, scans, today)
+  claim every entry in books.flat_map(book => book.entries) {
+    not lending.is_overcharged(entry, today)
+  }
+
+  prove every book in books { lending.has_right_entries(book, today) } by {
+    unfold lending.is_book_of(book, lending.of_copy(scans, book.barcode), today)
+  }
+}
