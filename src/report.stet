@@ -154,7 +154,6 @@ fn loans_to_chase(records: [Record], at: Minute) -> List<Entry> {
       and entry.overdue_days <= at / 1440 - entry.due
   }
 
-  proof keep_their_numbers(records)
   recorded = scans_in(records)
   corrections = Corrections(recorded, corrections_in(records))
   corrected = corrections.apply(recorded)

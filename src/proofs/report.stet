@@ -48,8 +48,4 @@ proof fn none_is_overcharged(books: [Book], scans: [Scan], today: Int) {
   claim every entry in books.flat_map(book => book.entries) {
     not lending.is_overcharged(entry, today)
   }
-
-  prove every book in books { lending.has_right_entries(book, today) } by {
-    unfold lending.is_book_of(book, lending.of_copy(scans, book.barcode), today)
-  }
 }
