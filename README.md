@@ -131,26 +131,34 @@ With no return in between, one closes the other. If their bounds overlap, neithe
 
 The proofs cover the runs that finish. [src/lending.stet](src/lending.stet),
 [src/timelines.stet](src/timelines.stet) and [src/correcting.stet](src/correcting.stet) spell out
-the rules that the code is held to.
+the rules that the code is held to. A *ledger* is all the loans that are worked out from some scans.
 
-For the ledger of any scans, of any copies:
+Two gaps apply throughout:
 
-- Each copy has one history, made from just its own scans, and just the rescans are set aside.
-- Each of the other checkouts begins exactly one loan, and at most one loan of a copy is open.
-- A copy's loans come from one order of its checkouts and returns that the bounds allow, in which
-  the next one ends each loan. So a loan is closed if a checkout or a return surely came after it
+- Reading a scenario is only tested, and so is all the printed text but the lines of totals.
+- Where these rules allow several orders of a copy's scans, which one is shown is only tested. That
+  choice can decide who has the copy, when it's due and who's chased, but never the overdue days.
+
+For any ledger:
+
+- Each copy has one history, made from its own scans. Only rescans are set aside.
+- Each checkout that isn't a rescan begins exactly one loan. At most one loan of a copy is open.
+- A copy's checkouts and returns are put in one order that the bounds allow, and each loan ends at
+  the next scan in that order. So a loan is closed if a checkout or a return surely came after it
   began. No scan closes two loans, and no loan is closed by its own checkout.
 - Where two scans of a desk overlap, that order is the desk's own, unless the two are in a *tangle*.
   That's three of its scans that no order can keep in turn, as after a late slip: #1 overlaps #2,
   and #2 overlaps #3, but #3 is surely before #1.
 - In a group of up to 8 with no tangle, no order that keeps the bounds and each desk's own order has
   fewer surprises than that one.
-- A loan's renewals are just its cardholder's that could have come during it, and not surely after
-  the ending that's shown. It's due 21 days after the last day on which one of those, or the
-  checkout, could have been made.
-- A loan's overdue days are exactly the fewest over all the times and orders that the bounds allow.
-  None is charged up to its due date, after its return or after the day of the report, and a loan
-  that a checkout closed has none.
+- A renewal counts for a loan just when it's by that cardholder, could have come during the loan,
+  and isn't surely after the ending that's shown.
+- A loan is due 21 days after the last day on which its checkout, or a renewal that counts, could
+  have been made.
+- A loan's overdue days are exactly the fewest that the bounds allow, even in an order that goes
+  against a desk's own. An unscanned return counts as on time, so a loan that a checkout could have
+  closed has none.
+- No day is charged on or before the due date, after the return or after the day of the report.
 - Adding a renewal, whatever its times, changes no loan's beginning or ending. If it surely came
   after a loan's ending, that loan's due date, renewals and overdue days stay as they were too.
 - The loans, due dates and overdue days are the same as if the rescans were left out.
@@ -164,26 +172,25 @@ For any scans, corrections and settlements that a desk has:
 - If the last correction that covers a scan restores it, the corrected scans are just what they'd be
   without any of the corrections that cover it.
 - A dispute is judged settled just when one settlement names every scan that it lists, and no
-  correction that covers any of those comes after it. Leaving it out of the text is only tested.
+  correction that covers any of those comes after it.
 
 For the report's text:
 
-- For each ledger in it, it has every borrower's line of totals. Its loans, open loans and overdue
-  days are those that the rules above give on that ledger's day, for the scans as corrected.
-  Settlements play no part in them.
+- For each report, the output has every borrower's line of totals. That line counts their loans,
+  open loans and overdue days by the rules above, on the report's day and for the scans as
+  corrected. Those rules take no account of settlements.
 
 For the loans that are chosen for a chase list:
 
-- They're just those that the rules above leave open and due before the report's day, for the scans
-  as corrected. Each is there once, by cardholder, then due date, then copy.
+- A loan is chosen just when it's open and was due before the report's day, by the rules above and
+  for the scans as corrected. Each is there once, by cardholder, then due date, then copy.
 - None has more overdue days than have passed since its due date.
 
 For any desk, where "scans" includes corrections and settlements:
 
 - It holds each desk's scans in sequence, with no repeat and no gap.
 - It answers a request with just the scans that the asker lacks, and takes in nothing that it wasn't
-  sent. One request and its reply give the asker at least as many of every other desk's scans as its
-  peer has.
+  sent. If a request and its reply both arrive, the asker catches up with the desk that replied.
 - Recording, receiving and saving never remove or change a scan that it has. Saving covers all that
   it has, and a crash loses just what wasn't saved, which is never a scan of its own.
 
@@ -213,9 +220,10 @@ The program stops if either of these fails.
 - The disputes, including which scan each rescan is listed with, that a late renewal's scans are
   enough to refuse it, and that leaving out a scan that's said to change nothing changes no overdue
   days. It can change the order that's shown.
-- The rest of the report's text: the headings, each loan's row, and that each line of totals is
-  printed once, in the right place. Also that settling changes no row but for its references, how
-  the other disputes are numbered, and the list of corrections, with which are overruled.
+- The rest of the report's text: the headings, each loan's row, the list of corrections and which
+  are overruled, and that each line of totals is printed once, under the right heading.
+- That settled disputes are left out and the others renumbered, and that settling changes nothing
+  in a loan's row but the disputes that it refers to.
 - A chase list's text, and that it agrees with the full report where the rules leave a choice of
   order. Also that a row has every day since its due date, or 0 if the loan could have ended.
 - Reading scenarios and options, refusing a step that names no such scan, sorting what a desk has
