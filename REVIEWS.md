@@ -93,3 +93,80 @@ all.
    is open, and both returns are said to change nothing. Void the van's, and the loan is returned.
 9. **An accent that's encoded in two ways makes two copies.** Lend `café` with U+00E9, and return
    it on time with U+0301. The reader is chased for 71 days, and the chase list gives no hint.
+
+## 2027-01-07, at d92f5b8
+
+A second review, of what the first didn't try. I found one more bug, in time. I saw no panic, no
+lost scan, and no answer that the written rules forbid. The code hasn't changed since the first
+review, so its bug is still open.
+
+### What I tried
+
+- 5,000 random scenarios with outages, crashes, corrections and settlements (21,419 reports), beside
+  a separate model of what each desk has on a network with no loss or delay. The headings' counts,
+  the overruled corrections, the settled disputes, the renumbering and the chase lists all agreed.
+  A bad network never changed the merged report.
+- In those reports, disputes about rescans, renewals and waived days were true of their scans. Each
+  of 2,991 loans with waived days referred to a dispute that gave the right number.
+- A generated year's chase list, beside what really happened. It had all 8,728 copies that were out
+  past their due date, and one that wasn't (case 12).
+- 8,000 garbled times, options at and past their limits, odd file names, a folder, closed input and
+  output, UTF-16, and names in digits, Arabic and Hindi. All were handled or refused cleanly.
+- Libraries of 9 to 256 desks. Besides the bug below, `--delay 65535` takes a generated year of 21
+  desks 169 s and 4.8 GB. I don't count that, since it asks for messages that take 45 days.
+
+### Bug: a library with many branches takes minutes for ten scans a day
+
+Ninety desks, as in a large city, make ten scans a day between them. The scenario is 127 KB:
+
+    python3 - > tmp/many.txt <<'END'
+    from datetime import date, timedelta
+    desks = 90
+    print("desks", *(f"b{i}" for i in range(desks)))
+    for n in range(365):
+        day = date(2027, 1, 1) + timedelta(n)
+        for h in range(9, 19):
+            scan = f"return c{h}" if n % 2 else f"checkout c{h} r{h}"
+            print(f"{day}T{h:02}:30 b{(n + h) % desks} {scan}")
+    END
+    tmp/main run tmp/many.txt --overdue
+
+- **The right answer** is a heading with 3,650 scans and `Nothing to chase.`, in seconds. README.md
+  does say that swapping grows with the cube of the number of desks. But it says that "90 days of
+  256 desks take half a minute", and by that figure a year of 90 desks would take about 5 s.
+- **The program** took **over 9 minutes**. With `desks = 9` it takes 0.6 s, and with 40 it takes
+  48 s, or 52 s with every fault at 0.
+- README.md's figure fits `generate --branches 255` (38 s), which has just 51 scans in its 90 days.
+  With `--copies 2000 --cardholders 500` as well, those 90 days have 12,384 scans, and **I stopped
+  the run after 25 minutes**, with nothing printed. Two other runs shared the four cores for much
+  of that time.
+
+### For the owner to decide
+
+README.md or NOTES.md allows each of these too, and I saw them all. The numbers go on from above.
+
+10. **A return that's backdated from the book drop can close the next reader's loan.** Below, Ann's
+    return is found the next morning, and staff backdate it. It's shown as Bo's return, so Bo has
+    the book and is never chased. Ann's return is "inferred". If another desk records the same
+    return, it closes Ann's loan, and Bo is chased. Should a desk's own order bind a retimed scan?
+
+        desks main
+        2027-03-01T10:00 main checkout dune ann
+        2027-03-10T14:00 main checkout dune bo
+        2027-03-11T09:00 main return dune
+        2027-03-11T09:05 main retime dune main#3 between 2027-03-10T09:00 and 2027-03-10T18:00
+        2027-06-01T09:00 wait
+
+11. **A restore can lose to the void that it undoes.** After `van void dune van#1` and then `main
+    restore dune van#1` in the same minute, the restore is overruled, since `main` sorts before
+    `van`. The loan is gone, and the chase list gives no hint. Should such a tie be a dispute?
+12. **A reader who returned the copy can be chased, even in a group of 2.** Ann brings dune back
+    unscanned, the van lends it to Bo between 03-09 and 03-12, and Bo returns it to main on 03-11.
+    The return is taken for Ann's, and Bo is chased, with 0 days. Of the generated year's 22 rows
+    with 0 days, 21 were really out and one was like this. That bears on NOTES.md's open question.
+13. **A desk's chase list doesn't say that it's out of date.** The van goes offline on 03-02, and
+    takes Ann's copy back on 03-05. On 04-01, main's list chases her for 10 days. Should a report
+    name the desks that it hasn't heard from?
+14. **One mistyped earliest time forgives other readers' days.** Ann returns dune 40 days late, with
+    exact times. Bo's later return is entered as `between 2026-06-30T18:00 and 2027-07-01T10:00`,
+    with 2026 for 2027, and Ann's 40 days become 0. A dispute does say so. This is case 7's question.
