@@ -579,7 +579,7 @@ test "a byte order mark, a tab, accents and a comment's invisible characters are
   )
 }
 
-test "a void covers a rescan's original, and voiding a return reopens its loan" with scenarios {
+test "voiding a rescan leaves its original, and voiding a return reopens its loan" with scenarios {
   expect_report(
     """
       desks main van
@@ -596,17 +596,149 @@ test "a void covers a rescan's original, and voiding a return reopens its loan" 
     """
       == all desks, merged, at 2027-04-02T09:05: 8 scans ==
 
-      bo: 1 loan, 1 open, 11 overdue days
-        dune  out 2027-03-01  due 2027-03-22  on loan  11 overdue days
+      ann: 1 loan, 0 open, 0 overdue days
+        dune  out 2027-03-01  due 2027-03-22  return inferred by 2027-03-01  0 overdue days  see disputes 1, 2, 3
+
+      bo: 1 loan, 1 open, 0 overdue days
+        dune  out 2027-03-01  due 2027-03-22  on loan  0 overdue days  see disputes 1, 2, 3
 
       cy: 1 loan, 1 open, 2 overdue days
         emma  out 2027-03-02  due 2027-03-31 (1 renewal)  on loan  2 overdue days
+
+      Dispute 1, about dune
+        These scans' times overlap, so their order is uncertain. They're shown in the order below,
+        but each loan's overdue days use whichever order suits its cardholder best.
+          van#1  checkout to ann  2027-03-01T10:00
+          van#3  checkout to bo   2027-03-01T10:00
+
+      Dispute 2, about dune
+        The copy was lent again with no return scanned, so that closed ann's loan.
+        It could have come back on time, so no days are overdue.
+          van#1  checkout to ann  2027-03-01T10:00
+          van#3  checkout to bo   2027-03-01T10:00
+
+      Dispute 3, about dune
+        In another order, bo's loan could have come back unscanned before van#1.
+        So it has 11 overdue days fewer than its dates suggest.
+          van#3  checkout to bo   2027-03-01T10:00
+          van#1  checkout to ann  2027-03-01T10:00
 
       Corrections:
         main#3 at 2027-04-02T09:00 voids van#2 (dune, checkout to ann, 2027-03-01T10:00)
         main#4 at 2027-04-02T09:05 voids main#2 (emma, return, 2027-03-09T15:00)
 
       Network: 23 messages sent, 5 lost, 1 repeated, 0 cut off by outages. 0 crashes.
+      """,
+  )
+}
+
+test "a void covers the scan that it names and its later rescans" with scenarios {
+  expect_report(
+    """
+      desks main
+      # Staff void the extra scan of dune, the first scan of emma, and the second of kim's three.
+      2027-03-01T10:00 main checkout dune ann
+      2027-03-01T10:00 main checkout dune ann
+      2027-03-01T10:01 main checkout emma bo
+      2027-03-01T10:01 main checkout emma bo
+      2027-03-01T10:02 main checkout kim cy
+      2027-03-01T10:02 main checkout kim cy
+      2027-03-01T10:02 main checkout kim cy
+      2027-03-01T10:05 main void dune main#2
+      2027-03-01T10:06 main void emma main#3
+      2027-03-01T10:07 main void kim main#6
+      2027-06-01T09:00 wait
+      """,
+    """
+      == all desks, merged, at 2027-06-01T09:00: 10 scans ==
+
+      ann: 1 loan, 1 open, 71 overdue days
+        dune  out 2027-03-01  due 2027-03-22  on loan  71 overdue days
+
+      cy: 1 loan, 1 open, 71 overdue days
+        kim  out 2027-03-01  due 2027-03-22  on loan  71 overdue days
+
+      Corrections:
+        main#8 at 2027-03-01T10:05 voids main#2 (dune, checkout to ann, 2027-03-01T10:00)
+        main#9 at 2027-03-01T10:06 voids main#3 (emma, checkout to bo, 2027-03-01T10:01)
+        main#10 at 2027-03-01T10:07 voids main#6 (kim, checkout to cy, 2027-03-01T10:02)
+
+      Network: 0 messages sent, 0 lost, 0 repeated, 0 cut off by outages. 0 crashes.
+      """,
+  )
+}
+
+test "a void leaves the scans that are made after it" with scenarios {
+  expect_report(
+    """
+      desks main van
+      # Dune and emma are lent after their voids. Main's void of kim covers a rescan in the same minute.
+      2027-03-01T10:00 van checkout dune ann between 2027-03-01T08:00 and 2027-03-04T18:00
+      2027-03-01T10:05 van void dune van#1
+      2027-03-01T11:00 van checkout emma bo
+      2027-03-01T11:00 van void emma van#3
+      2027-03-01T11:00 van checkout emma bo
+      2027-03-01T12:00 van checkout kim cy
+      2027-03-01T12:00 main void kim van#6
+      2027-03-01T12:00 van checkout kim cy
+      2027-03-03T10:00 van checkout dune ann between 2027-03-01T08:00 and 2027-03-04T18:00
+      2027-04-01T09:00 wait
+      """,
+    """
+      == all desks, merged, at 2027-04-01T09:00: 9 scans ==
+
+      ann: 1 loan, 1 open, 7 overdue days
+        dune  out 2027-03-01..2027-03-04  due 2027-03-25  on loan  7 overdue days
+
+      bo: 1 loan, 1 open, 10 overdue days
+        emma  out 2027-03-01  due 2027-03-22  on loan  10 overdue days
+
+      Corrections:
+        van#2 at 2027-03-01T10:05 voids van#1 (dune, checkout to ann, 2027-03-01T08:00..2027-03-04T18:00)
+        van#4 at 2027-03-01T11:00 voids van#3 (emma, checkout to bo, 2027-03-01T11:00)
+        main#1 at 2027-03-01T12:00 voids van#6 (kim, checkout to cy, 2027-03-01T12:00)
+
+      Network: 13 messages sent, 3 lost, 1 repeated, 0 cut off by outages. 0 crashes.
+      """,
+  )
+}
+
+test "a retime or a restore covers a scan and all its rescans" with scenarios {
+  expect_report(
+    """
+      desks main
+      # A retime or a restore still covers a scan and all its rescans.
+      2027-03-01T10:00 main checkout dune ann
+      2027-03-01T10:01 main checkout emma bo
+      2027-03-01T10:01 main checkout emma bo
+      2027-03-30T09:00 main return dune
+      2027-03-30T09:00 main return dune
+      2027-03-30T09:05 main retime dune main#5 between 2027-03-24T17:00 and 2027-03-30T09:00
+      2027-03-30T09:06 main void dune main#5
+      2027-03-30T09:10 main void emma main#2
+      2027-03-30T09:11 main restore emma main#3
+      """,
+    """
+      == all desks, merged, at 2027-03-30T09:11: 9 scans ==
+
+      ann: 1 loan, 0 open, 2 overdue days
+        dune  out 2027-03-01  due 2027-03-22  returned 2027-03-24..2027-03-30  2 overdue days
+
+      bo: 1 loan, 1 open, 8 overdue days
+        emma  out 2027-03-01  due 2027-03-22  on loan  8 overdue days  see dispute 1
+
+      Dispute 1, about emma
+        This checkout was scanned more than once, so it counts as one loan.
+          main#2  checkout to bo  2027-03-01T10:01
+          main#3  checkout to bo  2027-03-01T10:01
+
+      Corrections:
+        main#6 at 2027-03-30T09:05 retimes main#5 (dune, return, 2027-03-30T09:00) to 2027-03-24T17:00..2027-03-30T09:00
+        main#7 at 2027-03-30T09:06 voids main#5 (dune, return, 2027-03-30T09:00)
+        main#8 at 2027-03-30T09:10 voids main#2 (emma, checkout to bo, 2027-03-01T10:01), overruled
+        main#9 at 2027-03-30T09:11 restores main#3 (emma, checkout to bo, 2027-03-01T10:01)
+
+      Network: 0 messages sent, 0 lost, 0 repeated, 0 cut off by outages. 0 crashes.
       """,
   )
 }
