@@ -1,7 +1,9 @@
 import random
 import ./ledger
-import ./records { Stamp }
-import ./samples { Fix, Reading, back, corrections_of, from, out, read_repeatedly, renew }
+import ./records { Stamp, corrections_in, scans_in }
+import ./samples {
+  Fix, Reading, Turn, back, corrections_of, from, out, read_repeatedly, records_of_turns, renew,
+}
 
 fn corrected(scans: [Scan], corrections: [Correction]) -> List<Scan> {
   Corrections(scans, corrections).apply(scans)
@@ -135,4 +137,22 @@ test "restoring each scan that was named undoes every correction" (
   })
 
   expect corrected(scans, restores + corrections) == scans
+}
+
+// This goes by the order of the steps, and knows nothing of rescans or of which correction counts.
+test "a scan only goes missing if it was made between a void and the scan that it names" (
+  turns: List<Turn>,
+) {
+  records = records_of_turns(turns)
+  kept = corrected(scans_in(records), corrections_in(records)).map(scan => scan.id())
+  for position, record in records {
+    scan = record.scan() else continue
+    if kept.has(scan.id()) { continue }
+
+    // Another desk can't tell which of two steps in one minute came first.
+    since = records[position..]
+      + records[..position].filter(other => other.at == record.at and other.desk != record.desk)
+    so_far = scans_in(records[..=position]).map(made => made.id())
+    expect corrections_in(since).any(one => one.amendment is :void and so_far.has(one.named))
+  }
 }

@@ -1,6 +1,6 @@
 // Short ways to write scans in tests. Their times are days, counted from an arbitrary start.
 import ./calendar { minutes_per_day }
-import ./records { Amendment, Correction, Record, Stamp }
+import ./records { Amendment, Correction, Deed, Record, Stamp, scans_in }
 import ./scans { Action, Bounds, Scan }
 
 pub fn out(cardholder: Str, first: Int, last: Int? = none) -> Scan {
@@ -104,24 +104,54 @@ pub fn record_of(scan: Scan) -> Record {
 pub data Fix { choice: u8, remedy: Remedy, at: Width, is_from_van: Bool }
 pub type Remedy = void | retime(Slot, Width) | restore
 
+fn amendment_of(remedy: Remedy) -> Amendment {
+  match remedy {
+    :void => :void
+    :retime(slot, width) =>
+      :retime(back(slot * days_per_slot, (slot + width) * days_per_slot).bounds)
+    :restore => :restore
+  }
+}
+
 // They're numbered after the scans.
 pub fn corrections_of(fixes: [Fix], scans: [Scan]) -> List<Correction> {
   if scans.is_empty() { return [] }
 
   List.filled_by(fixes.size, at => {
     fix = fixes[at]
-    amendment: Amendment = match fix.remedy {
-      :void => :void
-      :retime(slot, width) =>
-        :retime(back(slot * days_per_slot, (slot + width) * days_per_slot).bounds)
-      :restore => :restore
-    }
-
     desk = if fix.is_from_van { "van" } else { "main" }
     Correction {
       stamp: Stamp { at: fix.at, desk, number: scans.size + at + 1 },
       named: scans[Int(fix.choice) % scans.size].id(),
-      amendment,
+      amendment: amendment_of(fix.remedy),
     }
   })
+}
+
+// A step at one of two desks. All the scans are of Dune and have the same bounds, so many are
+// rescans, and they're mixed in with the corrections.
+pub data Turn { is_at_van: Bool, is_a_minute_later: Bool, task: Task }
+pub type Task = lend | renew | take_back | correct(choice: u8, Remedy)
+
+// Returns the records in the order that they were made.
+pub fn records_of_turns(turns: [Turn]) -> List<Record> {
+  var made = List<Record>(), at = 0
+  bounds = back(0, 3).bounds
+  for turn in turns {
+    scans = scans_in(made)
+    deed: Deed = match turn.task {
+      :lend => :scan("dune", :checkout("ann"), bounds)
+      :renew => :scan("dune", :renewal("ann"), bounds)
+      :take_back => :scan("dune", :checkin, bounds)
+      :correct(_, _) if scans.is_empty() => continue
+      :correct(choice, remedy) =>
+        :correction(scans[Int(choice) % scans.size].id(), amendment_of(remedy))
+    }
+
+    if turn.is_a_minute_later { at += 1 }
+    desk = if turn.is_at_van { "van" } else { "main" }
+    made.push(Record { desk, number: made.count(record => record.desk == desk) + 1, at, deed })
+  }
+
+  made
 }
