@@ -32,6 +32,8 @@ The rules about loans apply to the scans as corrected.
     didn't name.
 12. Nobody is chased for a loan that the full report shows as ended, or that isn't yet past its due
     date there.
+13. A void never cancels a scan that was made after it, or before the scan that it names. A scan
+    that another desk made in the void's own minute counts as made before it.
 
 ## Other rules
 - Times are to the minute, in one time zone. Bounds include both ends, so scans that share a minute
@@ -76,6 +78,8 @@ The rules about loans apply to the scans as corrected.
   can rise or fall as more arrive.
 - A desk saves what it records at once, and what it receives on the next hour.
 - A correction that names a scan which the desk lacks is never shown as overruled.
+- A scan's time, for a void, is its line's time. Its bounds play no part.
+- Restoring one scan brings back its original and all their rescans, whichever of them were voided.
 - A restore of a scan that was never corrected is accepted. Like any correction, it brings back the
   settled disputes that list the scan.
 - A settlement needn't match a dispute. It also settles any that turn up later and list only scans

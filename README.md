@@ -71,10 +71,14 @@ headings as a scan is. [scenarios/corrections.txt](scenarios/corrections.txt) us
 - `void` leaves a scan out of loans and disputes, `retime` replaces its bounds, and `restore` puts
   it back as recorded. New bounds may lie outside the old ones, but can't begin after the line's
   time.
-- A correction covers a scan and all its rescans as they were recorded, whichever it names. That
-  includes a rescan that's made after the correction, so to bring back a voided scan, restore it.
+- A `retime` or a `restore` covers a scan and all its rescans as they were recorded, whichever it
+  names. That includes a rescan that's made after the correction.
+- Of those, a `void` covers just the one that it names, and the later ones that were made before the
+  void. At the void's own desk, that means a lower number, and at another desk, the same time or an
+  earlier one. **So to cancel a checkout that was scanned twice, void the first scan.** Voiding the
+  second leaves the loan.
 - Of the corrections that cover a scan, only the last counts: by time, then desk name, then number.
-  A report lists them all after its disputes, and marks the others as overruled.
+  A report lists them all after its disputes, and marks those that count for no scan as overruled.
 - All the other rules then apply to the corrected scans. So voiding a return can reopen a loan.
 - **Voiding a return that's said to change nothing can change who's shown with the copy,** since
   such a return can still decide the order that's shown.
@@ -168,9 +172,11 @@ For any scans, corrections and settlements that a desk has:
 
 - Each scan is voided, retimed or left as recorded by the last correction that covers it, and is
   unchanged if none does.
+- A scan is only cancelled by a void that names it, or by one that names an earlier scan of that
+  copy at its desk and was made after it, in the sense above.
 - The same scans and corrections give the same ledger in any order of arrival.
-- If the last correction that covers a scan restores it, the corrected scans are just what they'd be
-  without any of the corrections that cover it.
+- If the last correction that covers a scan restores it, it's as it was recorded. The corrected
+  scans are then just what they'd be if neither it nor its rescans had been corrected up to then.
 - A dispute is judged settled just when one settlement names every scan that it lists, and no
   correction that covers any of those comes after it.
 

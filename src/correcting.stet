@@ -32,8 +32,19 @@ pub spec fn counts_for(last: Correction, id: ScanId, scans: [Scan], all: [Correc
   }
 }
 
+// A retime or a restore covers a scan and all its rescans. Of those, a void covers just the one
+// that it names, and the later ones that were made before it.
 pub spec fn covers(correction: Correction, id: ScanId, scans: [Scan]) -> Bool {
   are_linked(correction.named, id, scans)
+    and (correction.amendment is not :void
+      or id == correction.named
+      or id.number > correction.named.number
+        and any scan in scans { id_of(scan) == id and is_made_before(scan, correction.stamp) })
+}
+
+pub spec fn is_made_before(scan: Scan, stamp: Stamp) -> Bool {
+  scan.desk == stamp.desk and scan.number < stamp.number
+    or scan.desk != stamp.desk and scan.at <= stamp.at
 }
 
 // Whether both are here, and are among one scan and its rescans.
@@ -108,21 +119,44 @@ pub proof fn arrival_order_is_ignored(
   ledger.arrival_order_is_ignored(one, other, today)
 }
 
-// Once a scan is restored, all the scans are as if no correction had ever covered it.
+// Once a scan is restored, it's as it was recorded. All the scans are then as if neither it nor its
+// rescans had been corrected up to that restore. A later void may still cover another of those.
 pub proof fn restoring_undoes_all(
-  id: ScanId,
+  scan: Scan,
   restore: Correction,
   scans: [Scan],
   all: [Correction],
 ) {
   require are_distinct(scans), have_distinct_stamps(all)
-  require all.has(restore), restore.amendment is :restore, counts_for(restore, id, scans, all)
-  claim corrected(scans, all) == corrected(scans, all.filter(one => not covers(one, id, scans)))
+  require all.has(restore), restore.amendment is :restore
+  require counts_for(restore, id_of(scan), scans, all)
+  claim as_corrected(scan, scans, all) == scan
+  claim corrected(scans, all)
+    == corrected(scans, all.filter(one => not is_undone_by(restore, one, scans)))
 
-  others = all.filter(one => not covers(one, id, scans))
-  prove every scan in scans {
-    as_corrected(scan, scans, all) == as_corrected(scan, scans, others)
+  others = all.filter(one => not is_undone_by(restore, one, scans))
+  prove every other in scans {
+    as_corrected(other, scans, all) == as_corrected(other, scans, others)
   } by {
-    scan_is_restored(scan, id, restore, scans, all)
+    scan_is_restored(other, restore, scans, all)
+  }
+}
+
+spec fn is_undone_by(restore: Correction, one: Correction, scans: [Scan]) -> Bool {
+  are_linked(one.named, restore.named, scans) and not comes_after(one.stamp, restore.stamp)
+}
+
+// A scan is only cancelled by a void that names it, or by one that was made after it and names an
+// earlier scan of that copy at its desk.
+pub proof fn voids_cancel_no_other(scan: Scan, scans: [Scan], all: [Correction]) {
+  require are_distinct(scans), scans.has(scan)
+  claim if as_corrected(scan, scans, all) is none {
+    any one in all {
+      one.amendment is :void
+        and one.named.barcode == scan.barcode
+        and one.named.desk == scan.desk
+        and (one.named.number == scan.number
+          or one.named.number < scan.number and is_made_before(scan, one.stamp))
+    }
   }
 }

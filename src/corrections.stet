@@ -1,7 +1,7 @@
 // Applies staff's corrections to a desk's scans. The recorded scans stay as they are, so any
 // correction can be undone, and it doesn't matter whether it arrives before its scan or after.
 import ./correcting { are_linked, comes_after, counts_for, covers, have_distinct_stamps, id_of }
-import ./records { Amendment, Correction }
+import ./records { Amendment, Correction, Stamp }
 import ./rescans
 import ./scans { Scan, ScanId, are_distinct }
 
@@ -12,7 +12,8 @@ pub type Corrections {
   // A scan and its rescans have one original, which stands for them all. Only the copies that have
   // corrections are here.
   originals: Map<ScanId, Scan>,
-  last_by_original: Map<Scan, Correction>,
+  last_by_scan: Map<ScanId, Correction>,
+  counting: Set<Stamp>,  // The corrections that count for any scan.
 }
 
 // `scans` are as they were recorded. Both lists may be in any order.
@@ -23,25 +24,25 @@ pub fn Corrections.new(scans: [Scan], corrections: [Correction]) -> Corrections 
   barcodes = Set.of(corrections.map(correction => correction.named.barcode))
   originals = originals_of(scans, barcodes)
   all = corrections.sorted_by(correction => correction.stamp)
-  last_by_original = last_of_each(all, originals)
-  prove every correction in corrections {
-    every id: ScanId {
-      covers(correction, id, scans) == have_one_original(correction.named, id, originals)
-    }
-  } by {
-    originals_tell_links(correction.named, id, originals, scans)
+  last_by_scan = last_of_each(scans, all, originals)
+  prove every id: ScanId { is_last(last_by_scan.get(id), id, scans, corrections) } by {
+    last_counts(id, last_by_scan, scans, corrections, all, originals)
   }
 
-  Corrections { all, originals, last_by_original }
+  counting = Set.of(last_by_scan.map((_, last) => last.stamp))
+  Corrections { all, originals, last_by_scan, counting }
 }
 
 // Whether it gives the correction that counts for each scan, if any covers it.
 pub spec fn Corrections.are_those_of(self, scans: [Scan], corrections: [Correction]) -> Bool {
-  is_permutation(@all, corrections) and every id: ScanId {
-    match @last_for(id) {
-      some(last) => corrections.has(last) and counts_for(last, id, scans, corrections)
-      none => every correction in corrections { not covers(correction, id, scans) }
-    }
+  is_permutation(@all, corrections)
+    and every id: ScanId { is_last(@last_for(id), id, scans, corrections) }
+}
+
+spec fn is_last(found: Correction?, id: ScanId, scans: [Scan], corrections: [Correction]) -> Bool {
+  match found {
+    some(last) => corrections.has(last) and counts_for(last, id, scans, corrections)
+    none => every correction in corrections { not covers(correction, id, scans) }
   }
 }
 
@@ -103,24 +104,53 @@ fn add_originals(edit originals: Map<ScanId, Scan>, own: [Scan]) {
   }
 }
 
-fn last_of_each(all: [Correction], originals: Map<ScanId, Scan>) -> Map<Scan, Correction> {
-  proved require all.sorted((a, b) => comes_after(b.stamp, a.stamp))
-  claim are_last(result, all, originals)
+fn last_of_each(
+  scans: [Scan],
+  all: [Correction],
+  originals: Map<ScanId, Scan>,
+) -> Map<ScanId, Correction> {
+  proved require are_distinct(scans), all.sorted((a, b) => comes_after(b.stamp, a.stamp))
+  claim are_last(result, scans, all, originals)
 
-  var last_by_original = Map<Scan, Correction>()
-  for at, correction in all {
-    invariant are_last(last_by_original, all[..at], originals)
+  var last_by_scan = Map<ScanId, Correction>()
+  if all.is_empty() { return last_by_scan }
 
-    if originals.get(correction.named) is some(original) { last_by_original[original] = correction }
+  by_original = all.group_by(correction => copy originals.get(correction.named))
+  for at, scan in scans {
+    invariant are_last(last_by_scan, scans[..at], all, originals)
+
+    original = originals.get(scan.id()) else continue
+    linked = by_original.get(original) else continue
+    prove linked == all.filter(correction => originals.get(correction.named) == original)
+    if last_to_reach(scan, linked) is some(last) { last_by_scan[scan.id()] = last }
   }
 
-  last_by_original
+  last_by_scan
+}
+
+fn last_to_reach(scan: Scan, linked: [Correction]) -> Correction? {
+  proved require linked.sorted((a, b) => comes_after(b.stamp, a.stamp))
+  claim if result is some(last) { linked.has(last) and reaches(last, scan) }
+  claim every correction in linked {
+    if reaches(correction, scan) {
+      result is some(last) and not comes_after(correction.stamp, last.stamp)
+    }
+  }
+
+  linked.last_where(correction => reaches(correction, scan))
+}
+
+// Whether the correction covers this scan, given that it names one with the same original.
+fn reaches(correction: Correction, scan: Scan) -> Bool {
+  if correction.amendment is not :void { return true }
+  if scan.number <= correction.named.number { return scan.number == correction.named.number }
+
+  stamp = correction.stamp
+  if stamp.desk == scan.desk { scan.number < stamp.number } else { scan.at <= stamp.at }
 }
 
 // The last correction that covers a scan, which is the one that counts.
-pub fn Corrections.last_for(self, id: ScanId) -> read Correction? {
-  @last_by_original.get(try @originals.get(id))
-}
+pub fn Corrections.last_for(self, id: ScanId) -> read Correction? { @last_by_scan.get(id) }
 
 // The scan that a correction names or its original, which reads the same. It's none if that scan
 // isn't here yet.
@@ -129,7 +159,7 @@ pub fn Corrections.original_for(self, correction: Correction) -> read Scan? {
 }
 
 pub fn Corrections.is_overruled(self, correction: Correction) -> Bool {
-  @last_for(correction.named) is some(last) and last != correction
+  @originals.has(correction.named) and not @counting.has(correction.stamp)
 }
 
 pub fn Corrections.apply(self, take scans: List<Scan>) -> List<Scan> {

@@ -17,15 +17,42 @@ fn correct(scan: Scan, amendment: Amendment, at: Int = 0) -> Correction {
   Correction { stamp: Stamp { at, desk: "east", number: at + 1 }, named: scan.id(), amendment }
 }
 
-test "a correction covers a scan and all its rescans, whichever it names" {
+test "a retime covers a scan and all its rescans, whichever it names" {
   scan = each(out("ann", 1), renew("ann", 1), back(1))
   scans = at_main([scan, scan, renew("bo", 2), scan])
-  named = scans[each(0, 1, 3)]
-  expect corrected(scans, [correct(named, :void)]) == [scans[2]]
-
   bounds = back(5, 6).bounds
-  expect corrected(scans, [correct(named, :retime(bounds))]).map(other => other.bounds)
+  expect corrected(scans, [correct(scans[each(0, 1, 3)], :retime(bounds))])
+      .map(other => other.bounds)
     == [bounds, bounds, scans[2].bounds, bounds]
+}
+
+test "a void covers a scan and its later rescans" {
+  scan = each(out("ann", 1), renew("ann", 1), back(1))
+  scans = at_main([scan, scan, renew("bo", 2), scan])
+  (named, left) = each((0, "3"), (1, "1 3"), (3, "1 2 3"))
+  expect corrected(scans, [correct(scans[named], :void)]).map(other => "{other.number}").join(" ")
+    == left
+}
+
+test "a rescan is before a void by its number at the same desk, and by its time at another" {
+  (desk, number, at, is_before) = each(
+    ("main", 4, 5, true),
+    ("main", 2, 5, false),
+    ("east", 1, 5, true),
+    ("van", 1, 5, true),
+    ("east", 9, 4, false),
+    ("van", 9, 4, false),
+  )
+  scans = [back(1), Scan { ..back(1), number: 3, at: 5 }]
+  void = Correction { stamp: Stamp { at, desk, number }, named: scans[0].id(), amendment: :void }
+  expect corrected(scans, [void]).is_empty() == is_before
+}
+
+test "a void isn't overruled while it counts for any scan" {
+  scans = at_main([back(1), back(1)])
+  first = each(0, 1)
+  voids = [correct(scans[first], :void), correct(scans[1 - first], :void, 1)]
+  expect Corrections(scans, voids).is_overruled(voids[0]) == (first == 1)
 }
 
 test "what a correction covers goes by the scans as recorded, and not as corrected" {
@@ -72,17 +99,43 @@ fn first_made(scan: Scan, scans: [Scan]) -> Scan {
   }
 }
 
-fn covering(scan: Scan, scans: [Scan], corrections: [Correction]) -> List<Correction> {
-  corrections
-    .filter(
-      correction => scans.any(
-        named => named.id() == correction.named
-          and first_made(named, scans) == first_made(scan, scans)
+fn is_covered(scan: Scan, correction: Correction, scans: [Scan]) -> Bool {
+  named = scans.first_where(other => other.id() == correction.named) else return false
+  if first_made(named, scans) != first_made(scan, scans) { return false }
+  if correction.amendment is not :void or scan == named { return true }
+
+  is_before = if correction.stamp.desk == scan.desk {
+    scan.number < correction.stamp.number
+  } else {
+    scan.at <= correction.stamp.at
+  }
+
+  scan.number > named.number and is_before
+}
+
+fn expect_slow_model(scans: [Scan], corrections: [Correction]) {
+  var expected = List<Scan>(), counting = Set<Correction>()
+  for scan in scans {
+    last = corrections
+      .filter(correction => is_covered(scan, correction, scans))
+      .max_by(
+        correction => (correction.stamp.at, correction.stamp.desk[..], correction.stamp.number)
       )
-    )
-    .sorted_by(
-      correction => (correction.stamp.at, correction.stamp.desk[..], correction.stamp.number)
-    )
+    match last?.amendment {
+      none | some(:restore) => expected.push(scan)
+      some(:retime(bounds)) => expected.push(Scan { ..scan, bounds })
+      some(:void) => {}
+    }
+
+    if last is some(correction) { counting.add(correction) }
+  }
+
+  actual = Corrections(scans, corrections)
+  expect actual.apply(scans) == expected
+  for correction in corrections {
+    is_here = scans.any(scan => scan.id() == correction.named)
+    expect actual.is_overruled(correction) == (is_here and not counting.has(correction))
+  }
 }
 
 test "the corrected scans and the overruled corrections match a slow model" (
@@ -92,23 +145,12 @@ test "the corrected scans and the overruled corrections match a slow model" (
 ) {
   set_time_limit(120s)
   made = read_repeatedly(readings.first_items(12))
-  corrections = corrections_of(fixes, made)
-  scans = made[..max(made.size - Int(missing) % 4, 0)]
-  var expected = List<Scan>(), overruled = Set<Correction>()
-  for scan in scans {
-    var found = covering(scan, scans, corrections)
-    match found.pop()?.amendment {
-      none | some(:restore) => expected.push(scan)
-      some(:retime(bounds)) => expected.push(Scan { ..scan, bounds })
-      some(:void) => {}
-    }
+  expect_slow_model(made[..max(made.size - Int(missing) % 4, 0)], corrections_of(fixes, made))
+}
 
-    overruled.extend(found)
-  }
-
-  actual = Corrections(scans, corrections)
-  expect actual.apply(scans) == expected
-  expect Set.of(corrections.filter(correction => actual.is_overruled(correction))) == overruled
+test "they match it when scans are made after corrections too" (turns: List<Turn>) {
+  records = records_of_turns(turns)
+  expect_slow_model(scans_in(records), corrections_in(records))
 }
 
 test "the ledger doesn't depend on how the scans and corrections arrived" (

@@ -38,7 +38,7 @@ pub fn scans_in(records: [Record]) -> List<Scan> { records.filter_map(record => 
 
 pub fn Record.scan(self) -> Scan? {
   :scan(barcode, action, bounds) = @deed else return none
-  Scan { desk: @desk, number: @number, barcode, action, bounds }
+  Scan { desk: @desk, number: @number, at: @at, barcode, action, bounds }
 }
 
 pub fn corrections_in(records: [Record]) -> List<Correction> {

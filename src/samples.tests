@@ -15,7 +15,7 @@ pub fn back(first: Int, last: Int? = none) -> Scan { scan_of(:checkin, first, la
 
 fn scan_of(action: Action, first: Int, last: Int) -> Scan {
   bounds = Bounds { earliest: first * minutes_per_day, latest: last * minutes_per_day }
-  Scan { desk: "main", number: 1, barcode: "dune", action, bounds }
+  Scan { desk: "main", number: 1, at: 0, barcode: "dune", action, bounds }
 }
 
 // Generated scans use two cardholders, two desks and a few times, so that they often collide.
@@ -90,12 +90,11 @@ pub fn scattered(scans: [Scan]) -> List<Scan> {
   List.filled_by(scans.size, at => from("desk{at}", 1, scans[at]))
 }
 
-// Records a scan at its earliest time.
 pub fn record_of(scan: Scan) -> Record {
   Record {
     desk: scan.desk,
     number: scan.number,
-    at: scan.bounds.earliest,
+    at: scan.at,
     deed: :scan(scan.barcode, scan.action, scan.bounds),
   }
 }

@@ -10,6 +10,7 @@ pub type Action = checkout(Text) | renewal(Text) | checkin
 pub data Scan {
   desk: Text,
   number: Size,   // Each desk numbers its records from 1, so the desk and number identify a scan.
+  at: Minute,     // When it was recorded, which only matters to a void.
   barcode: Text,  // The copy that was scanned.
   action: Action,
   bounds: Bounds,

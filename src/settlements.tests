@@ -47,6 +47,11 @@ test "a correction undoes a settlement that it comes after, by time, desk name a
   expect is_settled([1, 3], [[1, 3]], [correction]) == not is_after
 }
 
+test "a void of a rescan leaves its original's dispute settled, but not its own" {
+  void = correct(2, Stamp { ..settled_at, at: 6 }, :void)
+  expect is_settled([1, 3], [[1, 2, 3]], [void]) and not is_settled([1, 2], [[1, 2, 3]], [void])
+}
+
 test "a correction of a scan that the dispute doesn't list leaves it settled" {
   expect is_settled([1, 2], [[1, 2, 3]], [correct(3, Stamp { ..settled_at, at: 6 }, :void)])
 }

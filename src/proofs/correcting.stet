@@ -40,31 +40,41 @@ proof fn links_pass_on(a: ScanId, b: ScanId, c: ScanId, scans: [Scan]) {
   }
 }
 
-proof fn scan_is_restored(
-  scan: Scan,
-  id: ScanId,
-  restore: Correction,
-  scans: [Scan],
-  all: [Correction],
-) {
+proof fn scan_is_restored(scan: Scan, restore: Correction, scans: [Scan], all: [Correction]) {
   require are_distinct(scans), have_distinct_stamps(all)
-  require all.has(restore), restore.amendment is :restore, counts_for(restore, id, scans, all)
+  require all.has(restore), restore.amendment is :restore
   claim as_corrected(scan, scans, all)
-    == as_corrected(scan, scans, all.filter(one => not covers(one, id, scans)))
+    == as_corrected(scan, scans, all.filter(one => not is_undone_by(restore, one, scans)))
 
   own = id_of(scan)
-  others = all.filter(one => not covers(one, id, scans))
-  if are_linked(id, own, scans) {
-    prove every one in all { covers(one, id, scans) == covers(one, own, scans) } by {
-      links_pass_on(one.named, id, own, scans)
+  others = all.filter(one => not is_undone_by(restore, one, scans))
+  if are_linked(restore.named, own, scans) {
+    // Of the corrections that cover this scan, just those after the restore are left.
+    prove every one in all {
+      if covers(one, own, scans) {
+        is_undone_by(restore, one, scans) == not comes_after(one.stamp, restore.stamp)
+      }
+    } by {
+      links_pass_on(one.named, own, restore.named, scans)
     }
 
-    prove as_corrected(scan, scans, others) == scan
+    prove every one in others {
+      counts_for(one, own, scans, all) == counts_for(one, own, scans, others)
+    }
+
+    prove every one in all {
+      if counts_for(one, own, scans, all) { one == restore or others.has(one) }
+    }
+
     return
   }
 
   // Any other scan has none of the restored one's corrections, so it keeps all its own.
-  prove every one in all { not (covers(one, id, scans) and covers(one, own, scans)) }
+  prove every one in all {
+    not (is_undone_by(restore, one, scans) and covers(one, own, scans))
+  } by {
+    links_pass_on(restore.named, one.named, own, scans)
+  }
 
   prove every one in all {
     counts_for(one, own, scans, all) == counts_for(one, own, scans, others)

@@ -60,18 +60,76 @@ proof fn order_keeps_original(original: Scan, scan: Scan, sorted: [Scan], own: [
   claim is_original_in(id_of(scan), original, own)
 }
 
-// Whether the map has the last correction that names a scan of each original.
+spec fn is_reached(scan: Scan, correction: Correction, originals: Map<ScanId, Scan>) -> Bool {
+  have_one_original(correction.named, id_of(scan), originals) and reaches(correction, scan)
+}
+
+// Whether the map has just the last correction that reaches each of those scans.
 spec fn are_last(
-  found: Map<Scan, Correction>,
+  found: Map<ScanId, Correction>,
+  scans: [Scan],
   all: [Correction],
   originals: Map<ScanId, Scan>,
 ) -> Bool {
-  (every original, last in found { originals.get(last.named) == original and all.has(last) })
-    and every correction in all {
-      if originals.get(correction.named) is some(original) {
-        found.get(original) is some(last) and not comes_after(correction.stamp, last.stamp)
+  (every id, last in found {
+    all.has(last) and any scan in scans { id_of(scan) == id and is_reached(scan, last, originals) }
+  })
+    and every scan in scans {
+      every correction in all {
+        if is_reached(scan, correction, originals) {
+          found.get(id_of(scan)) is some(last) and not comes_after(correction.stamp, last.stamp)
+        }
       }
     }
+}
+
+proof fn covers_what_it_reaches(
+  correction: Correction,
+  scan: Scan,
+  scans: [Scan],
+  originals: Map<ScanId, Scan>,
+) {
+  require are_distinct(scans), scans.has(scan), are_originals(originals, scans)
+  require every other in scans {
+    if other.barcode == correction.named.barcode { originals.has(id_of(other)) }
+  }
+
+  claim covers(correction, id_of(scan), scans) == is_reached(scan, correction, originals)
+
+  originals_tell_links(correction.named, id_of(scan), originals, scans)
+  prove if are_linked(correction.named, id_of(scan), scans) {
+    correction.named.desk == scan.desk and correction.named.barcode == scan.barcode
+  }
+}
+
+proof fn last_counts(
+  id: ScanId,
+  found: Map<ScanId, Correction>,
+  scans: [Scan],
+  corrections: [Correction],
+  all: [Correction],
+  originals: Map<ScanId, Scan>,
+) {
+  require are_distinct(scans), are_originals(originals, scans), is_permutation(all, corrections)
+  require are_last(found, scans, all, originals)
+  require every correction in corrections {
+    every scan in scans {
+      if scan.barcode == correction.named.barcode { originals.has(id_of(scan)) }
+    }
+  }
+
+  claim is_last(found.get(id), id, scans, corrections)
+
+  scan = scans.first_where(other => id_of(other) == id) else {
+    prove every correction in corrections { not are_linked(correction.named, id, scans) }
+    return
+  }
+
+  prove every correction in corrections {
+    covers(correction, id, scans) == is_reached(scan, correction, originals)
+  } by {
+    covers_what_it_reaches(correction, scan, scans, originals)
+  }
 }
 
 proof fn applies_each(found: Corrections, scans: [Scan], corrections: [Correction]) {
