@@ -892,11 +892,15 @@ test "a desk may correct a scan that it doesn't have yet" with scenarios {
   )
 }
 
-fn expect_no_such_scan(scenario: Str, line: Int) {
-  stderr = "loans: line {line}: there's no such scan of that copy\n"
+fn expect_refusal(scenario: Str, line: Int, message: Str) {
+  stderr = "loans: line {line}: {message}\n"
   with_tool(() => {
     expect run_command("run -", input: "{scenario}\n") == CommandResult { exit_code: 1, stderr }
   })
+}
+
+fn expect_no_such_scan(scenario: Str, line: Int) {
+  expect_refusal(scenario, line, "there's no such scan of that copy")
 }
 
 test "a correction can't be corrected" with scenarios {
@@ -1266,4 +1270,48 @@ test "the help for run shows --overdue" with scenarios {
   with_tool(() => {
     expect run_command("run --help").stdout.contains("\n  --overdue ")
   })
+}
+
+test "a scan with a mistyped year is refused" with scenarios {
+  expect_refusal(
+    """
+      desks main
+      2027-03-02T10:00 main checkout dune ann between 2027-03-01T08:00 and 2072-03-04T18:00
+      2027-06-01T09:00 wait
+      """,
+    line: 2,
+    message: "the bounds must be less than 365 days apart",
+  )
+}
+
+test "a retime whose bounds are just 365 days apart is refused" with scenarios {
+  expect_refusal(
+    """
+      desks main
+      2027-03-01T10:00 main checkout dune ann
+      2027-07-01T10:00 main return dune
+      2027-07-01T10:05 main retime dune main#2 between 2026-07-01T10:00 and 2027-07-01T10:00
+      """,
+    line: 4,
+    message: "the bounds must be less than 365 days apart",
+  )
+}
+
+test "bounds that are a minute short of 365 days are accepted" with scenarios {
+  expect_report(
+    """
+      desks main
+      # A lost copy turns up on the shelf. These bounds are a minute short of 365 days.
+      2027-03-01T10:00 main checkout dune ann
+      2028-03-01T09:59 main return dune between 2027-03-02T10:00 and 2028-03-01T09:59
+      """,
+    """
+      == all desks, merged, at 2028-03-01T09:59: 2 scans ==
+
+      ann: 1 loan, 0 open, 0 overdue days
+        dune  out 2027-03-01  due 2027-03-22  returned 2027-03-02..2028-03-01  0 overdue days
+
+      Network: 0 messages sent, 0 lost, 0 repeated, 0 cut off by outages. 0 crashes.
+      """,
+  )
 }
