@@ -20,6 +20,12 @@ pub type Scenario {
   recorded_in: List<List<Size>>,
 }
   claim @desks.size > 0 and @desks.all_distinct(name => name)
+  // A mistyped year in one bound can't put off a due date, or reach back to another year's loans.
+  claim every step in @steps {
+    if step.event is :record(:scan(_, _, bounds) | :correction(_, :retime(bounds))) {
+      bounds.latest - bounds.earliest < 365 * 1440 and bounds.latest < step.at + 365 * 1440
+    }
+  }
 
 pub table Problem  | message: Str {
   no_desks         | "at least one desk is needed"
