@@ -92,6 +92,8 @@ The rules about loans apply to the scans as corrected.
   name may have a `#` in it.
 - A scenario may record a scan after its latest time, as from a paper slip, but not before its
   earliest.
+- The limit on bounds is 365 days of 24 hours, even across a leap day. A scan that's recorded before
+  its earliest time gets the message for that, however wide its bounds.
 - Names of desks, copies and cardholders are single words, and case matters.
 - A line that looks blank is refused too, if it has an invisible character. Line breaks, control
   characters and marks of direction have their own messages, which come first. So a form feed or a

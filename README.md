@@ -36,7 +36,7 @@ accents that are encoded in two ways make two names.
 
 | After the time | What it does |
 |-|-|
-| `DESK checkout COPY CARD`, `DESK renew COPY CARD`, `DESK return COPY` | Records a scan. Add `between EARLIEST and LATEST` if its time is uncertain. |
+| `DESK checkout COPY CARD`, `DESK renew COPY CARD`, `DESK return COPY` | Records a scan. Add `between EARLIEST and LATEST` if its time is uncertain. Those bounds must be less than 365 days apart. |
 | `DESK void COPY SCAN`, `DESK retime COPY SCAN between EARLIEST and LATEST`, `DESK restore COPY SCAN` | Records a correction of a scan. |
 | `DESK settle COPY SCAN...` | Records a settlement of the disputes among those scans. |
 | `DESK offline`, `DESK online` | Starts or ends an outage. An offline desk still scans. |
@@ -70,7 +70,7 @@ headings as a scan is. [scenarios/corrections.txt](scenarios/corrections.txt) us
 
 - `void` leaves a scan out of loans and disputes, `retime` replaces its bounds, and `restore` puts
   it back as recorded. New bounds may lie outside the old ones, but can't begin after the line's
-  time.
+  time, and must be less than 365 days apart.
 - A `retime` or a `restore` covers a scan and all its rescans as they were recorded, whichever it
   names. That includes a rescan that's made after the correction.
 - Of those, a `void` covers just the one that it names, and the later ones that were made before the
@@ -203,6 +203,8 @@ For any desk, where "scans" includes corrections and settlements:
 For any scenario, under any outages, losses, repeats, delays and crashes, and again including
 corrections and settlements:
 
+- No scan or retime has bounds that are 365 days or more apart. That narrower ones are accepted is
+  only tested.
 - A desk's report and the merged ledger use only scans that the scenario records, unaltered and
   none twice.
 - The merged ledger uses all of them. This rests on the first check below.

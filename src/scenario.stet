@@ -1,7 +1,7 @@
 // A scenario is what happens at the desks, in order. It can't hold a step that makes no sense.
-import ./calendar { Minute }
+import ./calendar { Minute, minutes_per_day }
 import ./records { Deed, Record }
-import ./scans { ScanId }
+import ./scans { Bounds, ScanId }
 
 pub type Event = record(Deed) | change(Change) | report
 
@@ -33,6 +33,7 @@ pub table Problem  | message: Str {
   unknown_desk     | "there's no desk with that name"
   time_goes_back   | "its time is before the previous line's"
   scan_from_future | "a scan can't be recorded before its earliest time"
+  bounds_too_wide  | "the bounds must be less than 365 days apart"
   desk_is_down     | "that desk has crashed, and hasn't restarted"
   desk_is_up       | "that desk hasn't crashed"
   no_such_scan     | "there's no such scan of that copy"
@@ -81,9 +82,14 @@ fn problem_with(event: Event, at: Minute, is_down: Bool) -> Problem? {
     :change(:restart) => if is_down { none } else { :desk_is_up }
     :record(:scan(_, _, bounds) | :correction(_, :retime(bounds))) if at < bounds.earliest =>
       :scan_from_future
+    :record(:scan(_, _, bounds) | :correction(_, :retime(bounds))) if is_too_wide(bounds) =>
+      :bounds_too_wide
     :record(_) | :change(:crash) | :report => if is_down { :desk_is_down } else { none }
   }
 }
+
+// Bounds that are a year apart are taken for a mistyped year.
+fn is_too_wide(bounds: Bounds) -> Bool { bounds.latest - bounds.earliest >= 365 * minutes_per_day }
 
 // The steps in which the desk at that position makes a record.
 pub spec fn recording_steps(steps: [Step], desk: Int) -> [Step] {

@@ -224,7 +224,9 @@ test "a crashed desk can't name a scan" {
 
 test "new bounds are checked as a scan's are, against the correction's time" {
   (bounds, message) = each(
-    ("2027-03-02T09:00 and 2030-01-01T00:00", "accepted"),
+    ("2027-03-02T09:00 and 2028-03-01T08:59", "accepted"),
+    ("2027-03-02T09:00 and 2028-03-01T09:00", "the bounds must be less than 365 days apart"),
+    ("2027-03-02T09:00 and 2030-01-01T00:00", "the bounds must be less than 365 days apart"),
     ("2027-03-02T09:01 and 2030-01-01T00:00", "a scan can't be recorded before its earliest time"),
     ("2027-03-01T09:01 and 2027-03-01T09:00", "the earliest time is after the latest"),
     ("2027-03-01T09:00 and noon", "expected a time such as 2027-03-01T09:30"),
