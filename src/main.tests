@@ -1315,3 +1315,14 @@ test "bounds that are a minute short of 365 days are accepted" with scenarios {
       """,
   )
 }
+
+test "a comment after the desks is refused" with scenarios {
+  expect_refusal(
+    """
+      desks main van # the two desks
+      2027-03-01T10:00 main checkout dune ann
+      """,
+    line: 1,
+    message: "a desk's name can't begin with #",
+  )
+}
