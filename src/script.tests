@@ -252,3 +252,16 @@ test "a settlement may repeat its scans in any order, and each has to be there" 
   labels = each("main#2 main#1", "main#1 a#1#1 main#3", "main#1 main#4")
   expect verdict("main settle dune {labels}") == "there's no such scan of that copy"
 }
+
+test "a comment at the end of a line is never read as part of that line" {
+  steps = naming("dune van#1") + ["return dune", "online", "crash"]
+  lines = sample.lines()
+      .filter(line => not line.is_empty() and not line.starts_with("#"))
+      .map(line => copy line)
+    + steps.map(step => "2027-03-02T09:00 main {step}")
+  comment = each("#", "# the two desks", "#1", "#note", "# main # van")
+  at = each(0..lines.size)
+  before = lines[..=at].join("\n")
+  expect parse(before) succeeds
+  expect parse("{before} {comment}") fails Error { line: at + 1, .. }
+}
