@@ -89,7 +89,8 @@ The rules about loans apply to the scans as corrected.
 - The message for an unknown step lists every step. A `void`, `retime`, `restore` or `settle` with
   the wrong words after it has a message of its own, which lists just those four.
 - A scan's name has to be written just as a dispute prints it, so `van#03` is no such scan. A desk's
-  name may have a `#` in it.
+  name may have a `#` after its first character.
+- A comment after the desks gets the message about `#`, even if it repeats a desk's name.
 - A scenario may record a scan after its latest time, as from a paper slip, but not before its
   earliest.
 - The limit on bounds is 365 days of 24 hours, even across a leap day. A scan that's recorded before

@@ -19,7 +19,8 @@ the pipe. [NOTES.md](NOTES.md) has the lending rules, and any open questions abo
 ## Scenarios
 
 The first line names the desks. Each of the others is a step, in time order. Blank lines are
-skipped, and so are those that begin with `#`. Lines end with LF or CR LF.
+skipped, and so are those that begin with `#`. A comment needs a line of its own, and a desk's name
+can't begin with `#`. Lines end with LF or CR LF.
 
 Outside a comment, a line is refused if it has an invisible character: any Unicode space but a plain
 space or a tab, or any character that Unicode calls default ignorable, such as a zero-width space or

@@ -29,6 +29,7 @@ pub type Scenario {
 
 pub table Problem  | message: Str {
   no_desks         | "at least one desk is needed"
+  comment_as_desk  | "a desk's name can't begin with #"
   repeated_desk    | "two desks have the same name"
   unknown_desk     | "there's no desk with that name"
   time_goes_back   | "its time is before the previous line's"
@@ -41,6 +42,7 @@ pub table Problem  | message: Str {
 
 pub fn Scenario.new(take desks: List<Text>) -> Scenario {
   if desks.is_empty() { fail Problem.no_desks }
+  if desks.any(name => name.starts_with("#")) { fail Problem.comment_as_desk }
   if Set.of(desks).size < desks.size { fail Problem.repeated_desk }
   Scenario { recorded_in: List.filled(desks.size, []), desks }
 }

@@ -9,6 +9,11 @@ test "desks need different names" {
   expect Scenario.new(["van", "main", "van"]) fails :repeated_desk
 }
 
+test "a desk's name may have a #, but not at its start" {
+  expect Scenario.new(["a#1", "van#"]) succeeds
+  expect Scenario.new(["main", each("#", "#1"), "main"]) fails :comment_as_desk
+}
+
 test "steps name a desk, and go forward in time" {
   var scenario = Scenario.new(["main", "van"])
   scenario.add(5, "van", :report)
