@@ -30,3 +30,19 @@ expect_swapping 90 \
   city
 grep -qxF '== all desks, merged, at 2027-12-31T18:30: 3,650 scans ==' out
 test "$(grep -c ': 183 loans, 1 open, 0 overdue days$' out)" = 10
+
+# However many desks there are, and whatever the faults, a message may take 5 microseconds.
+"$PROGRAM" generate --days 20 --branches 89 --copies 2000 --cardholders 500 > busy
+expect_swapping 12 \
+  '2,404,801 messages sent, 240,660 lost, 215,877 repeated, 93,742 cut off by outages. 7,702 crashes.' \
+  busy
+
+"$PROGRAM" generate --days 20 --branches 159 --copies 500 --cardholders 500 --seed 2 > calm
+expect_swapping 32 \
+  '6,430,602 messages sent, 0 lost, 0 repeated, 168,960 cut off by outages. 14 crashes.' \
+  calm --loss 0 --repeats 0 --delay 0 --crashes 0
+
+"$PROGRAM" generate --days 20 --branches 119 --copies 1000 --cardholders 500 --seed 3 > stormy
+expect_swapping 23 \
+  '4,520,308 messages sent, 2,258,691 lost, 1,130,235 repeated, 88,201 cut off by outages. 62,124 crashes.' \
+  stormy --loss 50 --repeats 50 --delay 120 --crashes 30
