@@ -242,5 +242,9 @@ The program stops if either of these fails.
 A year of 9 desks, 20,000 copies and 110,000 steps takes about a second and 140 MB, or 470 MB with
 the longest delay. Its chase list takes no more. 10,000 corrections and settlements add less than a
 second. As many steps as that year's take about 4 seconds if they're all in groups of 8. The work
-for one copy grows with the square of that copy's scans. Swapping grows with the cube of the number
-of desks: 90 days of 256 desks take half a minute.
+for one copy grows with the square of that copy's scans.
+
+In each hour that brings news, every desk asks every other for each desk's scans. So swapping grows
+with those hours, and with the cube of the number of desks. With ten scans a day, each in an hour of
+its own, a year of 90 desks takes about 20 seconds, and 90 days of 256 desks take about 45. With 138
+scans a day, those 90 days take about 7 minutes.

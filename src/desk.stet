@@ -10,8 +10,8 @@ import ./records { Deed, Record, are_distinct }
 part proofs/desk
 
 // Logs and replies share their records. On a slow network, hundreds of replies can be carrying the
-// same record at once.
-pub type Message = request(counts: Map<Text, Size>) | reply(List<Frozen<Record>>)
+// same record at once. A desk's requests to all the others share their counts too.
+pub type Message = request(counts: Frozen<Map<Text, Size>>) | reply(List<Frozen<Record>>)
 
 pub spec fn values_of(records: [Frozen<Record>]) -> [Record] { records.map(record => record.value) }
 
@@ -86,10 +86,20 @@ pub fn Desk.counts(self) -> Map<Text, Size> {
   counts
 }
 
+// How many records it has, from all desks.
+pub fn Desk.total(self) -> Int {
+  var total = 0
+  for _, log in @logs { total += log.records.size }
+  total
+}
+
 // Takes in a message from another desk, and returns the message to send back, if there's one.
 pub fn Desk.receive(edit self, message: Message) -> Message? {
   claim keeps_all(old self, self)
-  claim if message is :request(counts) { identical(self, old self) and @is_answer(result, counts) }
+  claim if message is :request(counts) {
+    identical(self, old self) and @is_answer(result, counts.value)
+  }
+
   claim if result is some(:reply(records)) {
     every record in values_of(records) { @holds(record) }
   }
@@ -102,7 +112,7 @@ pub fn Desk.receive(edit self, message: Message) -> Message? {
 
   match message {
     :request(counts) => {
-      missing = @records_after(counts)
+      missing = @records_after(counts.value)
       if missing.is_empty() { none } else { :reply(missing) }
     }
     :reply(records) => {
@@ -162,7 +172,7 @@ fn Desk.records_after(self, counts: Map<Text, Size>) -> List<Frozen<Record>> {
   claim @are_missing(values_of(result), counts)
   claim are_distinct(values_of(result)) and every record in values_of(result) { @holds(record) }
 
-  var missing = List<Frozen<Record>>()
+  var missing = List<Frozen<Record>>(), at = 0
   for origin, log in @logs {
     invariant every done: Text {
       held = @records_from(done)
@@ -173,11 +183,24 @@ fn Desk.records_after(self, counts: Map<Text, Size>) -> List<Frozen<Record>> {
     invariant are_distinct(values_of(missing))
       and every record in values_of(missing) { @holds(record) and not _rest.has(record.desk) }
 
-    known = counts.get(origin) else 0
+    known = count_for(origin, counts, likely_at: at)
+    at += 1
     if known < log.records.size { missing.extend(log.records[known..]) }
   }
 
   missing
+}
+
+// Desks mostly hear of each other in the same order, and it's much quicker to compare one name than
+// to look it up. This runs for every log on every request.
+fn count_for(origin: Text, counts: Map<Text, Size>, likely_at: Size) -> Size {
+  claim result == (counts.get(origin) else 0)
+
+  if likely_at < counts.size and counts.key_at(likely_at) == origin {
+    return counts.value_at(likely_at)
+  }
+
+  counts.get(origin) else 0
 }
 
 fn Desk.accept_all(edit self, records: [Frozen<Record>]) {
@@ -247,7 +270,7 @@ pub fn one_swap_catches_up(take asker: Desk, take peer: Desk) -> ProofOnly<Bool>
   claim result
 
   spec before = asker
-  if peer.receive(:request(asker.counts())) is some(reply) {
+  if peer.receive(:request(Frozen.of(asker.counts()))) is some(reply) {
     _ = asker.receive(reply)
     proof catches_up(
       before,

@@ -7,6 +7,8 @@ fn Desk.scan(edit self, barcode: Str) {
 
 fn Desk.barcodes(self) -> List<Text> { scans_in(@records()).map(scan => scan.barcode).sorted() }
 
+fn Desk.request(self) -> Message { :request(Frozen.of(@counts())) }
+
 fn desk_with(name: Str, barcodes: [Str]) -> Desk {
   var desk = Desk.new(name)
   for barcode in barcodes { desk.scan(barcode) }
@@ -14,7 +16,7 @@ fn desk_with(name: Str, barcodes: [Str]) -> Desk {
 }
 
 fn reply_to(asker: Desk, edit peer: Desk) -> Message {
-  peer.receive(:request(asker.counts())) else panic("the peer has news")
+  peer.receive(asker.request()) else panic("the peer has news")
 }
 
 test "a desk is sent just what it lacks, and a repeat adds nothing" {
@@ -22,7 +24,7 @@ test "a desk is sent just what it lacks, and a repeat adds nothing" {
   reply = reply_to(main, edit van)
   for _ in 0..2 { expect main.receive(reply) is none }
   expect main.barcodes() == ["a"]
-  expect van.receive(:request(main.counts())) is none
+  expect van.receive(main.request()) is none
 
   van.scan("b")
   expect reply_to(main, edit van) == :reply([Frozen.of(van.records()[1])])
@@ -74,7 +76,7 @@ test "whatever happens, one clean swap leaves every desk with every scan once" (
         recorded.push("copy{at}")
       }
       :ask(asker, peer) => {
-        request = Message.request(desks[asker].counts())
+        request = desks[asker].request()
         if desks[peer].receive(request) is some(reply) { sent.push(reply) }
       }
       :deliver(choice, place) => if not sent.is_empty() {
@@ -87,7 +89,7 @@ test "whatever happens, one clean swap leaves every desk with every scan once" (
 
   for asker in 0..3 {
     for peer in 0..3 {
-      request = Message.request(desks[asker].counts())
+      request = desks[asker].request()
       if desks[peer].receive(request) is some(reply) { _ = desks[asker].receive(reply) }
     }
 

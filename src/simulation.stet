@@ -192,7 +192,7 @@ fn World.run_round(edit self) {
 
   for from, node in @nodes {
     if not node.is_reachable() { continue }
-    message = Message.request(node.desk.counts())
+    message = Message.request(Frozen.of(node.desk.counts()))
     for to in 0..@nodes.size {
       if to != from { @network.send(Packet { from, to, message }, @now) }
     }
@@ -210,12 +210,14 @@ fn World.deliver(edit self, packet: Packet) {
     return
   }
 
-  counts_before = node.desk.counts()
-  if node.desk.receive(packet.message) is some(message) {
-    @network.send(Packet { from: packet.to, to: packet.from, message }, @now)
+  if packet.message is :request(_) {
+    message = node.desk.receive(packet.message) else return
+    return @network.send(Packet { from: packet.to, to: packet.from, message }, @now)
   }
 
-  if node.desk.counts() == counts_before { return }
+  total_before = node.desk.total()
+  _ = node.desk.receive(packet.message)
+  if node.desk.total() == total_before { return }
   if @rng.below(100) < @crash_rate {
     node.desk.crash()
     @crashes += 1
