@@ -33,3 +33,24 @@ awk 'BEGIN {
 measure daily --overdue
 test "$(grep -cx 'Nothing to chase.' headings)" = 1096
 test "$peak" -lt 500
+
+# Whatever the library and the kind of report, many take hardly more memory than one. Takes how many
+# reports to add, and the options of `generate`.
+expect_flat_memory() {
+  count=$1
+  shift
+  "$PROGRAM" generate "$@" > library
+  last=$(tail -n 1 library | cut -d ' ' -f 1)
+  sed '1s/$/ office/' library > one
+  { cat one; yes "$last office report" | head -n "$count"; } > many
+  for style in --overdue ''; do
+    measure one $style
+    allowed=$((peak + peak / 4 + 8))
+    measure many $style
+    test "$(grep -c '^== office' headings)" = "$count"
+    test "$peak" -le "$allowed"
+  done
+}
+expect_flat_memory 60 --days 365 --branches 5 --copies 10000 --cardholders 3000
+expect_flat_memory 3000 --days 30 --branches 60 --copies 300 --cardholders 100
+expect_flat_memory 20000 --days 90

@@ -75,3 +75,10 @@ test "$disputes" -gt 3000
 test "$(grep -c -e '^Dispute' -e 'see dispute' settled)" = 0
 test "$(tr -d , < settled | grep -cx "$disputes settled disputes not shown.")" = 1
 loans settled | cmp once -
+
+# A report is printed as soon as it's made. To make all of these first would take half an hour.
+{ cat staffed; yes "$last office report" | head -n 20000; } > reported
+for style in --overdue ''; do
+  heading=$(ulimit -t 5; "$PROGRAM" run reported $style | head -n 1)
+  test "${heading%%:*}" = "== office at ${last%:*}"
+done
