@@ -183,7 +183,7 @@ For any scans, corrections and settlements that a desk has:
 
 For the report's text:
 
-- For each report, the output has every borrower's line of totals. That line counts their loans,
+- The text that's made for each report has every borrower's line of totals. That line counts their loans,
   open loans and overdue days by the rules above, on the report's day and for the scans as
   corrected. Those rules take no account of settlements.
 
@@ -212,7 +212,7 @@ corrections and settlements:
 
 ## What's checked on every run
 
-The program stops if either of these fails.
+The program stops if either of these fails, though it may have printed earlier reports by then.
 
 - The desks end up with the same scans.
 - No two scans of a copy have the same desk and number.

@@ -41,14 +41,16 @@ fn run(file: cli.FileOrDash, options: Run) -> u8 {
   }
 
   faults = Faults { loss: options.loss, repeats: options.repeats, max_delay: options.delay }
-  outcome =
-    simulation.run(scenario, Conditions { seed: options.seed, faults, crashes: options.crashes })
-  if options.overdue { return print(report.chase_lists(outcome, scenario.end)) }
-  print(report.of_run(outcome, scenario.end))
+  conditions = Conditions { seed: options.seed, faults, crashes: options.crashes }
+  if options.overdue {
+    return print(add => report.write_chase_lists(scenario, conditions, add))
+  }
+
+  print(add => report.write_run(scenario, conditions, add))
 }
 
-fn print(text: Str) -> u8 {
-  io.with_stdout(add => add(text)) catch e { return io.report(3, "loans: output was lost: {e}") }
+fn print(fill: fn(fn([u8]) fails io.Error) fails io.Error) -> u8 {
+  io.with_stdout(fill) catch e { return io.report(3, "loans: output was lost: {e}") }
   0
 }
 
@@ -56,6 +58,6 @@ fn main() -> u8 {
   options = cli.read<Options>("loans") catch e { return cli.report(e) }
   match options.command {
     :run(file, settings) => run(file, settings)
-    :generate(library) => print(script.format(generator.scenario_for(library)))
+    :generate(library) => print(add => add(script.format(generator.scenario_for(library))))
   }
 }

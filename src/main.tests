@@ -1326,3 +1326,61 @@ test "a comment after the desks is refused" with scenarios {
     message: "a desk's name can't begin with #",
   )
 }
+
+test "each report has what its desk had then, through an outage and a crash" with scenarios {
+  expect_report(
+    """
+      desks main east van
+      2027-03-01T10:30 main checkout dune ann
+      2027-03-02T08:30 van offline
+      2027-03-02T10:30 van checkout emma bo
+      2027-03-24T10:30 van return dune
+      2027-03-25T09:30 main report
+      2027-03-25T09:30 van report
+      2027-03-26T08:30 van online
+      2027-03-26T09:10 east report
+      2027-03-26T09:20 east crash
+      2027-03-26T09:30 east restart
+      2027-03-26T09:40 east report
+      2027-03-27T09:30 east report
+      """,
+    """
+      == main at 2027-03-25T09:30: 1 scan ==
+
+      ann  dune  due 2027-03-22  3 overdue days
+
+      1 copy to chase.
+
+      == van at 2027-03-25T09:30: 3 scans ==
+
+      bo  emma  due 2027-03-23  2 overdue days
+
+      1 copy to chase.
+
+      == east at 2027-03-26T09:10: 3 scans ==
+
+      bo  emma  due 2027-03-23  3 overdue days
+
+      1 copy to chase.
+
+      == east at 2027-03-26T09:40: 1 scan ==
+
+      ann  dune  due 2027-03-22  4 overdue days
+
+      1 copy to chase.
+
+      == east at 2027-03-27T09:30: 3 scans ==
+
+      bo  emma  due 2027-03-23  4 overdue days
+
+      1 copy to chase.
+
+      == all desks, merged, at 2027-03-27T09:30: 3 scans ==
+
+      bo  emma  due 2027-03-23  4 overdue days
+
+      1 copy to chase.
+      """,
+    command: "run - --overdue --loss 0 --repeats 0 --delay 0 --crashes 0",
+  )
+}

@@ -13,32 +13,39 @@ import ./network { Tally }
 import ./proofs/groups
 import ./records { Correction, Record, are_distinct, corrections_in, scans_in, settlements_in }
 import ./scans { Bounds, Scan }
+import ./scenario { Scenario }
 import ./settlements { Settlements }
-import ./simulation { Outcome }
+import ./simulation { Conditions, Outcome }
 
 part proofs/report
 
 const all_desks = "all desks, merged,"
 
-// Each desk's report that the scenario asked for, and then the ledger that they all agree on.
-pub fn of_run(outcome: Outcome, end: Minute) -> Text {
-  proved require are_distinct(outcome.merged)
-  proved require every snapshot in outcome.snapshots { are_distinct(snapshot.records) }
-  claim shows_ledger(result, outcome.merged, end)
-  claim every snapshot in outcome.snapshots { shows_ledger(result, snapshot.records, snapshot.at) }
-
-  var sections =
-    outcome.snapshots.map(snapshot => of_records(snapshot.desk, snapshot.at, snapshot.records))
-  sections.push(of_records(all_desks, end, outcome.merged))
-  sections.push(traffic_line(outcome))
-  proof join_contains_each(sections)
-  prove every at, snapshot in outcome.snapshots {
-    shows_ledger(sections.join("\n"), snapshot.records, snapshot.at)
-  } by {
-    still_shows_ledger(sections.join("\n"), sections[at], snapshot.records, snapshot.at)
+// Plays the scenario, and writes each desk's report as it's asked for. Then it writes the ledger
+// that they all agree on.
+pub fn write_run<E>(scenario: Scenario, conditions: Conditions, add: fn([u8]) fails E) {
+  claim if succeeds {
+    any simulation.run(_, _, _) returned outcome {
+      any write_section(text, _) returned _ { shows_ledger(text, outcome.merged, scenario.end) }
+    }
   }
 
-  sections.join("\n")
+  outcome = simulation.run(scenario, conditions, snapshot => {
+    claim if succeeds {
+      any write_section(text, _) returned _ { shows_ledger(text, snapshot.records, snapshot.at) }
+    }
+
+    write_section(of_records(snapshot.desk, snapshot.at, snapshot.records), add)
+  })
+
+  write_section(of_records(all_desks, scenario.end, outcome.merged), add)
+  add(traffic_line(outcome))
+}
+
+// Writes a report that isn't the last thing in the output, so a blank line follows it.
+fn write_section<E>(text: Str, add: fn([u8]) fails E) {
+  add(text)
+  add("\n")
 }
 
 // Whether the text has each cardholder's totals, as the lending rules make them on that minute's
@@ -117,15 +124,13 @@ fn heading(viewer: Str, at: Minute, records: [Record]) -> Text {
   "== {viewer} at {format_minute(at)}: {records.size.with_noun("scan", "scans")} ==\n"
 }
 
-// The same reports as `of_run`, each with just the copies to chase.
-pub fn chase_lists(outcome: Outcome, end: Minute) -> Text {
-  proved require are_distinct(outcome.merged)
-  proved require every snapshot in outcome.snapshots { are_distinct(snapshot.records) }
+// The same reports as `write_run`, each with just the copies to chase.
+pub fn write_chase_lists<E>(scenario: Scenario, conditions: Conditions, add: fn([u8]) fails E) {
+  outcome = simulation.run(scenario, conditions, snapshot => {
+    write_section(chase_list(snapshot.desk, snapshot.at, snapshot.records), add)
+  })
 
-  var sections =
-    outcome.snapshots.map(snapshot => chase_list(snapshot.desk, snapshot.at, snapshot.records))
-  sections.push(chase_list(all_desks, end, outcome.merged))
-  sections.join("\n")
+  add(chase_list(all_desks, scenario.end, outcome.merged))
 }
 
 fn chase_list(viewer: Str, at: Minute, records: [Record]) -> Text {

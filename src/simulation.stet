@@ -17,21 +17,33 @@ pub data Conditions {
 }
 
 // The records that a desk had when it was asked for a report.
-pub data Snapshot { desk: Text, at: Minute, records: List<Record> }
+pub type Snapshot {
+  pub readonly desk: Text,
+  pub readonly at: Minute,
+  pub readonly records: List<Record>,
+}
+  claim are_distinct(@records)
 
 pub data Outcome {
-  snapshots: List<Snapshot>,
   merged: List<Record>,  // What every desk has in the end.
   traffic: Tally,
   cut_off: Int,  // Messages that came to a desk while it was offline or down.
   crashes: Int,
 }
 
-// After the last step, every desk restarts and comes online, and they swap until they agree.
-pub fn run(scenario: Scenario, conditions: Conditions) -> Outcome {
+// Calls `on_report` at each report, and keeps none, since each has all of a desk's records. After
+// the last step, every desk restarts and comes online, and they swap until they agree.
+pub fn run<E>(
+  scenario: Scenario,
+  conditions: Conditions,
+  on_report: fn(Snapshot) fails E,
+) -> Outcome {
   // No record is made up, altered, counted twice or lost, whatever the conditions.
-  claim are_recorded(result.merged, scenario) and has_every_record(result.merged, scenario)
-  claim every snapshot in result.snapshots { are_recorded(snapshot.records, scenario) }
+  claim if succeeds {
+    are_recorded(result.merged, scenario) and has_every_record(result.merged, scenario)
+  }
+
+  claim before hand_over(snapshot, _) { are_recorded(snapshot.records, scenario) }
 
   var world = World {
     scenario: proof_only(scenario),
@@ -46,21 +58,18 @@ pub fn run(scenario: Scenario, conditions: Conditions) -> Outcome {
 
     world.run_until(step.at)
     proof is_next_record(scenario.steps, at)
-    world.perform(step)
+    if world.perform(step) is some(snapshot) { hand_over(snapshot, on_report) }
   }
 
   world.run_until(scenario.end)
   world.settle()
   merged = agreed_records(world.nodes)
   proof has_all_recorded(merged, world)
-  Outcome {
-    snapshots: world.snapshots,
-    merged,
-    traffic: world.network.tally,
-    cut_off: world.cut_off,
-    crashes: world.crashes,
-  }
+  Outcome { merged, traffic: world.network.tally, cut_off: world.cut_off, crashes: world.crashes }
 }
+
+// A claim can't name a callback's calls, so they all go through this.
+fn hand_over<E>(snapshot: Snapshot, on_report: fn(Snapshot) fails E) { on_report(snapshot) }
 
 spec fn are_recorded(records: [Record], scenario: Scenario) -> Bool {
   are_distinct(records) and every record in records { scenario.records(record) }
@@ -107,14 +116,12 @@ type World {
   now: Int = 0,
   // Rounds pause while they could change nothing, so that a quiet year takes no time to simulate.
   next_round: Int? = none,
-  snapshots: List<Snapshot> = [],
   cut_off: Int = 0,
   crashes: Int = 0,
 }
   // Wherever a record is, a step of the scenario made it.
   claim every node in @nodes { holds_only_recorded(node.desk, @scenario) }
   claim carries_only_recorded(@network, @scenario)
-  claim every snapshot in @snapshots { are_recorded(snapshot.records, @scenario) }
   claim @nodes.size == @scenario.desks.size
     and every at, node in @nodes { node.desk.name == @scenario.desks[at] }
   claim every method { identical(@scenario, old @scenario) }
@@ -123,22 +130,28 @@ type World {
     every at, node in @nodes { node.own_count() == (old @nodes)[at].own_count() }
   }
 
-fn World.perform(edit self, step: Step) {
+// Returns what the desk has, if the step is a report.
+fn World.perform(edit self, step: Step) -> Snapshot? {
   proved require if step.event is :record(_) and @nodes.get(step.desk) is some(node) {
     recording_steps(@scenario.steps, step.desk).get(node.own_count()) == step
   }
 
+  claim if result is some(snapshot) { are_recorded(snapshot.records, @scenario) }
   claim every at, node in @nodes {
     node.own_count()
       == (old @nodes)[at].own_count()
         + if at == step.desk and step.event is :record(_) { 1 } else { 0 }
   }
 
+  var snapshot: Snapshot? = none
   edit node = @nodes[step.desk]
   match step.event {
     :record(deed) => node.desk.record(step.at, deed)
-    :report =>
-      @snapshots.push(Snapshot { desk: node.desk.name, at: step.at, records: node.desk.records() })
+    :report => snapshot = Snapshot {
+      desk: node.desk.name,
+      at: step.at,
+      records: node.desk.records(),
+    }
     :change(:offline) => node.is_online = false
     :change(:online) => node.is_online = true
     :change(:restart) => node.is_running = true
@@ -150,6 +163,7 @@ fn World.perform(edit self, step: Step) {
   }
 
   @resume_rounds()
+  snapshot
 }
 
 fn World.run_until(edit self, deadline: Int) {

@@ -11,17 +11,21 @@ fn scan_of(barcode: Str) -> Event {
   :record(:scan(barcode, :checkin, Bounds { earliest: 0, latest: 0 }))
 }
 
-fn play(steps: [(Minute, Str, Event)], conditions: Conditions = Conditions {}) -> Outcome {
+data Played { snapshots: List<Snapshot>, merged: List<Record>, cut_off: Int, crashes: Int }
+
+fn play(steps: [(Minute, Str, Event)], conditions: Conditions = Conditions {}) -> Played {
   var script = Scenario.new(desk_names)
   for (at, desk_name, event) in steps { script.add(at, desk_name, event) }
-  run(script, conditions)
+  var snapshots = List<Snapshot>()
+  outcome = run(script, conditions, snapshot => snapshots.push(snapshot))
+  Played { snapshots, merged: outcome.merged, cut_off: outcome.cut_off, crashes: outcome.crashes }
 }
 
 fn barcodes(records: [Record]) -> Text {
   scans_in(records).map(scan => scan.barcode).sorted().join(" ")
 }
 
-fn reported(outcome: Outcome) -> List<Text> {
+fn reported(outcome: Played) -> List<Text> {
   outcome.snapshots.map(snapshot => barcodes(snapshot.records))
 }
 
@@ -165,7 +169,7 @@ fn scenario_with_rescans(seed: Int) -> Scenario {
 }
 
 fn merged_entries(script: Scenario, weather: Weather) -> List<ledger.Entry> {
-  merged = run(script, weather.conditions()).merged
+  merged = run(script, weather.conditions(), _ => {}).merged
   ledger.books_of(scans_in(merged), script.end / 1440).flat_map(book => book.entries)
 }
 

@@ -1,4 +1,4 @@
-// Why each cardholder's totals are still in the report once its parts are put together.
+// Why a report has each cardholder's totals, and why a chase list charges nobody too much.
 part of report
 
 proof fn totals_ignore_order(text: [u8], entries: [Entry], sorted: [Entry]) {
@@ -19,22 +19,6 @@ proof fn totals_ignore_order(text: [u8], entries: [Entry], sorted: [Entry]) {
 proof fn line_ignores_order(cardholder: Str, a: [Entry], b: [Entry]) {
   require is_permutation(a, b)
   claim totals_line(cardholder, a) == totals_line(cardholder, b)
-}
-
-proof fn join_contains_each(sections: [Text]) {
-  claim every section in sections { sections.join("\n").contains(section) }
-
-  if sections.size <= 1 { return }
-
-  earlier = sections[..sections.size - 1]
-  text = sections.join("\n")
-  join_contains_each(earlier)
-  prove appears_at(text, sections[sections.size - 1], earlier.join("\n").size + 1)
-}
-
-proof fn still_shows_ledger(text: [u8], part: [u8], records: [Record], minute: Int) {
-  require text.contains(part), shows_ledger(part, records, minute)
-  claim shows_ledger(text, records, minute)
 }
 
 proof fn keep_their_numbers(records: [Record]) {
