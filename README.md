@@ -242,7 +242,14 @@ The program stops if either of these fails, though it may have printed earlier r
 A year of 9 desks, 20,000 copies and 110,000 steps takes about a second and 140 MB, or 470 MB with
 the longest delay. Its chase list takes no more. 10,000 corrections and settlements add less than a
 second. As many steps as that year's take about 4 seconds if they're all in groups of 8. The work
-for one copy grows with the square of that copy's scans.
+for one copy grows with the square of that copy's scans and corrections.
+
+Each report is worked out afresh from all that its desk has, so it costs time for every scan so far.
+For 100,000 scans, that's about a tenth of a second for a chase list, and a fifth for a full report.
+It's printed at once, so more reports take hardly more memory. If three desks lend 150 copies a day
+for a year, and each has a chase list every evening, that takes about 45 seconds and 80 MB. Full
+reports take two minutes and 170 MB, and print 2.6 GB. [slow/reports.sh](slow/reports.sh) measures
+memory.
 
 In each hour that brings news, every desk asks every other for each desk's scans. So swapping grows
 with those hours, and with the cube of the number of desks. With ten scans a day, each in an hour of

@@ -43,11 +43,44 @@ pub fn books_of(scans: [Scan], today: Day) -> List<Book> {
   books
 }
 
-fn sorted_by_copy(scans: [Scan]) -> List<Scan> {
-  claim is_permutation(result, scans)
+// The loans that are open in that ledger. It holds one copy's book at a time, which is quicker.
+pub fn open_entries(take scans: List<Scan>, today: Day) -> List<Entry> {
+  claim any books: List<Book> {
+    lending.is_ledger_of(books, old scans, today) and result == open_in(books)
+  }
+
+  spec given = scans
+  sorted = sorted_by_copy(scans)
+  copies = split_by_copy(sorted)
+  var open = List<Entry>()
+  spec var books = List<Book>()
+  for at, same in copies {
+    invariant books.size == at and open == open_in(books)
+    invariant every done, book in books {
+      book.barcode == copies[done][0].barcode
+        and lending.is_book_of(book, lending.of_copy(given, book.barcode), today)
+    }
+
+    book = book_of(same[0].barcode, same, today)
+    proof book_ignores_order(book, same, lending.of_copy(given, book.barcode), today)
+    open.append(book.entries.filter(entry => entry.loan.is_open()))
+    spec books.push(book)
+  }
+
+  prove lending.is_ledger_of(books, given, today)
+  open
+}
+
+pub spec fn open_in(books: [Book]) -> [Entry] {
+  books.flat_map(book => book.entries).filter(entry => entry.loan.ending is none)
+}
+
+fn sorted_by_copy(take scans: List<Scan>) -> List<Scan> {
+  claim is_permutation(result, old scans)
   claim result.sorted((a, b) => a.barcode < b.barcode)
 
-  scans.sorted_by(scan => (scan.barcode[..], scan.desk[..], scan.number))
+  scans.sort_by(scan => (scan.barcode[..], scan.desk[..], scan.number))
+  scans
 }
 
 fn split_by_copy(sorted: [Scan]) -> List<[Scan]> {

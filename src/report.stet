@@ -161,10 +161,20 @@ fn loans_to_chase(records: [Record], at: Minute) -> List<Entry> {
 
   recorded = scans_in(records)
   corrections = Corrections(recorded, corrections_in(records))
-  corrected = corrections.apply(recorded)
-  books = ledger.books_of(corrected, day_of(at))
-  proof none_is_overcharged(books, corrected, day_of(at))
-  chase.list(books.flat_map(book => book.entries), day_of(at))
+  spec corrected = correcting.corrected(recorded, records.filter_map(record => record.correction()))
+  proof keep_their_numbers(records)
+  open = ledger.open_entries(corrections.apply(recorded), day_of(at))
+  chased = chase.list(open, day_of(at))
+  prove every books: List<Book> {
+    if lending.is_ledger_of(books, corrected, day_of(at)) and open == ledger.open_in(books) {
+      chase.is_list_of(chased, books.flat_map(book => book.entries), day_of(at))
+        and every entry in chased { not lending.is_overcharged(entry, day_of(at)) }
+    }
+  } by {
+    none_is_overcharged(books, corrected, day_of(at))
+  }
+
+  chased
 }
 
 fn chase_table(chased: [Entry]) -> Text {
