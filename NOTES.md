@@ -1,12 +1,7 @@
 # Notes
 
 ## Open questions for the owner
-1. **What should the chase list say of a loan whose days are waived?** The ticket counts a day for
-   each day after the due date, but rules 3 and 9 give fewer if the loan could have ended sooner in
-   another order. Say two desks lend a copy in the same minute, and the loan that's shown as open is
-   14 days past its due date. The full report gives it 0 overdue days. The rules outrank the ticket,
-   so its row in the chase list says `0 overdue days` too. It's still listed, since it's on loan and
-   past its due date. Should staff remind such a reader, or should a row with 0 days be left out?
+None.
 
 ## Rules that must always hold
 The rules about loans apply to the scans as corrected.
@@ -74,6 +69,7 @@ The rules about loans apply to the scans as corrected.
 - With `--overdue`, a report is a chase list: the loans that are still on loan and were due before
   the report's day, by cardholder, then due date, then copy. Each has the due date and the overdue
   days that the full report gives it.
+- A loan whose days are waived stays in the chase list, with 0 days.
 - A desk's report uses only the scans, corrections and settlements that it has, so its overdue days
   can rise or fall as more arrive.
 - A desk saves what it records at once, and what it receives on the next hour.

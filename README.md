@@ -230,7 +230,8 @@ The program stops if either of these fails, though it may have printed earlier r
   enough to refuse it, and that leaving out a scan that's said to change nothing changes no overdue
   days. It can change the order that's shown.
 - The rest of the report's text: the headings, each loan's row, the list of corrections and which
-  are overruled, and that each line of totals is printed once, under the right heading.
+  are overruled, and that each line of totals is printed once, under the right heading. Also that
+  every report is printed, in turn.
 - That settled disputes are left out and the others renumbered, and that settling changes nothing
   in a loan's row but the disputes that it refers to.
 - A chase list's text, and that it agrees with the full report where the rules leave a choice of
