@@ -162,7 +162,6 @@ fn loans_to_chase(records: [Record], at: Minute) -> List<Entry> {
   recorded = scans_in(records)
   corrections = Corrections(recorded, corrections_in(records))
   spec corrected = correcting.corrected(recorded, records.filter_map(record => record.correction()))
-  proof keep_their_numbers(records)
   open = ledger.open_entries(corrections.apply(recorded), day_of(at))
   chased = chase.list(open, day_of(at))
   prove every books: List<Book> {

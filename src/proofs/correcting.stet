@@ -28,6 +28,7 @@ proof fn link_ignores_order(x: ScanId, y: ScanId, a: [Scan], b: [Scan]) {
   prove every scan in of_copy(b, x.barcode) { of_copy(a, x.barcode).has(scan) }
 }
 
+// This is why a restore reaches every scan that the corrections which it undoes did.
 proof fn links_pass_on(a: ScanId, b: ScanId, c: ScanId, scans: [Scan]) {
   require are_distinct(scans)
   claim if are_linked(a, b, scans) and are_linked(b, c, scans) { are_linked(a, c, scans) }
@@ -60,10 +61,6 @@ proof fn scan_is_restored(scan: Scan, restore: Correction, scans: [Scan], all: [
 
     prove every one in others {
       counts_for(one, own, scans, all) == counts_for(one, own, scans, others)
-    }
-
-    prove every one in all {
-      if counts_for(one, own, scans, all) { one == restore or others.has(one) }
     }
 
     return

@@ -97,9 +97,6 @@ proof fn covers_what_it_reaches(
   claim covers(correction, id_of(scan), scans) == is_reached(scan, correction, originals)
 
   originals_tell_links(correction.named, id_of(scan), originals, scans)
-  prove if are_linked(correction.named, id_of(scan), scans) {
-    correction.named.desk == scan.desk and correction.named.barcode == scan.barcode
-  }
 }
 
 proof fn last_counts(
