@@ -14,7 +14,7 @@ command prints every cardholder's loans, and explains each disputed sequence.
 
 `run --help` and `generate --help` list the options. It exits with 1 for a mistake in a scenario, 2
 for a wrong option or a file that can't be read, 3 if output was lost, and 141 if its reader closed
-the pipe. [NOTES.md](NOTES.md) has the lending rules, and any open questions about them.
+the pipe. [NOTES.md](NOTES.md) has the rules that must always hold, and some finer ones.
 
 ## Scenarios
 
