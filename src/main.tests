@@ -8,8 +8,26 @@ const corrections_report: [u8] = embed "../test/corrections.out"
 const tangles: [u8] = embed "../scenarios/tangles.txt"
 const tangles_report: [u8] = embed "../test/tangles.out"
 
-fn with_tool(scene: fn()) {
+// The machine has one file, `in`, which is the bookmobile scenario.
+pub fn with_tool(scene: fn()) {
   scenarios.run(main, autostart: false, files: [("in", bookmobile.utf8_lossy())], scene)
+}
+
+// Both texts are given without their last newline.
+pub fn expect_report(scenario: Str, report: Str, command: Str = "run -") {
+  with_tool(() => {
+    expect run_command(command, input: "{scenario}\n") == CommandResult { stdout: "{report}\n" }
+  })
+}
+
+// A full report and a chase list both refuse it, and print nothing but the message.
+pub fn expect_refusal(scenario: Str, line: Int, message: Str) {
+  stderr = "loans: line {line}: {message}\n"
+  with_tool(() => {
+    for command in ["run -", "run - --overdue"] {
+      expect run_command(command, input: "{scenario}\n") == CommandResult { exit_code: 1, stderr }
+    }
+  })
 }
 
 // The last ledger in the output, without the line about the network.
@@ -58,10 +76,8 @@ test "a scenario may be empty" with scenarios {
   })
 }
 
-test "each kind of mistake has its exit code" with scenarios {
+test "a missing file or a wrong option exits with 2, and --help gives the usage" with scenarios {
   with_tool(() => {
-    expect run_command("run -", input: "desks main\n2027-03-01T09:00 van report")
-      == CommandResult { exit_code: 1, stderr: "loans: line 2: there's no desk with that name\n" }
     expect run_command("run x")
       == CommandResult { exit_code: 2, stderr: "loans: \"x\": no such file or folder\n" }
     expect run_command("run in --loss 100").exit_code == 2
@@ -75,13 +91,6 @@ test "a reader that goes away ends the tool with 141" with scenarios {
     process = start_command("run in")
     process.close_output()
     expect process.wait_for_exit(1m) == 141
-  })
-}
-
-// Both texts are given without their last newline.
-fn expect_report(scenario: Str, report: Str, command: Str = "run -") {
-  with_tool(() => {
-    expect run_command(command, input: "{scenario}\n") == CommandResult { stdout: "{report}\n" }
   })
 }
 
@@ -546,39 +555,6 @@ test "a stray return and a late renewal are each disputed once, apart from their
   )
 }
 
-test "a return with a no-break space after the copy's name is refused" with scenarios {
-  scenario = """
-    desks main
-    2027-03-01T10:00 main checkout dune ann
-    2027-03-10T09:00 main return dune\u{a0}
-    2027-05-01T18:00 wait
-    """
-  with_tool(() => {
-    expect run_command("run -", input: "{scenario}\n")
-      == CommandResult { exit_code: 1, stderr: "loans: line 3: it has an invisible character\n" }
-  })
-}
-
-test "a byte order mark, a tab, accents and a comment's invisible characters are accepted"
-    with scenarios {
-  expect_report(
-    """
-      \u{feff}desks main
-      # Pasted\u{a0}from an e\u{200b}mail.
-      2027-03-01T10:00\tmain checkout café zoë
-      2027-03-10T09:00 main return café
-      """,
-    """
-      == all desks, merged, at 2027-03-10T09:00: 2 scans ==
-
-      zoë: 1 loan, 0 open, 0 overdue days
-        café  out 2027-03-01  due 2027-03-22  returned 2027-03-10  0 overdue days
-
-      Network: 0 messages sent, 0 lost, 0 repeated, 0 cut off by outages. 0 crashes.
-      """,
-  )
-}
-
 test "voiding a rescan leaves its original, and voiding a return reopens its loan" with scenarios {
   expect_report(
     """
@@ -892,29 +868,6 @@ test "a desk may correct a scan that it doesn't have yet" with scenarios {
   )
 }
 
-fn expect_refusal(scenario: Str, line: Int, message: Str) {
-  stderr = "loans: line {line}: {message}\n"
-  with_tool(() => {
-    expect run_command("run -", input: "{scenario}\n") == CommandResult { exit_code: 1, stderr }
-  })
-}
-
-fn expect_no_such_scan(scenario: Str, line: Int) {
-  expect_refusal(scenario, line, "there's no such scan of that copy")
-}
-
-test "a correction can't be corrected" with scenarios {
-  expect_no_such_scan(
-    """
-      desks main
-      2027-03-01T10:00 main checkout dune ann
-      2027-03-02T09:00 main void dune main#1
-      2027-03-03T09:00 main void dune main#2
-      """,
-    line: 4,
-  )
-}
-
 test "a dispute is left out if one settlement names all its scans" with scenarios {
   expect_report(
     """
@@ -1016,18 +969,6 @@ test "a late scan or a later correction brings a settled dispute back" with scen
   )
 }
 
-test "a settlement can't name another copy's scan" with scenarios {
-  expect_no_such_scan(
-    """
-      desks main
-      2027-03-01T10:00 main checkout dune ann
-      2027-03-01T10:05 main checkout emma bo
-      2027-03-02T09:00 main settle dune main#1 main#2
-      """,
-    line: 4,
-  )
-}
-
 test "desks that correct and settle at the same time agree, whatever the faults" with scenarios {
   input = corrections.utf8_lossy()
   with_tool(() => {
@@ -1053,22 +994,6 @@ test "voiding a return that's said to change nothing can change who has the copy
     expect before.count("this return changes nothing") == 2 and before.contains("1 loan, 1 open")
     after = run_command("run -", input: "{scenario}\n2027-03-10T09:00 main void dune van#1").stdout
     expect after.contains("1 loan, 0 open")
-  })
-}
-
-test "the message for an unknown step lists every step" with scenarios {
-  input = """
-    desks main
-    2027-03-01T10:00 main checkout dune ann
-    2027-03-02T10:00 main cancel dune main#1
-    """
-  stderr = "loans: line 3: expected TIME wait, or TIME DESK and then checkout COPY CARD, "
-    + "renew COPY CARD, return COPY, void COPY SCAN, retime COPY SCAN between EARLIEST and LATEST, "
-    + "restore COPY SCAN, settle COPY SCAN..., offline, online, crash, restart or report\n"
-  with_tool(() => {
-    for command in ["run -", "run - --overdue"] {
-      expect run_command(command, input: input) == CommandResult { exit_code: 1, stderr }
-    }
   })
 }
 
@@ -1270,61 +1195,6 @@ test "the help for run shows --overdue" with scenarios {
   with_tool(() => {
     expect run_command("run --help").stdout.contains("\n  --overdue ")
   })
-}
-
-test "a scan with a mistyped year is refused" with scenarios {
-  expect_refusal(
-    """
-      desks main
-      2027-03-02T10:00 main checkout dune ann between 2027-03-01T08:00 and 2072-03-04T18:00
-      2027-06-01T09:00 wait
-      """,
-    line: 2,
-    message: "the bounds must be less than 365 days apart",
-  )
-}
-
-test "a retime whose bounds are just 365 days apart is refused" with scenarios {
-  expect_refusal(
-    """
-      desks main
-      2027-03-01T10:00 main checkout dune ann
-      2027-07-01T10:00 main return dune
-      2027-07-01T10:05 main retime dune main#2 between 2026-07-01T10:00 and 2027-07-01T10:00
-      """,
-    line: 4,
-    message: "the bounds must be less than 365 days apart",
-  )
-}
-
-test "bounds that are a minute short of 365 days are accepted" with scenarios {
-  expect_report(
-    """
-      desks main
-      # A lost copy turns up on the shelf. These bounds are a minute short of 365 days.
-      2027-03-01T10:00 main checkout dune ann
-      2028-03-01T09:59 main return dune between 2027-03-02T10:00 and 2028-03-01T09:59
-      """,
-    """
-      == all desks, merged, at 2028-03-01T09:59: 2 scans ==
-
-      ann: 1 loan, 0 open, 0 overdue days
-        dune  out 2027-03-01  due 2027-03-22  returned 2027-03-02..2028-03-01  0 overdue days
-
-      Network: 0 messages sent, 0 lost, 0 repeated, 0 cut off by outages. 0 crashes.
-      """,
-  )
-}
-
-test "a comment after the desks is refused" with scenarios {
-  expect_refusal(
-    """
-      desks main van # the two desks
-      2027-03-01T10:00 main checkout dune ann
-      """,
-    line: 1,
-    message: "a desk's name can't begin with #",
-  )
 }
 
 test "each report has what its desk had then, through an outage and a crash" with scenarios {
