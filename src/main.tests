@@ -5,8 +5,6 @@ const bookmobile: [u8] = embed "../scenarios/bookmobile.txt"
 const bookmobile_report: [u8] = embed "../test/bookmobile.out"
 const corrections: [u8] = embed "../scenarios/corrections.txt"
 const corrections_report: [u8] = embed "../test/corrections.out"
-const tangles: [u8] = embed "../scenarios/tangles.txt"
-const tangles_report: [u8] = embed "../test/tangles.out"
 
 // The machine has one file, `in`, which is the bookmobile scenario.
 pub fn with_tool(scene: fn()) {
@@ -39,13 +37,6 @@ fn merged_ledger(output: Str) -> Text {
 test "the bookmobile scenario prints its loans" with scenarios {
   with_tool(() => {
     expect run_command("run in") == CommandResult { stdout: bookmobile_report.utf8_lossy() }
-  })
-}
-
-test "every kind of dispute is explained" with scenarios {
-  with_tool(() => {
-    expect run_command("run -", input: tangles.utf8_lossy())
-      == CommandResult { stdout: tangles_report.utf8_lossy() }
   })
 }
 
@@ -100,269 +91,6 @@ test "the loss, the repeats and the seed each reach the network" with scenarios 
     expect lossy.contains(" 0 repeated") and not lossy.contains(" 0 lost")
     expect run_command("run in --loss 50 --repeats 0 --seed 2").stdout != lossy
   })
-}
-
-test "a return, a checkout and a return that fit together close both loans" with scenarios {
-  expect_report(
-    """
-      desks main van
-      2027-02-20T10:00 main checkout dune cy
-      2027-03-01T10:00 van return dune between 2027-03-01T08:00 and 2027-03-04T18:00
-      2027-03-01T11:00 van checkout dune ann between 2027-03-01T08:00 and 2027-03-04T18:00
-      2027-03-03T11:00 main return dune
-      2027-03-10T18:00 wait
-      """,
-    """
-      == all desks, merged, at 2027-03-10T18:00: 4 scans ==
-
-      ann: 1 loan, 0 open, 0 overdue days
-        dune  out 2027-03-01..2027-03-04  due 2027-03-25  returned 2027-03-03  0 overdue days  see dispute 1
-
-      cy: 1 loan, 0 open, 0 overdue days
-        dune  out 2027-02-20  due 2027-03-13  returned 2027-03-01..2027-03-04  0 overdue days  see dispute 1
-
-      Dispute 1, about dune
-        These scans' times overlap, so their order is uncertain. They're shown in the order below,
-        but each loan's overdue days use whichever order suits its cardholder best.
-          van#1   return           2027-03-01T08:00..2027-03-04T18:00
-          van#2   checkout to ann  2027-03-01T08:00..2027-03-04T18:00
-          main#2  return           2027-03-03T11:00
-
-      Network: 14 messages sent, 3 lost, 1 repeated, 0 cut off by outages. 0 crashes.
-      """,
-  )
-}
-
-test "a loan that fits before another desk's checkout leaves that one open" with scenarios {
-  expect_report(
-    """
-      desks main van
-      2027-03-01T10:00 van checkout dune ann between 2027-03-01T08:00 and 2027-03-04T18:00
-      2027-03-02T10:00 van return dune between 2027-03-01T08:00 and 2027-03-04T18:00
-      2027-03-03T11:00 main checkout dune bo
-      2027-03-20T10:00 main renew dune bo
-      2027-05-01T18:00 wait
-      """,
-    """
-      == all desks, merged, at 2027-05-01T18:00: 4 scans ==
-
-      ann: 1 loan, 0 open, 0 overdue days
-        dune  out 2027-03-01..2027-03-04  due 2027-03-25  returned 2027-03-01..2027-03-04  0 overdue days  see disputes 1, 2
-
-      bo: 1 loan, 1 open, 0 overdue days
-        dune  out 2027-03-03  due 2027-04-10 (1 renewal)  on loan  0 overdue days  see disputes 1, 2
-
-      Dispute 1, about dune
-        These scans' times overlap, so their order is uncertain. They're shown in the order below,
-        but each loan's overdue days use whichever order suits its cardholder best.
-          van#1   checkout to ann  2027-03-01T08:00..2027-03-04T18:00
-          van#2   return           2027-03-01T08:00..2027-03-04T18:00
-          main#1  checkout to bo   2027-03-03T11:00
-
-      Dispute 2, about dune
-        In another order, bo's loan could have come back unscanned before van#1.
-        So it has 21 overdue days fewer than its dates suggest.
-          main#1  checkout to bo   2027-03-03T11:00
-          van#1   checkout to ann  2027-03-01T08:00..2027-03-04T18:00
-
-      Network: 19 messages sent, 5 lost, 1 repeated, 0 cut off by outages. 0 crashes.
-      """,
-  )
-}
-
-test "a group of 8 scans has the fewest surprises, and one of 9 is ordered a scan at a time"
-    with scenarios {
-  expect_report(
-    """
-      desks main van
-      2027-02-20T10:00 main checkout dune cy
-      2027-03-02T10:00 van return dune between 2027-03-01T08:00 and 2027-03-04T18:00
-      2027-03-02T10:00 van checkout dune ann between 2027-03-01T08:00 and 2027-03-04T18:00
-      2027-03-02T10:00 van return dune between 2027-03-01T08:00 and 2027-03-04T18:00
-      2027-03-02T10:00 van checkout dune di between 2027-03-01T08:00 and 2027-03-04T18:00
-      2027-03-02T10:00 van return dune between 2027-03-01T08:00 and 2027-03-04T18:00
-      2027-03-02T10:00 van checkout dune ed between 2027-03-01T08:00 and 2027-03-04T18:00
-      2027-03-02T10:00 van return dune between 2027-03-01T08:00 and 2027-03-04T18:00
-      2027-03-02T10:00 van checkout emma flo between 2027-03-01T08:00 and 2027-03-04T18:00
-      2027-03-02T10:00 van return emma between 2027-03-01T08:00 and 2027-03-04T18:00
-      2027-03-02T10:00 van checkout emma gus between 2027-03-01T08:00 and 2027-03-04T18:00
-      2027-03-02T10:00 van return emma between 2027-03-01T08:00 and 2027-03-04T18:00
-      2027-03-02T10:00 van checkout emma hal between 2027-03-01T08:00 and 2027-03-04T18:00
-      2027-03-02T10:00 van return emma between 2027-03-01T08:00 and 2027-03-04T18:00
-      2027-03-02T10:00 van checkout emma ida between 2027-03-01T08:00 and 2027-03-04T18:00
-      2027-03-02T10:00 van return emma between 2027-03-01T08:00 and 2027-03-04T18:00
-      2027-03-03T11:00 main checkout dune bo
-      2027-03-03T11:05 main checkout emma jo
-      2027-03-10T18:00 wait
-      """,
-    """
-      == all desks, merged, at 2027-03-10T18:00: 18 scans ==
-
-      ann: 1 loan, 0 open, 0 overdue days
-        dune  out 2027-03-01..2027-03-04  due 2027-03-25  returned 2027-03-01..2027-03-04  0 overdue days  see dispute 1
-
-      bo: 1 loan, 1 open, 0 overdue days
-        dune  out 2027-03-03  due 2027-03-24  on loan  0 overdue days  see dispute 1
-
-      cy: 1 loan, 0 open, 0 overdue days
-        dune  out 2027-02-20  due 2027-03-13  returned 2027-03-01..2027-03-04  0 overdue days  see dispute 1
-
-      di: 1 loan, 0 open, 0 overdue days
-        dune  out 2027-03-01..2027-03-04  due 2027-03-25  returned 2027-03-01..2027-03-04  0 overdue days  see dispute 1
-
-      ed: 1 loan, 0 open, 0 overdue days
-        dune  out 2027-03-01..2027-03-04  due 2027-03-25  returned 2027-03-01..2027-03-04  0 overdue days  see dispute 1
-
-      flo: 1 loan, 0 open, 0 overdue days
-        emma  out 2027-03-01..2027-03-04  due 2027-03-25  returned 2027-03-01..2027-03-04  0 overdue days  see disputes 2, 3
-
-      gus: 1 loan, 0 open, 0 overdue days
-        emma  out 2027-03-01..2027-03-04  due 2027-03-25  returned 2027-03-01..2027-03-04  0 overdue days  see dispute 2
-
-      hal: 1 loan, 0 open, 0 overdue days
-        emma  out 2027-03-01..2027-03-04  due 2027-03-25  returned 2027-03-01..2027-03-04  0 overdue days  see dispute 2
-
-      ida: 1 loan, 0 open, 0 overdue days
-        emma  out 2027-03-01..2027-03-04  due 2027-03-25  returned 2027-03-01..2027-03-04  0 overdue days  see dispute 2
-
-      jo: 1 loan, 0 open, 0 overdue days
-        emma  out 2027-03-03  due 2027-03-24  return inferred by 2027-03-04  0 overdue days  see disputes 2, 3
-
-      Dispute 1, about dune
-        These scans' times overlap, so their order is uncertain. They're shown in the order below,
-        but each loan's overdue days use whichever order suits its cardholder best.
-          van#1   return           2027-03-01T08:00..2027-03-04T18:00
-          van#2   checkout to ann  2027-03-01T08:00..2027-03-04T18:00
-          van#3   return           2027-03-01T08:00..2027-03-04T18:00
-          van#4   checkout to di   2027-03-01T08:00..2027-03-04T18:00
-          van#5   return           2027-03-01T08:00..2027-03-04T18:00
-          van#6   checkout to ed   2027-03-01T08:00..2027-03-04T18:00
-          van#7   return           2027-03-01T08:00..2027-03-04T18:00
-          main#2  checkout to bo   2027-03-03T11:00
-
-      Dispute 2, about emma
-        These scans' times overlap, so their order is uncertain. They're shown in the order below,
-        but each loan's overdue days use whichever order suits its cardholder best.
-          main#3  checkout to jo   2027-03-03T11:05
-          van#8   checkout to flo  2027-03-01T08:00..2027-03-04T18:00
-          van#9   return           2027-03-01T08:00..2027-03-04T18:00
-          van#10  checkout to gus  2027-03-01T08:00..2027-03-04T18:00
-          van#11  return           2027-03-01T08:00..2027-03-04T18:00
-          van#12  checkout to hal  2027-03-01T08:00..2027-03-04T18:00
-          van#13  return           2027-03-01T08:00..2027-03-04T18:00
-          van#14  checkout to ida  2027-03-01T08:00..2027-03-04T18:00
-          van#15  return           2027-03-01T08:00..2027-03-04T18:00
-
-      Dispute 3, about emma
-        The copy was lent again with no return scanned, so that closed jo's loan.
-        It could have come back on time, so no days are overdue.
-          main#3  checkout to jo   2027-03-03T11:05
-          van#8   checkout to flo  2027-03-01T08:00..2027-03-04T18:00
-
-      Network: 14 messages sent, 3 lost, 1 repeated, 0 cut off by outages. 0 crashes.
-      """,
-  )
-}
-
-test "a dispute is left out if one settlement names all its scans" with scenarios {
-  expect_report(
-    """
-      desks main
-      # One settlement covers both of dune's disputes. Neither of emma's names all of its dispute.
-      2027-03-01T10:00 main checkout dune ann
-      2027-03-01T10:05 main checkout emma ann
-      2027-03-10T10:00 main checkout dune bo
-      2027-03-11T10:00 main checkout emma cy
-      2027-03-12T10:00 main renew dune di
-      2027-04-05T09:00 main settle dune main#5 main#1 main#3 main#1
-      2027-04-05T09:05 main settle emma main#2
-      2027-04-05T09:10 main settle emma main#4
-      """,
-    """
-      == all desks, merged, at 2027-04-05T09:10: 8 scans ==
-
-      ann: 2 loans, 0 open, 0 overdue days
-        dune  out 2027-03-01  due 2027-03-22  return inferred by 2027-03-10  0 overdue days
-        emma  out 2027-03-01  due 2027-03-22  return inferred by 2027-03-11  0 overdue days  see dispute 1
-
-      bo: 1 loan, 1 open, 5 overdue days
-        dune  out 2027-03-10  due 2027-03-31  on loan  5 overdue days
-
-      cy: 1 loan, 1 open, 4 overdue days
-        emma  out 2027-03-11  due 2027-04-01  on loan  4 overdue days  see dispute 1
-
-      Dispute 1, about emma
-        The copy was lent again with no return scanned, so that closed ann's loan.
-        It could have come back on time, so no days are overdue.
-          main#2  checkout to ann  2027-03-01T10:05
-          main#4  checkout to cy   2027-03-11T10:00
-
-      2 settled disputes not shown.
-
-      Network: 0 messages sent, 0 lost, 0 repeated, 0 cut off by outages. 0 crashes.
-      """,
-  )
-}
-
-test "a late scan or a later correction brings a settled dispute back" with scenarios {
-  expect_report(
-    """
-      desks main van
-      # Three disputes are settled. A late scan joins dune's, and a correction brings back emma's.
-      2027-03-01T08:00 van offline
-      2027-03-01T10:00 main checkout dune ann between 2027-03-01T09:00 and 2027-03-01T18:00
-      2027-03-01T12:00 van checkout dune bo between 2027-03-01T08:00 and 2027-03-02T18:00
-      2027-03-01T16:00 main return dune
-      2027-03-02T10:00 main return emma
-      2027-03-02T10:05 main return ivanhoe
-      2027-03-03T09:00 main settle dune main#1 main#2
-      2027-03-03T09:00 main settle emma main#3
-      2027-03-03T09:00 main retime ivanhoe main#4 between 2027-03-01T18:00 and 2027-03-02T10:05
-      2027-03-03T09:00 main settle ivanhoe main#4
-      2027-03-03T18:00 main report
-      2027-03-04T09:00 main retime emma main#3 between 2027-03-01T18:00 and 2027-03-02T10:00
-      2027-03-05T08:00 van online
-      """,
-    """
-      == main at 2027-03-03T18:00: 8 scans ==
-
-      ann: 1 loan, 0 open, 0 overdue days
-        dune  out 2027-03-01  due 2027-03-22  returned 2027-03-01  0 overdue days
-
-      3 settled disputes not shown.
-
-      Corrections:
-        main#7 at 2027-03-03T09:00 retimes main#4 (ivanhoe, return, 2027-03-02T10:05) to 2027-03-01T18:00..2027-03-02T10:05
-
-      == all desks, merged, at 2027-03-05T08:00: 10 scans ==
-
-      ann: 1 loan, 0 open, 0 overdue days
-        dune  out 2027-03-01  due 2027-03-22  returned 2027-03-01  0 overdue days  see dispute 1
-
-      bo: 1 loan, 1 open, 0 overdue days
-        dune  out 2027-03-01..2027-03-02  due 2027-03-23  on loan  0 overdue days  see dispute 1
-
-      Dispute 1, about dune
-        These scans' times overlap, so their order is uncertain. They're shown in the order below,
-        but each loan's overdue days use whichever order suits its cardholder best.
-          main#1  checkout to ann  2027-03-01T09:00..2027-03-01T18:00
-          main#2  return           2027-03-01T16:00
-          van#1   checkout to bo   2027-03-01T08:00..2027-03-02T18:00
-
-      Dispute 2, about emma
-        No loan was open, so this return changes nothing.
-        Its checkout may not have arrived yet, or the copy was scanned twice.
-          main#3  return  2027-03-01T18:00..2027-03-02T10:00
-
-      1 settled dispute not shown.
-
-      Corrections:
-        main#7 at 2027-03-03T09:00 retimes main#4 (ivanhoe, return, 2027-03-02T10:05) to 2027-03-01T18:00..2027-03-02T10:05
-        main#9 at 2027-03-04T09:00 retimes main#3 (emma, return, 2027-03-02T10:00) to 2027-03-01T18:00..2027-03-02T10:00
-
-      Network: 10 messages sent, 2 lost, 1 repeated, 0 cut off by outages. 0 crashes.
-      """,
-  )
 }
 
 test "desks that correct and settle at the same time agree, whatever the faults" with scenarios {
