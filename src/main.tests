@@ -65,16 +65,24 @@ test "a missing file or a wrong option exits with 2, and --help gives the usage"
   })
 }
 
-test "a reader that goes away ends the tool with 141" with scenarios {
+test "a chance of 100 is refused, with the range that's allowed" with scenarios {
   with_tool(() => {
-    process = start_command("run in")
-    process.close_output()
-    expect process.wait_for_exit(1m) == 141
+    refused = run_command("run - --loss 100", input: "desks main\n")
+    expect refused.exit_code == 2 and refused.stdout == ""
+    expect refused.stderr.contains("must be from 0 to 99")
   })
 }
 
 test "the help for run shows --overdue" with scenarios {
   with_tool(() => {
     expect run_command("run --help").stdout.contains("\n  --overdue ")
+  })
+}
+
+test "a reader that goes away ends the tool with 141" with scenarios {
+  with_tool(() => {
+    process = start_command("run in")
+    process.close_output()
+    expect process.wait_for_exit(1m) == 141
   })
 }

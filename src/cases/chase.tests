@@ -195,3 +195,23 @@ test "corrections apply to a chase list, and settlements don't change it" with s
     command: "run - --overdue",
   )
 }
+
+test "a chase list lines up wide names, and puts commas in large numbers" with scenarios {
+  expect_report(
+    """
+      desks main
+      2027-03-01T10:00 main checkout dune 李明
+      2027-03-02T10:00 main checkout émile Zoë
+      2029-12-16T09:00 wait
+      """,
+    """
+      == all desks, merged, at 2029-12-16T09:00: 2 scans ==
+
+      Zoë   émile  due 2027-03-23  999 overdue days
+      李明  dune   due 2027-03-22  1,000 overdue days
+
+      2 copies to chase.
+      """,
+    command: "run - --overdue",
+  )
+}

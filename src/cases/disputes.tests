@@ -1,5 +1,5 @@
 // How the command explains disputes, and leaves out those that staff have settled.
-import server/scenarios { CommandResult, run_command }
+import server/scenarios { CommandResult, run_command, write_file }
 import /src/main { expect_report, with_tool }
 
 const tangles: [u8] = embed "../../scenarios/tangles.txt"
@@ -10,6 +10,113 @@ test "every kind of dispute is explained" with scenarios {
     expect run_command("run -", input: tangles.utf8_lossy())
       == CommandResult { stdout: tangles_report.utf8_lossy() }
   })
+}
+
+test "a renewal that may be just outside its loan counts, and a stranger's doesn't" with scenarios {
+  expect_report(
+    """
+      desks main
+      # Bo renews a copy that he never borrowed. Ann's slip could be from before her return or after it.
+      2027-03-01T10:00 main checkout dune ann
+      2027-03-05T10:00 main renew dune bo
+      2027-04-01T15:00 main return dune
+      2027-04-02T09:00 main renew dune ann between 2027-04-01T08:00 and 2027-04-01T18:00
+      """,
+    """
+      == all desks, merged, at 2027-04-02T09:00: 4 scans ==
+
+      ann: 1 loan, 0 open, 0 overdue days
+        dune  out 2027-03-01  due 2027-04-22 (1 renewal)  returned 2027-04-01  0 overdue days  see dispute 1
+
+      Dispute 1, about dune
+        This renewal may have come just outside ann's loan.
+        It could have come during the loan, so it counts.
+          main#1  checkout to ann  2027-03-01T10:00
+          main#4  renewal by ann   2027-04-01T08:00..2027-04-01T18:00
+
+      Dispute 2, about dune
+        No checkout to bo comes before this renewal, so it changes nothing.
+        The checkout may not have arrived yet.
+          main#2  renewal by bo  2027-03-05T10:00
+
+      Network: 0 messages sent, 0 lost, 0 repeated, 0 cut off by outages. 0 crashes.
+      """,
+  )
+}
+
+test "a return that closes no loan can still waive a loan's days" with scenarios {
+  expect_report(
+    """
+      desks main
+      # The first return closes no loan, but it could have come just after Ann's checkout.
+      2027-03-01T10:00 main return dune
+      2027-03-01T10:00 main checkout dune ann
+      2027-04-21T10:00 main return dune
+      """,
+    """
+      == all desks, merged, at 2027-04-21T10:00: 3 scans ==
+
+      ann: 1 loan, 0 open, 0 overdue days
+        dune  out 2027-03-01  due 2027-03-22  returned 2027-04-21  0 overdue days  see disputes 1, 3
+
+      Dispute 1, about dune
+        These scans' times overlap, so their order is uncertain. They're shown in the order below,
+        but each loan's overdue days use whichever order suits its cardholder best.
+          main#1  return           2027-03-01T10:00
+          main#2  checkout to ann  2027-03-01T10:00
+
+      Dispute 2, about dune
+        No loan was open in the order that's shown, so this return closes none.
+        But the copy did come back then, which bears on how its loans are counted.
+          main#1  return  2027-03-01T10:00
+
+      Dispute 3, about dune
+        In another order, ann's loan could have ended with main#1.
+        So it has 30 overdue days fewer than its dates suggest.
+          main#2  checkout to ann  2027-03-01T10:00
+          main#1  return           2027-03-01T10:00
+
+      Network: 0 messages sent, 0 lost, 0 repeated, 0 cut off by outages. 0 crashes.
+      """,
+  )
+}
+
+test "a late renewal is listed with the checkout that rules it out" with scenarios {
+  expect_report(
+    """
+      desks main
+      # The return's bounds leave room for Ann's renewal, but Bo's checkout doesn't.
+      2027-03-01T10:00 main checkout dune ann
+      2027-03-02T10:00 main return dune between 2027-03-02T08:00 and 2027-03-30T18:00
+      2027-03-10T10:00 main checkout dune bo
+      2027-03-20T10:00 main renew dune ann
+      """,
+    """
+      == all desks, merged, at 2027-03-20T10:00: 4 scans ==
+
+      ann: 1 loan, 0 open, 0 overdue days
+        dune  out 2027-03-01  due 2027-03-22  returned 2027-03-02..2027-03-30  0 overdue days  see disputes 1, 2
+
+      bo: 1 loan, 1 open, 0 overdue days
+        dune  out 2027-03-10  due 2027-03-31  on loan  0 overdue days  see disputes 1, 2
+
+      Dispute 1, about dune
+        This renewal came after ann's loan had ended.
+        The loan stays closed, and its due date is unchanged.
+          main#1  checkout to ann  2027-03-01T10:00
+          main#2  return           2027-03-02T08:00..2027-03-30T18:00
+          main#3  checkout to bo   2027-03-10T10:00
+          main#4  renewal by ann   2027-03-20T10:00
+
+      Dispute 2, about dune
+        These scans' times overlap, so their order is uncertain. They're shown in the order below,
+        but each loan's overdue days use whichever order suits its cardholder best.
+          main#2  return          2027-03-02T08:00..2027-03-30T18:00
+          main#3  checkout to bo  2027-03-10T10:00
+
+      Network: 0 messages sent, 0 lost, 0 repeated, 0 cut off by outages. 0 crashes.
+      """,
+  )
 }
 
 test "a dispute is left out if one settlement names all its scans" with scenarios {
@@ -111,4 +218,48 @@ test "a late scan or a later correction brings a settled dispute back" with scen
       Network: 10 messages sent, 2 lost, 1 repeated, 0 cut off by outages. 0 crashes.
       """,
   )
+}
+
+test "voiding a rescan leaves its original's dispute settled" with scenarios {
+  // This comes from a file whose lines end with CR LF, and the desk has a # in its name.
+  scenario = """
+    desks van#2
+    # Voiding the rescan leaves the dispute about the missing return settled.
+    2027-03-01T10:00 van#2 checkout dune ann
+    2027-03-01T10:00 van#2 checkout dune ann
+    2027-03-10T10:00 van#2 checkout dune bo
+    2027-03-11T09:00 van#2 settle dune van#2#1 van#2#2 van#2#3
+    2027-03-11T09:05 van#2 report
+    2027-03-12T09:00 van#2 void dune van#2#2
+    """
+  report = """
+    == van#2 at 2027-03-11T09:05: 4 scans ==
+
+    ann: 1 loan, 0 open, 0 overdue days
+      dune  out 2027-03-01  due 2027-03-22  return inferred by 2027-03-10  0 overdue days
+
+    bo: 1 loan, 1 open, 0 overdue days
+      dune  out 2027-03-10  due 2027-03-31  on loan  0 overdue days
+
+    2 settled disputes not shown.
+
+    == all desks, merged, at 2027-03-12T09:00: 5 scans ==
+
+    ann: 1 loan, 0 open, 0 overdue days
+      dune  out 2027-03-01  due 2027-03-22  return inferred by 2027-03-10  0 overdue days
+
+    bo: 1 loan, 1 open, 0 overdue days
+      dune  out 2027-03-10  due 2027-03-31  on loan  0 overdue days
+
+    1 settled dispute not shown.
+
+    Corrections:
+      van#2#5 at 2027-03-12T09:00 voids van#2#2 (dune, checkout to ann, 2027-03-01T10:00)
+
+    Network: 0 messages sent, 0 lost, 0 repeated, 0 cut off by outages. 0 crashes.
+    """
+  with_tool(() => {
+    write_file("week.txt", "{scenario}\n".replace("\n", "\r\n"))
+    expect run_command("run week.txt") == CommandResult { stdout: "{report}\n" }
+  })
 }

@@ -142,3 +142,18 @@ test "a settlement can't name another copy's scan" with scenarios {
     line: 4,
   )
 }
+
+test "a mistake on a later line keeps an earlier report from being printed" with scenarios {
+  expect_refusal(
+    """
+      desks main van
+      # A mistake on a later line means that not even the earlier report is printed.
+      2027-03-01T10:00 main checkout dune ann
+      2027-03-01T18:00 main report
+      2027-03-02T09:00 van crash
+      2027-03-02T10:00 van return dune
+      """,
+    line: 6,
+    message: "that desk has crashed, and hasn't restarted",
+  )
+}

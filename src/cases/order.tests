@@ -163,3 +163,33 @@ test "a group of 8 scans has the fewest surprises, and one of 9 is ordered a sca
       """,
   )
 }
+
+test "a tangle is shown in an order that the bounds allow" with scenarios {
+  expect_report(
+    """
+      desks van
+      # A tangle: van#1 overlaps van#2, and van#2 overlaps van#3, but van#3 is surely before van#1.
+      2027-03-09T10:00 van checkout dune bo between 2027-03-08T08:00 and 2027-03-09T18:00
+      2027-03-09T11:00 van checkout dune ann between 2027-03-01T08:00 and 2027-03-09T18:00
+      2027-03-09T12:00 van return dune between 2027-03-02T10:00 and 2027-03-02T10:00
+      """,
+    """
+      == all desks, merged, at 2027-03-09T12:00: 3 scans ==
+
+      ann: 1 loan, 0 open, 0 overdue days
+        dune  out 2027-03-01..2027-03-09  due 2027-03-30  returned 2027-03-02  0 overdue days  see dispute 1
+
+      bo: 1 loan, 1 open, 0 overdue days
+        dune  out 2027-03-08..2027-03-09  due 2027-03-30  on loan  0 overdue days  see dispute 1
+
+      Dispute 1, about dune
+        These scans' times overlap, so their order is uncertain. They're shown in the order below,
+        but each loan's overdue days use whichever order suits its cardholder best.
+          van#2  checkout to ann  2027-03-01T08:00..2027-03-09T18:00
+          van#3  return           2027-03-02T10:00
+          van#1  checkout to bo   2027-03-08T08:00..2027-03-09T18:00
+
+      Network: 0 messages sent, 0 lost, 0 repeated, 0 cut off by outages. 0 crashes.
+      """,
+  )
+}
