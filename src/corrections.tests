@@ -2,15 +2,11 @@ import random
 import ./ledger
 import ./records { Stamp, corrections_in, scans_in }
 import ./samples {
-  Fix, Reading, Turn, back, corrections_of, from, out, read_repeatedly, records_of_turns, renew,
+  Fix, Reading, Turn, all_from, back, corrections_of, out, read_repeatedly, records_of_turns, renew,
 }
 
 fn corrected(scans: [Scan], corrections: [Correction]) -> List<Scan> {
   Corrections(scans, corrections).apply(scans)
-}
-
-fn at_main(scans: [Scan]) -> List<Scan> {
-  List.filled_by(scans.size, at => from("main", at + 1, scans[at]))
 }
 
 fn correct(scan: Scan, amendment: Amendment, at: Int = 0) -> Correction {
@@ -19,7 +15,7 @@ fn correct(scan: Scan, amendment: Amendment, at: Int = 0) -> Correction {
 
 test "a retime covers a scan and all its rescans, whichever it names" {
   scan = each(out("ann", 1), renew("ann", 1), back(1))
-  scans = at_main([scan, scan, renew("bo", 2), scan])
+  scans = all_from("main", [scan, scan, renew("bo", 2), scan])
   bounds = back(5, 6).bounds
   expect corrected(scans, [correct(scans[each(0, 1, 3)], :retime(bounds))])
       .map(other => other.bounds)
@@ -28,7 +24,7 @@ test "a retime covers a scan and all its rescans, whichever it names" {
 
 test "a void covers a scan and its later rescans" {
   scan = each(out("ann", 1), renew("ann", 1), back(1))
-  scans = at_main([scan, scan, renew("bo", 2), scan])
+  scans = all_from("main", [scan, scan, renew("bo", 2), scan])
   (named, left) = each((0, "3"), (1, "1 3"), (3, "1 2 3"))
   expect corrected(scans, [correct(scans[named], :void)]).map(other => "{other.number}").join(" ")
     == left
@@ -49,28 +45,28 @@ test "a rescan is before a void by its number at the same desk, and by its time 
 }
 
 test "a void isn't overruled while it counts for any scan" {
-  scans = at_main([back(1), back(1)])
+  scans = all_from("main", [back(1), back(1)])
   first = each(0, 1)
   voids = [correct(scans[first], :void), correct(scans[1 - first], :void, 1)]
   expect Corrections(scans, voids).is_overruled(voids[0]) == (first == 1)
 }
 
 test "what a correction covers goes by the scans as recorded, and not as corrected" {
-  scans = at_main([out("ann", 1), back(1), out("ann", 1)])
+  scans = all_from("main", [out("ann", 1), back(1), out("ann", 1)])
   voided = correct(scans[1], :void)
   expect ledger.books_of(corrected(scans, [voided]), 9)[0].rescans.size == 1
   expect corrected(scans, [voided, correct(scans[2], :void, 1)]) == [scans[0]]
 }
 
 test "a second retime replaces the first, and a restore undoes either" {
-  scans = at_main([back(1)])
+  scans = all_from("main", [back(1)])
   first = correct(scans[0], each(Amendment.void, Amendment.retime(back(2).bounds)))
   expect corrected(scans, [first, correct(scans[0], :retime(back(3).bounds), 1)]) == [back(3)]
   expect corrected(scans, [correct(scans[0], :restore, 1), first]) == scans
 }
 
 test "a correction of a scan that isn't here covers nothing, even if its original is" {
-  scans = at_main([back(1), back(1)])
+  scans = all_from("main", [back(1), back(1)])
   voids = [correct(scans[1], :void), correct(scans[1], :void, 1)]
   corrections = Corrections(scans[..1], voids)
   expect corrections.apply(scans[..1]) == scans[..1]

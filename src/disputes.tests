@@ -1,4 +1,6 @@
-import ./samples { Reading, Sketch, back, from, out, read_repeatedly, renew, scans_of, scattered }
+import ./samples {
+  Reading, Sketch, all_from, back, from, out, read_repeatedly, renew, scans_of, scattered,
+}
 
 // The disputes among one copy's scans, on day 100.
 fn disputes_of(scans: [Scan]) -> List<Dispute> { find(ledger.books_of(scans, 100)[0], 100) }
@@ -139,7 +141,7 @@ test "one wide scan joins the handovers that it overlaps, whether it's shown fir
     [out("ann", 1, 9), back(2), out("bo", 5)],
     [out("ann", 2), back(5), out("bo", 1, 9)],
   ] {
-    numbered = List.filled_by(3, at => from("van", at + 1, scans[at]))
+    numbered = all_from("van", scans)
     expect disputes_of(numbered).filter(dispute => dispute is :unclear_order(_))
       == [:unclear_order(numbered)]
   }
@@ -168,8 +170,8 @@ test "a return that's dated after the report waives no days" {
 }
 
 test "two desks' rescans are two disputes, in order of desk" {
-  east = [from("east", 1, out("bo", 1)), from("east", 2, out("bo", 1))]
-  van = [from("van", 1, out("ann", 1)), from("van", 2, out("ann", 1))]
+  east = all_from("east", [out("bo", 1), out("bo", 1)])
+  van = all_from("van", [out("ann", 1), out("ann", 1)])
   expect disputes_of(copy van[..] + east).first_items(2) == [:rescanned(east), :rescanned(van)]
 }
 
@@ -194,7 +196,7 @@ test "the scans that a late renewal lists are enough to refuse it" (sketches: Li
 
 test "a scan that's said to change nothing could be left out" (sketches: List<Sketch>) {
   // Few generated loans are overdue, so the scans are also tried around one that is.
-  overdue_loan = [from("east", 1, out("ann", 1)), from("east", 2, back(30, 50))]
+  overdue_loan = all_from("east", [out("ann", 1), back(30, 50)])
   drawn = scans_of(sketches)
   for book in ledger.books_of(drawn, 120) + ledger.books_of(drawn + overdue_loan, 120) {
     for dispute in find(book, 120) {
@@ -224,7 +226,7 @@ test "a return that two desks scan changes nothing the second time" {
 
 test "rescans that are mixed together are listed with their own scans, in order of those" {
   made = [out("ann", 1), renew("ann", 1, 2), renew("ann", 1, 2), out("ann", 1), renew("ann", 1, 2)]
-  scans = List.filled_by(5, at => from("main", at + 1, made[at]))
+  scans = all_from("main", made)
   expect disputes_of(scans) == [
     :rescanned([scans[0], scans[3]]),
     :rescanned([scans[1], scans[2], scans[4]]),
@@ -233,7 +235,7 @@ test "rescans that are mixed together are listed with their own scans, in order 
 }
 
 test "a stray return that keeps a later return from being a rescan bears on the loans" {
-  scans = [from("van", 1, back(5)), from("van", 2, back(1)), from("van", 3, back(5))]
+  scans = all_from("van", [back(5), back(1), back(5)])
   expect disputes_of(scans).filter(dispute => dispute is :telling_return(_))
     == [:telling_return(scans[1])]
 }

@@ -1,6 +1,6 @@
 import ./samples {
-  Fix, Reading, Width, back, corrections_of, days_per_slot, from, out, read_repeatedly, record_of,
-  renew,
+  Fix, Reading, Width, all_from, back, corrections_of, days_per_slot, from, out, read_repeatedly,
+  record_of, renew,
 }
 
 fn of_scans(viewer: Str, at: Minute, scans: [Scan]) -> Text {
@@ -82,7 +82,7 @@ test "a loan refers to each dispute about its checkout or its return, once and i
 }
 
 test "a return that waives overdue days isn't said to change nothing" {
-  scans = [from("main", 1, back(1)), from("main", 2, out("ann", 1)), from("main", 3, back(52))]
+  scans = all_from("main", [back(1), out("ann", 1), back(52)])
   text = of_scans("main", 60 * 1440, scans)
   expect text.contains("ended with main#1.\n  So it has 30 overdue days fewer")
   expect text.contains("so this return closes none.\n  But the copy did come back then")
@@ -103,7 +103,7 @@ test "a return that rules out a renewal isn't said to change nothing" {
 }
 
 test "a return that keeps a checkout from being a rescan isn't said to change nothing" {
-  scans = [from("van", 1, out("ann", 5)), from("van", 2, back(1)), from("van", 3, out("ann", 5))]
+  scans = all_from("van", [out("ann", 5), back(1), out("ann", 5)])
   text = of_scans("main", 60 * 1440, scans)
   expect text.contains("ann: 2 loans")
   expect not text.contains("changes nothing")

@@ -1,8 +1,8 @@
-import ./samples { back, from, out, renew }
+import ./samples { all_from, back, from, out, renew }
 
 // The number of each rescan and of its original, if one desk made these scans in this order.
 fn rescans_among(scans: [Scan]) -> List<(Int, Int)> {
-  (_, rescans) = set_aside(List.filled_by(scans.size, at => from("main", at + 1, scans[at])))
+  (_, rescans) = set_aside(all_from("main", scans))
   rescans.map(rescan => (Int(rescan.scan.number), Int(rescan.original.number)))
 }
 

@@ -85,6 +85,11 @@ pub fn read_repeatedly(readings: [Reading]) -> List<Scan> {
 // Gives a scan its desk and its number there.
 pub fn from(desk: Str, number: Size, scan: Scan) -> Scan { Scan { ..scan, desk, number } }
 
+// Numbers the scans as if that desk made them in this order.
+pub fn all_from(desk: Str, scans: [Scan]) -> List<Scan> {
+  List.filled_by(scans.size, at => from(desk, at + 1, scans[at]))
+}
+
 // Numbers the scans as if each came from a desk of its own.
 pub fn scattered(scans: [Scan]) -> List<Scan> {
   List.filled_by(scans.size, at => from("desk{at}", 1, scans[at]))

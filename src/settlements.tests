@@ -1,10 +1,8 @@
 import ./records { Amendment, Stamp }
-import ./samples { back, from, out }
+import ./samples { all_from, back, out }
 
 // main#2 is a rescan of main#1.
-fn three_scans() -> List<Scan> {
-  [from("main", 1, out("ann", 1)), from("main", 2, out("ann", 1)), from("main", 3, back(1))]
-}
+fn three_scans() -> List<Scan> { all_from("main", [out("ann", 1), out("ann", 1), back(1)]) }
 
 const settled_at = Stamp { at: 5, desk: "main", number: 7 }
 
