@@ -11,26 +11,28 @@ fn scan_of(barcode: Str) -> Event {
   :record(:scan(barcode, :checkin, Bounds { earliest: 0, latest: 0 }))
 }
 
-data Played { snapshots: List<Snapshot>, merged: List<Record>, cut_off: Int, crashes: Int }
-
-fn play(steps: [(Minute, Str, Event)], conditions: Conditions = Conditions {}) -> Played {
+// Returns what each report was given, and how the run ended.
+fn play(
+  steps: [(Minute, Str, Event)],
+  conditions: Conditions = Conditions {},
+) -> (List<Snapshot>, Outcome) {
   var script = Scenario.new(desk_names)
   for (at, desk_name, event) in steps { script.add(at, desk_name, event) }
   var snapshots = List<Snapshot>()
   outcome = run(script, conditions, snapshot => snapshots.push(snapshot))
-  Played { snapshots, merged: outcome.merged, cut_off: outcome.cut_off, crashes: outcome.crashes }
+  (snapshots, outcome)
 }
 
 fn barcodes(records: [Record]) -> Text {
   scans_in(records).map(scan => scan.barcode).sorted().join(" ")
 }
 
-fn reported(outcome: Played) -> List<Text> {
-  outcome.snapshots.map(snapshot => barcodes(snapshot.records))
+fn reported(snapshots: [Snapshot]) -> List<Text> {
+  snapshots.map(snapshot => barcodes(snapshot.records))
 }
 
 test "scans spread on the hour, but not to or from an offline desk" {
-  outcome = play([
+  (snapshots, _) = play([
     (0, "van", :change(:offline)),
     (1, "van", scan_of("a")),
     (1, "east", scan_of("b")),
@@ -40,11 +42,11 @@ test "scans spread on the hour, but not to or from an offline desk" {
     (hour, "van", :change(:online)),
     (2 * hour, "main", :report),
   ])
-  expect reported(outcome) == ["", "b", "a", "a b"]
+  expect reported(snapshots) == ["", "b", "a", "a b"]
 }
 
 test "a crash loses what arrived since the last hour, and it's fetched again" {
-  outcome = play([
+  (snapshots, outcome) = play([
     (1, "van", scan_of("a")),
     (hour + 1, "main", scan_of("own")),
     (hour + 1, "main", :change(:crash)),
@@ -55,35 +57,35 @@ test "a crash loses what arrived since the last hour, and it's fetched again" {
     (7 * hour, "main", :change(:restart)),
     (7 * hour, "main", :report),
   ])
-  expect reported(outcome) == ["own", "a own", "a own"] and outcome.crashes == 2
+  expect reported(snapshots) == ["own", "a own", "a own"] and outcome.crashes == 2
 }
 
 test "a desk that's still offline and down at the end has its scans merged" {
-  outcome =
+  (_, outcome) =
     play([(0, "van", :change(:offline)), (1, "van", scan_of("a")), (2, "van", :change(:crash))])
   expect barcodes(outcome.merged) == "a"
 }
 
 test "an outage of thousands of years takes no time" {
-  outcome = play([
+  (snapshots, outcome) = play([
     (0, "van", :change(:offline)),
     (1, "van", scan_of("a")),
     (5_000_000_000, "main", :report),
   ])
-  expect reported(outcome) == [""] and barcodes(outcome.merged) == "a"
+  expect reported(snapshots) == [""] and barcodes(outcome.merged) == "a"
 }
 
 test "the desks agree in the end, under the worst conditions" {
   worst = Conditions { faults: Faults { loss: 99, repeats: 99, max_delay: 65_535 }, crashes: 99 }
   set_time_limit(120s)
-  expect barcodes(play([(0, "van", scan_of("a")), (0, "main", scan_of("b"))], worst).merged)
-    == "a b"
+  (_, outcome) = play([(0, "van", scan_of("a")), (0, "main", scan_of("b"))], worst)
+  expect barcodes(outcome.merged) == "a b"
 }
 
 type Place = Int where 0 <= it <= 2
 type Rate = Int where 0 <= it <= 70
-type Deed = scan | toggle_link | toggle_power
-data Move { place: Place, deed: Deed, pause: u8 }
+type Activity = scan | toggle_link | toggle_power
+data Move { place: Place, activity: Activity, pause: u8 }
 data Weather { seed: Int, loss: Rate, repeats: Rate, max_delay: u8, crashes: Rate }
 
 fn Weather.conditions(self) -> Conditions {
@@ -97,7 +99,7 @@ test "every scan is merged exactly once, whatever fails" (moves: List<Move>, wea
   for at, move in moves {
     now += move.pause
     name = desk_names[move.place][..]
-    match move.deed {
+    match move.activity {
       :scan => if is_running[move.place] {
         steps.push((now, name, scan_of("copy{at}")))
         recorded.push("copy{at}")
@@ -113,7 +115,7 @@ test "every scan is merged exactly once, whatever fails" (moves: List<Move>, wea
     }
   }
 
-  outcome = play(steps, weather.conditions())
+  (_, outcome) = play(steps, weather.conditions())
   expect barcodes(outcome.merged) == recorded.sorted().join(" ")
 }
 
@@ -216,33 +218,34 @@ test "with exact clocks, the ledger is what really happened" (weather: Weather) 
 }
 
 test "each report has its own desk and time" {
-  outcome = play([(1, "van", :report), (5000, "main", :report)])
-  expect outcome.snapshots.map(snapshot => (snapshot.desk, Int(snapshot.at)))
+  (snapshots, _) = play([(1, "van", :report), (5000, "main", :report)])
+  expect snapshots.map(snapshot => (snapshot.desk, Int(snapshot.at)))
     == [("van", 1), ("main", 5000)]
 }
 
 test "a desk saves on the hour even if it's offline" {
-  outcome = play([
+  (snapshots, _) = play([
     (1, "van", scan_of("a")),
     (hour + 1, "main", :change(:offline)),
     (2 * hour, "main", :change(:crash)),
     (2 * hour, "main", :change(:restart)),
     (2 * hour, "main", :report),
   ])
-  expect reported(outcome) == ["a"]
+  expect reported(snapshots) == ["a"]
 }
 
 test "a desk that's down answers nobody" {
-  outcome = play([
+  (snapshots, outcome) = play([
     (1, "van", scan_of("a")),
     (2, "van", :change(:crash)),
     (3, "east", scan_of("b")),
     (hour, "main", :report),
   ])
-  expect reported(outcome) == ["b"] and outcome.cut_off > 0
+  expect reported(snapshots) == ["b"] and outcome.cut_off > 0
 }
 
 test "a random crash loses the scans that just arrived" {
-  outcome = play([(1, "van", scan_of("a")), (hour, "main", :report)], Conditions { crashes: 99 })
-  expect reported(outcome) == [""] and barcodes(outcome.merged) == "a"
+  (snapshots, outcome) =
+    play([(1, "van", scan_of("a")), (hour, "main", :report)], Conditions { crashes: 99 })
+  expect reported(snapshots) == [""] and barcodes(outcome.merged) == "a"
 }
