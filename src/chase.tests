@@ -1,10 +1,10 @@
-import ./samples { Reading, read_repeatedly }
+import ./draws { DrawnScanAndRescans, scans_with_rescans }
 
 test "each day after the due date is overdue, unless another scan could have ended the loan" (
-  readings: List<Reading>,
+  drawn: List<DrawnScanAndRescans>,
   today: u8,
 ) {
-  for book in ledger.books_of(read_repeatedly(readings.first_items(10)), today) {
+  for book in ledger.books_of(scans_with_rescans(drawn.first_items(10)), today) {
     for entry in list(book.entries, today) {
       checkout = entry.loan.checkout
       could_have_ended = book.scans.any(scan => {

@@ -1,9 +1,10 @@
 import random
 import ./ledger
 import ./records { Stamp, corrections_in, scans_in }
-import ./samples {
-  Fix, Reading, Turn, all_from, back, corrections_of, out, read_repeatedly, records_of_turns, renew,
+import ./draws {
+  DrawnScanAndRescans, Fix, Turn, corrections_of, records_of_turns, scans_with_rescans,
 }
+import ./samples { all_from, back, out, renew }
 
 fn corrected(scans: [Scan], corrections: [Correction]) -> List<Scan> {
   Corrections(scans, corrections).apply(scans)
@@ -135,12 +136,12 @@ fn expect_slow_model(scans: [Scan], corrections: [Correction]) {
 }
 
 test "the corrected scans and the overruled corrections match a slow model" (
-  readings: List<Reading>,
+  drawn: List<DrawnScanAndRescans>,
   fixes: List<Fix>,
   missing: u8,
 ) {
   set_time_limit(120s)
-  made = read_repeatedly(readings.first_items(12))
+  made = scans_with_rescans(drawn.first_items(12))
   expect_slow_model(made[..max(made.size - Int(missing) % 4, 0)], corrections_of(fixes, made))
 }
 
@@ -150,11 +151,11 @@ test "they match it when scans are made after corrections too" (turns: List<Turn
 }
 
 test "the ledger doesn't depend on how the scans and corrections arrived" (
-  readings: List<Reading>,
+  drawn: List<DrawnScanAndRescans>,
   fixes: List<Fix>,
   seed: u32,
 ) {
-  var scans = read_repeatedly(readings), rng = random.new(seed)
+  var scans = scans_with_rescans(drawn), rng = random.new(seed)
   var corrections = corrections_of(fixes, scans)
   expected = ledger.books_of(corrected(scans, corrections), 120)
   rng.shuffle(edit scans)
@@ -163,10 +164,10 @@ test "the ledger doesn't depend on how the scans and corrections arrived" (
 }
 
 test "restoring each scan that was named undoes every correction" (
-  readings: List<Reading>,
+  drawn: List<DrawnScanAndRescans>,
   fixes: List<Fix>,
 ) {
-  scans = read_repeatedly(readings)
+  scans = scans_with_rescans(drawn)
   corrections = corrections_of(fixes, scans)
   restores = corrections.map(correction => Correction {
     ..correction,

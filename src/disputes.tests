@@ -1,6 +1,5 @@
-import ./samples {
-  Reading, Sketch, all_from, back, from, out, read_repeatedly, renew, scans_of, scattered,
-}
+import ./draws { DrawnScan, DrawnScanAndRescans, scans_of, scans_with_rescans }
+import ./samples { all_from, back, from, out, renew, scattered }
 
 // The disputes among one copy's scans, on day 100.
 fn disputes_of(scans: [Scan]) -> List<Dispute> { find(ledger.books_of(scans, 100)[0], 100) }
@@ -68,8 +67,8 @@ test "each checkout has its own dispute for its rescans" {
   expect disputes_of(scans.reversed()) == [:rescanned(copy scans[..2]), :rescanned(copy scans[3..])]
 }
 
-test "a rescan is in one dispute, after the scan that counts" (readings: List<Reading>) {
-  scans = read_repeatedly(readings)
+test "a rescan is in one dispute, after the scan that counts" (drawn: List<DrawnScanAndRescans>) {
+  scans = scans_with_rescans(drawn)
   for book in ledger.books_of(scans, 120) {
     disputes = find(book, 120)
     for scan in scans {
@@ -89,9 +88,9 @@ test "a rescan is in one dispute, after the scan that counts" (readings: List<Re
 }
 
 test "every scan is in a loan or a dispute, and every loan's days are explained" (
-  sketches: List<Sketch>,
+  drawn: List<DrawnScan>,
 ) {
-  for book in ledger.books_of(scans_of(sketches), 120) {
+  for book in ledger.books_of(scans_of(drawn), 120) {
     disputes = find(book, 120)
     for scan in book.scans + book.rescans.map(rescan => rescan.scan) {
       is_in_loan = book.entries.any(entry => {
@@ -121,8 +120,8 @@ test "every scan is in a loan or a dispute, and every loan's days are explained"
   }
 }
 
-test "handovers that overlap are in one dispute, and no others are" (sketches: List<Sketch>) {
-  for book in ledger.books_of(scans_of(sketches), 120) {
+test "handovers that overlap are in one dispute, and no others are" (drawn: List<DrawnScan>) {
+  for book in ledger.books_of(scans_of(drawn), 120) {
     runs = find(book, 120).filter(dispute => dispute is :unclear_order(_)).map(run => run.scans())
     for scan in book.handovers {
       overlapping = book.handovers.filter(
@@ -180,8 +179,8 @@ test "a late renewal that overlaps the return is listed with the checkout that r
   expect disputes_of(scans)[0].scans() == scans
 }
 
-test "the scans that a late renewal lists are enough to refuse it" (sketches: List<Sketch>) {
-  for book in ledger.books_of(scans_of(sketches), 120) {
+test "the scans that a late renewal lists are enough to refuse it" (drawn: List<DrawnScan>) {
+  for book in ledger.books_of(scans_of(drawn), 120) {
     for dispute in find(book, 120) {
       :late_renewal(checkout, _, renewal) = dispute else continue
       expect dispute.scans().any(scan => {
@@ -194,11 +193,11 @@ test "the scans that a late renewal lists are enough to refuse it" (sketches: Li
   }
 }
 
-test "a scan that's said to change nothing could be left out" (sketches: List<Sketch>) {
+test "a scan that's said to change nothing could be left out" (drawn: List<DrawnScan>) {
   // Few generated loans are overdue, so the scans are also tried around one that is.
   overdue_loan = all_from("east", [out("ann", 1), back(30, 50)])
-  drawn = scans_of(sketches)
-  for book in ledger.books_of(drawn, 120) + ledger.books_of(drawn + overdue_loan, 120) {
+  scans = scans_of(drawn)
+  for book in ledger.books_of(scans, 120) + ledger.books_of(scans + overdue_loan, 120) {
     for dispute in find(book, 120) {
       if dispute is :stray_return(idle) | :stray_renewal(idle) | :late_renewal(_, _, idle) {
         expect_same_entries_without(idle, book)

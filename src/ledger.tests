@@ -1,7 +1,6 @@
 import random
-import ./samples {
-  Reading, Sketch, back, out, read_once, read_repeatedly, renew, scans_of, scattered,
-}
+import ./draws { DrawnScan, DrawnScanAndRescans, scans_made_once, scans_of, scans_with_rescans }
+import ./samples { back, out, renew, scattered }
 
 // Each loan's due day, overdue days and number of renewals, on day 100.
 fn summary(scans: [Scan]) -> List<(Int, Int, Int)> {
@@ -34,8 +33,8 @@ test "one copy's scans don't touch another's loan" {
   expect books[1].entries[0].overdue_days == 8
 }
 
-test "the ledger doesn't depend on how the scans arrived" (sketches: List<Sketch>, seed: u32) {
-  var scans = scans_of(sketches), rng = random.new(seed)
+test "the ledger doesn't depend on how the scans arrived" (drawn: List<DrawnScan>, seed: u32) {
+  var scans = scans_of(drawn), rng = random.new(seed)
   for edit scan in scans { scan.barcode = "copy{rng.below(2)}" }
   expected = books_of(scans, 120)
   rng.shuffle(edit scans)
@@ -54,6 +53,6 @@ fn unnumbered_entries(scans: [Scan]) -> List<Entry> {
   entries
 }
 
-test "rescans change nobody's loans, due dates or overdue days" (readings: List<Reading>) {
-  expect unnumbered_entries(read_repeatedly(readings)) == unnumbered_entries(read_once(readings))
+test "rescans change nobody's loans, due dates or overdue days" (drawn: List<DrawnScanAndRescans>) {
+  expect unnumbered_entries(scans_with_rescans(drawn)) == unnumbered_entries(scans_made_once(drawn))
 }

@@ -1,5 +1,6 @@
 import random
-import ./samples { Sketch, back, from, out, scans_of }
+import ./draws { DrawnScan, scans_of }
+import ./samples { back, from, out }
 
 // Whether these scans come out in this order, given either way round.
 fn is_kept(order: [Scan]) -> Bool {
@@ -39,8 +40,8 @@ test "of two overlapping checkouts, the one that may be later keeps the copy" {
   expect is_kept([from("van", 1, out("bo", 2, 3)), from("main", 1, out("ann", 1, 4))])
 }
 
-test "the order doesn't depend on how the scans arrived" (sketches: List<Sketch>, seed: u32) {
-  handovers = scans_of(sketches).filter(scan => scan.is_handover())
+test "the order doesn't depend on how the scans arrived" (drawn: List<DrawnScan>, seed: u32) {
+  handovers = scans_of(drawn).filter(scan => scan.is_handover())
   var shuffled = copy handovers, rng = random.new(seed)
   rng.shuffle(edit shuffled)
   expect likeliest(shuffled) == likeliest(handovers)
@@ -54,8 +55,8 @@ test "a slip that was entered late stays behind an earlier scan that it overlaps
   ])
 }
 
-test "the order is the one that the rules describe" (sketches: List<Sketch>) {
-  handovers = scans_of(sketches).filter(scan => scan.action is not :renewal(_))
+test "the order is the one that the rules describe" (drawn: List<DrawnScan>) {
+  handovers = scans_of(drawn).filter(scan => scan.action is not :renewal(_))
   expect likeliest(handovers) == order_by_the_rules(handovers)
 }
 

@@ -1,4 +1,5 @@
-import ./samples { Sketch, back, days_per_slot, out, renew, scans_of }
+import ./draws { DrawnScan, days_per_slot, scans_of }
+import ./samples { back, out, renew }
 import ./scans { Bounds }
 
 // The overdue days of the first scan's loan, on day 100.
@@ -42,10 +43,10 @@ test "scans dated after today add no days" {
   expect days([out("ann", 3_000_000)]) == 0
 }
 
-type FewSketches = List<Sketch> where it.size <= 4
+type FewScans = List<DrawnScan> where it.size <= 4
 
-test "overdue days are the fewest of any timeline" (first: Sketch, others: FewSketches) {
-  scans = scans_of([Sketch { ..first, kind: :checkout(:ann) }] + others)
+test "overdue days are the fewest of any timeline" (first: DrawnScan, others: FewScans) {
+  scans = scans_of([DrawnScan { ..first, action: :checkout(:ann) }] + others)
   expect fewest_days(scans, 0, 120) == fewest_of_every_timeline(scans, [], 120)
 }
 

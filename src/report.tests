@@ -1,7 +1,7 @@
-import ./samples {
-  Fix, Reading, Width, all_from, back, corrections_of, days_per_slot, from, out, read_repeatedly,
-  record_of, renew,
+import ./draws {
+  DrawnScanAndRescans, EarlyMinute, Fix, corrections_of, days_per_slot, scans_with_rescans,
 }
+import ./samples { all_from, back, from, out, record_of, renew }
 
 fn of_scans(viewer: Str, at: Minute, scans: [Scan]) -> Text {
   of_records(viewer, at, scans.map(record_of))
@@ -42,9 +42,9 @@ fn read_back(text: Str) -> (List<Text>, List<Row>) {
 }
 
 test "each loan is printed once, under its cardholder's one line of totals" (
-  readings: List<Reading>,
+  drawn: List<DrawnScanAndRescans>,
 ) {
-  scans = read_repeatedly(readings)
+  scans = scans_with_rescans(drawn)
   expected = ledger.books_of(scans, 120).flat_map(book => book.entries).map(entry => Row {
     cardholder: entry.loan.cardholder(),
     barcode: entry.loan.checkout.barcode,
@@ -155,7 +155,7 @@ fn records_of(scans: [Scan], corrections: [Correction]) -> List<Record> {
 }
 
 // A settlement of all the scans of one copy, but for a few.
-data Check { is_of_emma: Bool, skipped: List<u8>, at: Width }
+data Check { is_of_emma: Bool, skipped: List<u8>, at: EarlyMinute }
 
 fn settlement_of(check: Check, number: Size, scans: [Scan]) -> Record? {
   own = scans.filter(scan => (scan.barcode == "emma") == check.is_of_emma)
@@ -167,11 +167,11 @@ fn settlement_of(check: Check, number: Size, scans: [Scan]) -> Record? {
 }
 
 test "settling changes no loan, and leaves out just the settled disputes and their references" (
-  readings: List<Reading>,
+  drawn: List<DrawnScanAndRescans>,
   fixes: List<Fix>,
   checks: List<Check>,
 ) {
-  scans = read_repeatedly(readings.first_items(10))
+  scans = scans_with_rescans(drawn.first_items(10))
   made = corrections_of(fixes.first_items(3), scans)
   unsettled = records_of(scans, made)
   var all = copy unsettled
@@ -201,10 +201,10 @@ test "settling changes no loan, and leaves out just the settled disputes and the
 }
 
 test "a chase list has just the full report's open loans that are past their due dates" (
-  readings: List<Reading>,
+  drawn: List<DrawnScanAndRescans>,
   fixes: List<Fix>,
 ) {
-  scans = read_repeatedly(readings.first_items(10))
+  scans = scans_with_rescans(drawn.first_items(10))
   records = records_of(scans, corrections_of(fixes.first_items(3), scans))
 
   // Each slot's due date, and the day after it.
