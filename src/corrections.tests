@@ -1,9 +1,7 @@
 import random
+import ./draws { DrawnScanAndRescans, DrawnStep, records_of, scans_with_rescans }
 import ./ledger
 import ./records { Stamp, corrections_in, scans_in }
-import ./draws {
-  DrawnScanAndRescans, Fix, Turn, corrections_of, records_of_turns, scans_with_rescans,
-}
 import ./samples { all_from, back, out, renew }
 
 fn corrected(scans: [Scan], corrections: [Correction]) -> List<Scan> {
@@ -137,26 +135,27 @@ fn expect_slow_model(scans: [Scan], corrections: [Correction]) {
 
 test "the corrected scans and the overruled corrections match a slow model" (
   drawn: List<DrawnScanAndRescans>,
-  fixes: List<Fix>,
+  steps: List<DrawnStep>,
   missing: u8,
 ) {
   set_time_limit(120s)
-  made = scans_with_rescans(drawn.first_items(12))
-  expect_slow_model(made[..max(made.size - Int(missing) % 4, 0)], corrections_of(fixes, made))
+  records = records_of(scans_with_rescans(drawn.first_items(12)), steps)
+  made = scans_in(records)
+  expect_slow_model(made[..max(made.size - Int(missing) % 4, 0)], corrections_in(records))
 }
 
-test "they match it when scans are made after corrections too" (turns: List<Turn>) {
-  records = records_of_turns(turns)
+test "they match it when every scan has the same bounds, too" (steps: List<DrawnStep>) {
+  records = records_of([], steps)
   expect_slow_model(scans_in(records), corrections_in(records))
 }
 
 test "the ledger doesn't depend on how the scans and corrections arrived" (
   drawn: List<DrawnScanAndRescans>,
-  fixes: List<Fix>,
+  steps: List<DrawnStep>,
   seed: u32,
 ) {
-  var scans = scans_with_rescans(drawn), rng = random.new(seed)
-  var corrections = corrections_of(fixes, scans)
+  records = records_of(scans_with_rescans(drawn), steps)
+  var scans = scans_in(records), corrections = corrections_in(records), rng = random.new(seed)
   expected = ledger.books_of(corrected(scans, corrections), 120)
   rng.shuffle(edit scans)
   rng.shuffle(edit corrections)
@@ -165,13 +164,13 @@ test "the ledger doesn't depend on how the scans and corrections arrived" (
 
 test "restoring each scan that was named undoes every correction" (
   drawn: List<DrawnScanAndRescans>,
-  fixes: List<Fix>,
+  steps: List<DrawnStep>,
 ) {
-  scans = scans_with_rescans(drawn)
-  corrections = corrections_of(fixes, scans)
+  records = records_of(scans_with_rescans(drawn), steps)
+  (scans, corrections) = (scans_in(records), corrections_in(records))
   restores = corrections.map(correction => Correction {
     ..correction,
-    stamp: Stamp { ..correction.stamp, at: 1000 },
+    stamp: Stamp { ..correction.stamp, at: steps.size + 1 },
     amendment: :restore,
   })
 
@@ -180,9 +179,9 @@ test "restoring each scan that was named undoes every correction" (
 
 // This goes by the order of the steps, and knows nothing of rescans or of which correction counts.
 test "a scan only goes missing if it was made between a void and the scan that it names" (
-  turns: List<Turn>,
+  steps: List<DrawnStep>,
 ) {
-  records = records_of_turns(turns)
+  records = records_of([], steps)
   kept = corrected(scans_in(records), corrections_in(records)).map(scan => scan.id())
   for position, record in records {
     scan = record.scan() else continue

@@ -1,8 +1,8 @@
 // The values that Stet draws for generated tests, and the scans and records that they stand for.
 // They use two cardholders, two desks and a few times, so that they often collide.
 import ./calendar { minutes_per_day }
-import ./records { Amendment, Correction, Deed, Record, Stamp, scans_in }
-import ./samples { back }
+import ./records { Amendment, Deed, Record, scans_in }
+import ./samples { back, record_of }
 import ./scans { Action, Bounds, Scan }
 
 // Bounds begin and end on one of a few days, which are called slots. Those are far enough apart
@@ -81,10 +81,44 @@ pub fn scans_with_rescans(drawn: [DrawnScanAndRescans]) -> List<Scan> {
   made
 }
 
-// A correction of one of some scans. There are few times, so that their stamps often tie.
-pub data Fix { choice: u8, amendment: DrawnAmendment, at: EarlyMinute, is_from_van: Bool }
-pub type EarlyMinute = Int where 0 <= it <= 2
+// A step that makes a record. Steps often share a minute, so that their stamps tie.
+pub data DrawnStep { is_at_van: Bool, is_a_minute_later: Bool, deed: DrawnDeed }
+
+// A correction names one of the scans that were made before it.
+pub type DrawnDeed = scan(DrawnTripScan) | correction(which_scan: u8, DrawnAmendment)
 pub type DrawnAmendment = void | retime(DrawnBounds) | restore
+
+// These are all of Dune, and have the bounds of one trip. So many are rescans, even with a
+// correction in between.
+pub type DrawnTripScan = checkout | renewal | checkin
+
+// Returns the records of those scans, and then those that the steps make, in the order that they
+// were made.
+pub fn records_of(scans: [Scan], steps: [DrawnStep]) -> List<Record> {
+  var made = scans.map(record_of), at = 0
+  for step in steps {
+    deed = deed_of(step.deed, scans_in(made)) else continue
+    if step.is_a_minute_later { at += 1 }
+    desk = desk_name(step.is_at_van)
+    last_number = made.last_where(record => record.desk == desk)?.number else 0
+    made.push(Record { desk, number: last_number + 1, at, deed })
+  }
+
+  made
+}
+
+// Returns none for a correction with no scan to name.
+fn deed_of(drawn: DrawnDeed, so_far: [Scan]) -> Deed? {
+  trip = back(0, 3).bounds
+  match drawn {
+    :scan(:checkout) => :scan("dune", :checkout("ann"), trip)
+    :scan(:renewal) => :scan("dune", :renewal("ann"), trip)
+    :scan(:checkin) => :scan("dune", :checkin, trip)
+    :correction(_, _) if so_far.is_empty() => none
+    :correction(which_scan, amendment) =>
+      :correction(so_far[Int(which_scan) % so_far.size].id(), amendment_of(amendment))
+  }
+}
 
 fn amendment_of(amendment: DrawnAmendment) -> Amendment {
   match amendment {
@@ -92,47 +126,4 @@ fn amendment_of(amendment: DrawnAmendment) -> Amendment {
     :retime(bounds) => :retime(bounds_of(bounds))
     :restore => :restore
   }
-}
-
-// They're numbered after the scans.
-pub fn corrections_of(fixes: [Fix], scans: [Scan]) -> List<Correction> {
-  if scans.is_empty() { return [] }
-
-  List.filled_by(fixes.size, at => {
-    fix = fixes[at]
-    desk = if fix.is_from_van { "van" } else { "main" }
-    Correction {
-      stamp: Stamp { at: fix.at, desk, number: scans.size + at + 1 },
-      named: scans[Int(fix.choice) % scans.size].id(),
-      amendment: amendment_of(fix.amendment),
-    }
-  })
-}
-
-// A step at one of two desks. All the scans are of Dune and have the same bounds, so many are
-// rescans, and they're mixed in with the corrections.
-pub data Turn { is_at_van: Bool, is_a_minute_later: Bool, task: Task }
-pub type Task = lend | renew | take_back | correct(choice: u8, DrawnAmendment)
-
-// Returns the records in the order that they were made.
-pub fn records_of_turns(turns: [Turn]) -> List<Record> {
-  var made = List<Record>(), at = 0
-  bounds = back(0, 3).bounds
-  for turn in turns {
-    scans = scans_in(made)
-    deed: Deed = match turn.task {
-      :lend => :scan("dune", :checkout("ann"), bounds)
-      :renew => :scan("dune", :renewal("ann"), bounds)
-      :take_back => :scan("dune", :checkin, bounds)
-      :correct(_, _) if scans.is_empty() => continue
-      :correct(choice, amendment) =>
-        :correction(scans[Int(choice) % scans.size].id(), amendment_of(amendment))
-    }
-
-    if turn.is_a_minute_later { at += 1 }
-    desk = if turn.is_at_van { "van" } else { "main" }
-    made.push(Record { desk, number: made.count(record => record.desk == desk) + 1, at, deed })
-  }
-
-  made
 }

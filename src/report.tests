@@ -1,6 +1,4 @@
-import ./draws {
-  DrawnScanAndRescans, EarlyMinute, Fix, corrections_of, days_per_slot, scans_with_rescans,
-}
+import ./draws { DrawnScanAndRescans, DrawnStep, days_per_slot, records_of, scans_with_rescans }
 import ./samples { all_from, back, from, out, record_of, renew }
 
 fn of_scans(viewer: Str, at: Minute, scans: [Scan]) -> Text {
@@ -145,42 +143,33 @@ fn reread(text: Str) -> Reread {
   Reread { disputes: bodies, lines }
 }
 
-fn records_of(scans: [Scan], corrections: [Correction]) -> List<Record> {
-  scans.map(record_of) + corrections.map(correction => Record {
-    desk: correction.stamp.desk,
-    number: correction.stamp.number,
-    at: correction.stamp.at,
-    deed: :correction(correction.named, correction.amendment),
-  })
-}
+// A settlement of all the scans of one copy, but for a few. It's made among the drawn steps.
+data DrawnSettlement { is_of_emma: Bool, skipped: List<u8>, at: EarlyMinute }
+type EarlyMinute = Int where 0 <= it <= 3
 
-// A settlement of all the scans of one copy, but for a few.
-data Check { is_of_emma: Bool, skipped: List<u8>, at: EarlyMinute }
-
-fn settlement_of(check: Check, number: Size, scans: [Scan]) -> Record? {
-  own = scans.filter(scan => (scan.barcode == "emma") == check.is_of_emma)
+fn settlement_of(drawn: DrawnSettlement, number: Size, scans: [Scan]) -> Record? {
+  own = scans.filter(scan => (scan.barcode == "emma") == drawn.is_of_emma)
   named = own
-    .filter(scan => not check.skipped.first_items(3).any(at => own[Int(at) % own.size] == scan))
+    .filter(scan => not drawn.skipped.first_items(3).any(at => own[Int(at) % own.size] == scan))
     .map(scan => scan.id())
   if named.is_empty() { return none }
-  Record { desk: "main", number, at: check.at, deed: :settlement(named) }
+  Record { desk: "main", number, at: drawn.at, deed: :settlement(named) }
 }
 
 test "settling changes no loan, and leaves out just the settled disputes and their references" (
   drawn: List<DrawnScanAndRescans>,
-  fixes: List<Fix>,
-  checks: List<Check>,
+  steps: List<DrawnStep>,
+  settling: List<DrawnSettlement>,
 ) {
-  scans = scans_with_rescans(drawn.first_items(10))
-  made = corrections_of(fixes.first_items(3), scans)
-  unsettled = records_of(scans, made)
+  unsettled = records_of(scans_with_rescans(drawn.first_items(10)), steps.first_items(6))
+  scans = scans_in(unsettled)
   var all = copy unsettled
-  for check in checks.first_items(3) {
-    if settlement_of(check, all.size + 1, scans) is some(record) { all.push(record) }
+  for settlement in settling.first_items(3) {
+    if settlement_of(settlement, all.size + 1, scans) is some(record) { all.push(record) }
   }
 
   before = reread(of_records("main", 120 * 1440, unsettled))
-  corrections = Corrections(scans, made)
+  corrections = Corrections(scans, corrections_in(unsettled))
   shown = before.disputes.filter(dispute => {
     listed = scans.filter(scan => dispute.contains("\n    {scan.id().label()} "))
     not settlements_in(all).any(settlement => listed.all(scan => {
@@ -202,10 +191,9 @@ test "settling changes no loan, and leaves out just the settled disputes and the
 
 test "a chase list has just the full report's open loans that are past their due dates" (
   drawn: List<DrawnScanAndRescans>,
-  fixes: List<Fix>,
+  steps: List<DrawnStep>,
 ) {
-  scans = scans_with_rescans(drawn.first_items(10))
-  records = records_of(scans, corrections_of(fixes.first_items(3), scans))
+  records = records_of(scans_with_rescans(drawn.first_items(10)), steps.first_items(6))
 
   // Each slot's due date, and the day after it.
   for slot in 0..=9 {
