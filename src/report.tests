@@ -1,4 +1,5 @@
 import ./draws { DrawnScanAndRescans, DrawnStep, days_per_slot, records_of, scans_with_rescans }
+import ./printed { PrintedLoan, PrintedRow, cardholder_of, read_report }
 import ./samples { all_from, back, from, out, record_of, renew }
 
 fn of_scans(viewer: Str, at: Minute, scans: [Scan]) -> Text {
@@ -11,39 +12,11 @@ test "an open loan is counted up to the day of the report, from its first minute
   expect of_scans("main", 23 * 1440, scans).contains("\nann: 1 loan, 1 open, 1 overdue day\n")
 }
 
-// A loan's row, read back with the name that it's printed under.
-data Row { cardholder: Text, barcode: Text, due: Text, is_open: Bool, overdue_days: Text }
-
-Row is Ordered
-
-// Also returns the names in the lines of totals.
-fn read_back(text: Str) -> (List<Text>, List<Row>) {
-  var names = List<Text>(), rows = List<Row>()
-  for line in text.cut_text("\nDispute 1,").0.cut_text("\nCorrections:").0.lines()[1..] {
-    words = line.words().list()
-    if words.is_empty() or line == "No loans." { continue }
-    if not line.starts_with(" ") {
-      names.push(words[0].trim_suffix(":"))
-      continue
-    }
-
-    rows.push(Row {
-      cardholder: names.last() else panic("a row comes under a name"),
-      barcode: words[0],
-      due: words[(words.find("due") else panic("a row has a due date")) + 1],
-      is_open: line.contains("on loan"),
-      overdue_days: words[(words.find("overdue") else panic("a row has overdue days")) - 1],
-    })
-  }
-
-  (names, rows)
-}
-
 test "each loan is printed once, under its cardholder's one line of totals" (
   drawn: List<DrawnScanAndRescans>,
 ) {
   scans = scans_with_rescans(drawn)
-  expected = ledger.books_of(scans, 120).flat_map(book => book.entries).map(entry => Row {
+  expected = ledger.books_of(scans, 120).flat_map(book => book.entries).map(entry => PrintedLoan {
     cardholder: entry.loan.cardholder(),
     barcode: entry.loan.checkout.barcode,
     due: format_day(entry.due),
@@ -51,9 +24,10 @@ test "each loan is printed once, under its cardholder's one line of totals" (
     overdue_days: "{entry.overdue_days}",
   })
 
-  (names, rows) = read_back(of_scans("main", 120 * 1440, scans))
-  expect rows.sorted() == expected.sorted()
-  expect names == Set.of(expected.map(row => row.cardholder)).keys().sorted()
+  shown = read_report(of_scans("main", 120 * 1440, scans))
+  expect shown.rows.map(row => row.loan).sorted() == expected.sorted()
+  expect shown.totals.map(line => copy cardholder_of(line))
+    == Set.of(expected.map(loan => loan.cardholder)).keys().sorted()
 }
 
 test "a cardholder's loans are in order of their earliest times" {
@@ -61,8 +35,8 @@ test "a cardholder's loans are in order of their earliest times" {
     from("main", 1, out("ann", 2)),
     from("van", 1, Scan { ..out("ann", 1, 3), barcode: "emma" }),
   ]
-  (_, rows) = read_back(of_scans("main", 9 * 1440, scans))
-  expect rows.map(row => row.barcode) == ["emma", "dune"]
+  rows = read_report(of_scans("main", 9 * 1440, scans)).rows
+  expect rows.map(row => row.loan.barcode) == ["emma", "dune"]
 }
 
 test "an inferred return is dated by the latest time of the next checkout" {
@@ -121,28 +95,6 @@ test "each loan that a rescanned renewal counts for refers to that, and not to t
     == ["disputes 1, 2", "disputes 2, 3"]
 }
 
-// A report's disputes without their numbers, and its other lines down to the disputes. Each of
-// those comes with the disputes that it refers to.
-data Reread { disputes: List<Text>, lines: List<(Text, List<Text>)> }
-
-fn reread(text: Str) -> Reread {
-  parts = text.trim_end().split_text("\n\n").list()[1..].map(part => copy part)
-  disputes = parts.filter(part => part.starts_with("Dispute "))
-  for at, dispute in disputes { expect dispute.starts_with("Dispute {at + 1}, about ") }
-  bodies = disputes.map(dispute => copy (dispute.cut(',').1 else panic("it's about a copy")))
-  var lines = List<(Text, List<Text>)>()
-  for part in parts {
-    if not part.contains("overdue day") or part.starts_with("Dispute ") { continue }
-    for line in part.lines() {
-      (row, references) = line.cut_text("see dispute")
-      numbers = (references else "").words().filter_map(word => word.trim_suffix(",").to_int())
-      lines.push((row.trim_end(), numbers.map(number => bodies[number - 1])))
-    }
-  }
-
-  Reread { disputes: bodies, lines }
-}
-
 // A settlement of all the scans of one copy, but for a few. It's made among the drawn steps.
 data DrawnSettlement { is_of_emma: Bool, skipped: List<u8>, at: EarlyMinute }
 type EarlyMinute = Int where 0 <= it <= 3
@@ -168,7 +120,7 @@ test "settling changes no loan, and leaves out just the settled disputes and the
     if settlement_of(settlement, all.size + 1, scans) is some(record) { all.push(record) }
   }
 
-  before = reread(of_records("main", 120 * 1440, unsettled))
+  before = read_report(of_records("main", 120 * 1440, unsettled))
   corrections = Corrections(scans, corrections_in(unsettled))
   shown = before.disputes.filter(dispute => {
     listed = scans.filter(scan => dispute.contains("\n    {scan.id().label()} "))
@@ -179,10 +131,13 @@ test "settling changes no loan, and leaves out just the settled disputes and the
   })
 
   text = of_records("main", 120 * 1440, all)
-  after = reread(text)
+  after = read_report(text)
   expect after.disputes == shown
-  expect after.lines
-    == before.lines.map(((row, about)) => (row, about.filter(dispute => shown.has(dispute))))
+  expect after.totals == before.totals
+  expect after.rows == before.rows.map(row => PrintedRow {
+    ..row,
+    disputes: row.disputes.filter(dispute => shown.has(dispute)),
+  })
 
   hidden = before.disputes.size - shown.size
   expect text.count(" not shown.") == min(hidden, 1)
@@ -199,7 +154,8 @@ test "a chase list has just the full report's open loans that are past their due
   for slot in 0..=9 {
     for today in [slot * days_per_slot + 21, slot * days_per_slot + 22] {
       full = of_records("main", today * 1440, records)
-      late = read_back(full).1
+      late = read_report(full).rows
+        .map(row => row.loan)
         .filter(row => row.is_open and row.due < format_day(today))
         .sorted_by(row => (row.cardholder[..], row.due[..], row.barcode[..]))
       lines = chase_list("main", today * 1440, records).lines().map(line => copy line)
