@@ -3,11 +3,19 @@
 import ./calendar { Day }
 import ./ledger
 import ./lending { of_copy }
-import ./records { Correction, Settlement, Stamp }
+import ./records { Correction, Record, Settlement, Stamp }
 import ./rescans { are_alike }
 import ./scans { Scan, ScanId, are_distinct }
 
 part proofs/correcting
+
+// The scans among a desk's records, as the corrections among them leave them.
+pub spec fn corrected_in(records: [Record]) -> [Scan] {
+  corrected(
+    records.filter_map(record => record.scan()),
+    records.filter_map(record => record.correction()),
+  )
+}
 
 pub spec fn corrected(scans: [Scan], corrections: [Correction]) -> [Scan] {
   scans.filter_map(scan => as_corrected(scan, scans, corrections))

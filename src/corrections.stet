@@ -1,7 +1,7 @@
 // Applies staff's corrections to a desk's scans. The recorded scans stay as they are, so any
 // correction can be undone, and it doesn't matter whether it arrives before its scan or after.
 import ./correcting { are_linked, comes_after, counts_for, covers, have_distinct_stamps, id_of }
-import ./records { Amendment, Correction, Stamp }
+import ./records { Amendment, Correction, Record, Stamp, corrections_in, scans_in }
 import ./rescans
 import ./scans { Scan, ScanId, are_distinct }
 
@@ -14,6 +14,17 @@ pub type Corrections {
   originals: Map<ScanId, Scan>,
   last_by_scan: Map<ScanId, Correction>,
   counting: Set<Stamp>,  // The corrections that count for any scan.
+}
+
+// Returns the scans among a desk's records, as corrected, and the corrections that were applied.
+pub fn apply_all(held: [Record]) -> (List<Scan>, Corrections) {
+  proved require records.are_distinct(held)
+  claim result.0 == correcting.corrected_in(held)
+
+  proof keep_their_numbers(held)
+  recorded = scans_in(held)
+  corrections = Corrections(recorded, corrections_in(held))
+  (corrections.apply(recorded), corrections)
 }
 
 // `scans` are as they were recorded. Both lists may be in any order.

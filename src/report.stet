@@ -11,7 +11,7 @@ import ./ledger { Book, Entry }
 import ./lending { borrower_of }
 import ./network { Tally }
 import ./proofs/groups
-import ./records { Correction, Record, are_distinct, corrections_in, scans_in, settlements_in }
+import ./records { Correction, Record, are_distinct, settlements_in }
 import ./scans { Bounds, Scan }
 import ./scenario { Scenario }
 import ./settlements { Settlements }
@@ -54,14 +54,8 @@ spec fn shows_ledger(text: [u8], records: [Record], minute: Int) -> Bool {
   opaque
 
   any books: List<Book> {
-    lending.is_ledger_of(
-      books,
-      correcting.corrected(
-        records.filter_map(record => record.scan()),
-        records.filter_map(record => record.correction()),
-      ),
-      minute / 1440,
-    ) and shows_totals(text, books.flat_map(book => book.entries))
+    lending.is_ledger_of(books, correcting.corrected_in(records), minute / 1440)
+      and shows_totals(text, books.flat_map(book => book.entries))
   }
 }
 
@@ -104,20 +98,18 @@ fn of_records(viewer: Str, at: Minute, records: [Record]) -> Text {
   proved require are_distinct(records)
   claim shows_ledger(result, records, at)
 
-  proof keep_their_numbers(records)
-  recorded = scans_in(records)
-  corrections = Corrections(recorded, corrections_in(records))
-  books = ledger.books_of(corrections.apply(recorded), day_of(at))
+  (corrected, applied) = corrections.apply_all(records)
+  books = ledger.books_of(corrected, day_of(at))
   settlements = Settlements(settlements_in(records))
   var disputed = books.flat_map(book => disputes.find(book, day_of(at)))
   found = disputed.size
-  disputed.retain(dispute => not settlements.settle(dispute.scans(), corrections))
+  disputed.retain(dispute => not settlements.settle(dispute.scans(), applied))
   loans = cardholders(books.flat_map(book => book.entries), mentions_in(disputed))
   heading(viewer, at, records)
     + loans
     + explanations(disputed)
     + settled_line(found - disputed.size)
-    + listing(corrections)
+    + listing(applied)
 }
 
 fn heading(viewer: Str, at: Minute, records: [Record]) -> Text {
@@ -142,14 +134,8 @@ fn chase_list(viewer: Str, at: Minute, records: [Record]) -> Text {
 fn loans_to_chase(records: [Record], at: Minute) -> List<Entry> {
   proved require are_distinct(records)
   claim any books: List<Book> {
-    lending.is_ledger_of(
-      books,
-      correcting.corrected(
-        records.filter_map(record => record.scan()),
-        records.filter_map(record => record.correction()),
-      ),
-      at / 1440,
-    ) and chase.is_list_of(result, books.flat_map(book => book.entries), at / 1440)
+    lending.is_ledger_of(books, correcting.corrected_in(records), at / 1440)
+      and chase.is_list_of(result, books.flat_map(book => book.entries), at / 1440)
   }
 
   // Nobody is chased for a loan that has ended or isn't past due, or for a day that isn't late.
@@ -159,10 +145,8 @@ fn loans_to_chase(records: [Record], at: Minute) -> List<Entry> {
       and entry.overdue_days <= at / 1440 - entry.due
   }
 
-  recorded = scans_in(records)
-  corrections = Corrections(recorded, corrections_in(records))
-  spec corrected = correcting.corrected(recorded, records.filter_map(record => record.correction()))
-  open = ledger.open_entries(corrections.apply(recorded), day_of(at))
+  spec corrected = correcting.corrected_in(records)
+  open = ledger.open_entries(corrections.apply_all(records).0, day_of(at))
   chased = chase.list(open, day_of(at))
   prove every books: List<Book> {
     if lending.is_ledger_of(books, corrected, day_of(at)) and open == ledger.open_in(books) {

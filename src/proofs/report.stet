@@ -21,12 +21,6 @@ proof fn line_ignores_order(cardholder: Str, a: [Entry], b: [Entry]) {
   claim totals_line(cardholder, a) == totals_line(cardholder, b)
 }
 
-proof fn keep_their_numbers(records: [Record]) {
-  require are_distinct(records)
-  claim scans.are_distinct(records.filter_map(record => record.scan()))
-  claim correcting.have_distinct_stamps(records.filter_map(record => record.correction()))
-}
-
 proof fn none_is_overcharged(books: [Book], scans: [Scan], today: Int) {
   require lending.is_ledger_of(books, scans, today)
   claim every entry in books.flat_map(book => book.entries) {
