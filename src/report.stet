@@ -16,6 +16,7 @@ import ./scans { Bounds, Scan }
 import ./scenario { Scenario }
 import ./settlements { Settlements }
 import ./simulation { Conditions, Outcome }
+import ./wording { heading, overdue_days }
 
 part proofs/report
 
@@ -94,7 +95,7 @@ fn traffic_line(outcome: Outcome) -> Text {
     + "{outcome.crashes.with_noun("crash", "crashes")}.\n"
 }
 
-fn of_records(viewer: Str, at: Minute, records: [Record]) -> Text {
+pub fn of_records(viewer: Str, at: Minute, records: [Record]) -> Text {
   proved require are_distinct(records)
   claim shows_ledger(result, records, at)
 
@@ -112,70 +113,13 @@ fn of_records(viewer: Str, at: Minute, records: [Record]) -> Text {
     + listing(applied)
 }
 
-fn heading(viewer: Str, at: Minute, records: [Record]) -> Text {
-  "== {viewer} at {format_minute(at)}: {records.size.with_noun("scan", "scans")} ==\n"
-}
-
 // The same reports as `write_run`, each with just the copies to chase.
 pub fn write_chase_lists<E>(scenario: Scenario, conditions: Conditions, add: fn([u8]) fails E) {
   outcome = simulation.run(scenario, conditions, snapshot => {
-    write_section(chase_list(snapshot.desk, snapshot.at, snapshot.records), add)
+    write_section(chase.text_of(snapshot.desk, snapshot.at, snapshot.records), add)
   })
 
-  add(chase_list(all_desks, scenario.end, outcome.merged))
-}
-
-fn chase_list(viewer: Str, at: Minute, records: [Record]) -> Text {
-  proved require are_distinct(records)
-
-  heading(viewer, at, records) + chase_table(loans_to_chase(records, at))
-}
-
-fn loans_to_chase(records: [Record], at: Minute) -> List<Entry> {
-  proved require are_distinct(records)
-  claim any books: List<Book> {
-    lending.is_ledger_of(books, correcting.corrected_in(records), at / 1440)
-      and chase.is_list_of(result, books.flat_map(book => book.entries), at / 1440)
-  }
-
-  // Nobody is chased for a loan that has ended or isn't past due, or for a day that isn't late.
-  claim every entry in result {
-    entry.loan.ending is none
-      and entry.due < at / 1440
-      and entry.overdue_days <= at / 1440 - entry.due
-  }
-
-  spec corrected = correcting.corrected_in(records)
-  open = ledger.open_entries(corrections.apply_all(records).0, day_of(at))
-  chased = chase.list(open, day_of(at))
-  prove every books: List<Book> {
-    if lending.is_ledger_of(books, corrected, day_of(at)) and open == ledger.open_in(books) {
-      chase.is_list_of(chased, books.flat_map(book => book.entries), day_of(at))
-        and every entry in chased { not lending.is_overcharged(entry, day_of(at)) }
-    }
-  } by {
-    none_is_overcharged(books, corrected, day_of(at))
-  }
-
-  chased
-}
-
-fn chase_table(chased: [Entry]) -> Text {
-  if chased.is_empty() { return "\nNothing to chase.\n" }
-
-  rows = unicode.format_table(chased.map(entry => chase_row(entry)), [])
-  "\n{rows}\n{chased.size.with_noun("copy", "copies")} to chase.\n"
-}
-
-// The overdue days are the ledger's. They're fewer than the days since the due date if the loan
-// could have ended sooner in another order.
-fn chase_row(entry: Entry) -> List<Text> {
-  [
-    entry.loan.cardholder(),
-    entry.loan.checkout.barcode,
-    "due {format_day(entry.due)}",
-    overdue_days(entry.overdue_days),
-  ]
+  add(chase.text_of(all_desks, scenario.end, outcome.merged))
 }
 
 // The numbers of the disputes that each scan is in. A renewal has only the one about its rescans,
@@ -338,8 +282,6 @@ fn status(loan: Loan) -> Text {
 
   "returned {days_of(ending)}"
 }
-
-fn overdue_days(days: Int) -> Text { days.with_noun("overdue day", "overdue days") }
 
 fn days_of(scan: Scan) -> Text {
   span(format_day(day_of(scan.bounds.earliest)), format_day(day_of(scan.bounds.latest)))

@@ -1,4 +1,4 @@
-// Why a report has each cardholder's totals, and why a chase list charges nobody too much.
+// Why a report has each cardholder's totals.
 part of report
 
 proof fn totals_ignore_order(text: [u8], entries: [Entry], sorted: [Entry]) {
@@ -19,11 +19,4 @@ proof fn totals_ignore_order(text: [u8], entries: [Entry], sorted: [Entry]) {
 proof fn line_ignores_order(cardholder: Str, a: [Entry], b: [Entry]) {
   require is_permutation(a, b)
   claim totals_line(cardholder, a) == totals_line(cardholder, b)
-}
-
-proof fn none_is_overcharged(books: [Book], scans: [Scan], today: Int) {
-  require lending.is_ledger_of(books, scans, today)
-  claim every entry in books.flat_map(book => book.entries) {
-    not lending.is_overcharged(entry, today)
-  }
 }
