@@ -6,15 +6,15 @@ import ./correcting
 import ./corrections { Corrections }
 import ./disputes { Dispute }
 import ./explanation
+import ./findings
 import ./history { Loan }
 import ./ledger { Book, Entry }
 import ./lending { borrower_of }
 import ./network { Tally }
 import ./proofs/groups
-import ./records { Correction, Record, are_distinct, settlements_in }
+import ./records { Correction, Record, are_distinct }
 import ./scans { Bounds, Scan }
 import ./scenario { Scenario }
-import ./settlements { Settlements }
 import ./simulation { Conditions, Outcome }
 import ./wording { heading, overdue_days }
 
@@ -95,24 +95,6 @@ fn traffic_line(outcome: Outcome) -> Text {
     + "{outcome.crashes.with_noun("crash", "crashes")}.\n"
 }
 
-pub fn of_records(viewer: Str, at: Minute, records: [Record]) -> Text {
-  proved require are_distinct(records)
-  claim shows_ledger(result, records, at)
-
-  (corrected, applied) = corrections.apply_all(records)
-  books = ledger.books_of(corrected, day_of(at))
-  settlements = Settlements(settlements_in(records))
-  var disputed = books.flat_map(book => disputes.find(book, day_of(at)))
-  found = disputed.size
-  disputed.retain(dispute => not settlements.settle(dispute.scans(), applied))
-  loans = cardholders(books.flat_map(book => book.entries), mentions_in(disputed))
-  heading(viewer, at, records)
-    + loans
-    + explanations(disputed)
-    + settled_line(found - disputed.size)
-    + listing(applied)
-}
-
 // The same reports as `write_run`, each with just the copies to chase.
 pub fn write_chase_lists<E>(scenario: Scenario, conditions: Conditions, add: fn([u8]) fails E) {
   outcome = simulation.run(scenario, conditions, snapshot => {
@@ -120,6 +102,18 @@ pub fn write_chase_lists<E>(scenario: Scenario, conditions: Conditions, add: fn(
   })
 
   add(chase.text_of(all_desks, scenario.end, outcome.merged))
+}
+
+pub fn of_records(viewer: Str, at: Minute, records: [Record]) -> Text {
+  proved require are_distinct(records)
+  claim shows_ledger(result, records, at)
+
+  found = findings.of(records, day_of(at))
+  heading(viewer, at, records)
+    + cardholders(found.entries, mentions_in(found.disputes))
+    + explanations(found.disputes)
+    + settled_line(found.settled_count)
+    + listing(found.corrections)
 }
 
 // The numbers of the disputes that each scan is in. A renewal has only the one about its rescans,

@@ -1,6 +1,6 @@
 import ./draws { DrawnScanAndRescans, DrawnStep, records_of, scans_with_rescans }
 import ./printed { PrintedLoan, PrintedRow, cardholder_of, read_report }
-import ./records { corrections_in, scans_in }
+import ./records { corrections_in, scans_in, settlements_in }
 import ./samples { all_from, back, from, out, record_of, renew }
 
 fn of_scans(viewer: Str, at: Minute, scans: [Scan]) -> Text {
