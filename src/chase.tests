@@ -28,7 +28,7 @@ test "a chase list has just the full report's open loans that are past their due
   // Each slot's due date, and the day after it.
   for slot in 0..=9 {
     for today in [slot * days_per_slot + 21, slot * days_per_slot + 22] {
-      full = report.of_records("main", today * 1440, records)
+      full = report.text_of("main", today * 1440, records)
       late = read_report(full).rows
         .map(row => row.loan)
         .filter(row => row.is_open and row.due < format_day(today))

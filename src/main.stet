@@ -4,7 +4,7 @@ import io
 import system
 import ./generator { Library }
 import ./network { Faults, Percent }
-import ./report
+import ./playback { Style }
 import ./script
 import ./simulation { Conditions }
 
@@ -42,11 +42,8 @@ fn run(file: cli.FileOrDash, options: Run) -> u8 {
 
   faults = Faults { loss: options.loss, repeats: options.repeats, max_delay: options.delay }
   conditions = Conditions { seed: options.seed, faults, crashes: options.crashes }
-  if options.overdue {
-    return print(add => report.write_chase_lists(scenario, conditions, add))
-  }
-
-  print(add => report.write_run(scenario, conditions, add))
+  style: Style = if options.overdue { :chase_list } else { :full_report }
+  print(add => playback.write_reports(scenario, conditions, style, add))
 }
 
 fn print(fill: fn(fn([u8]) fails io.Error) fails io.Error) -> u8 {

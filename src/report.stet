@@ -1,7 +1,6 @@
-// Words a desk's ledger for people.
+// Words a full report: each cardholder's loans, then the disputes, and then the corrections.
 import unicode
 import ./calendar { Minute, day_of, format_day, format_minute }
-import ./chase
 import ./correcting
 import ./corrections { Corrections }
 import ./disputes { Dispute }
@@ -10,48 +9,28 @@ import ./findings
 import ./history { Loan }
 import ./ledger { Book, Entry }
 import ./lending { borrower_of }
-import ./network { Tally }
 import ./proofs/groups
 import ./records { Correction, Record, are_distinct }
 import ./scans { Bounds, Scan }
-import ./scenario { Scenario }
-import ./simulation { Conditions, Outcome }
 import ./wording { heading, overdue_days }
 
 part proofs/report
 
-const all_desks = "all desks, merged,"
+pub fn text_of(viewer: Str, at: Minute, records: [Record]) -> Text {
+  proved require are_distinct(records)
+  claim shows_ledger(result, records, at)
 
-// Plays the scenario, and writes each desk's report as it's asked for. Then it writes the ledger
-// that they all agree on.
-pub fn write_run<E>(scenario: Scenario, conditions: Conditions, add: fn([u8]) fails E) {
-  claim if succeeds {
-    any simulation.run(_, _, _) returned outcome {
-      any write_section(text, _) returned _ { shows_ledger(text, outcome.merged, scenario.end) }
-    }
-  }
-
-  outcome = simulation.run(scenario, conditions, snapshot => {
-    claim if succeeds {
-      any write_section(text, _) returned _ { shows_ledger(text, snapshot.records, snapshot.at) }
-    }
-
-    write_section(of_records(snapshot.desk, snapshot.at, snapshot.records), add)
-  })
-
-  write_section(of_records(all_desks, scenario.end, outcome.merged), add)
-  add(traffic_line(outcome))
-}
-
-// Writes a report that isn't the last thing in the output, so a blank line follows it.
-fn write_section<E>(text: Str, add: fn([u8]) fails E) {
-  add(text)
-  add("\n")
+  found = findings.of(records, day_of(at))
+  heading(viewer, at, records)
+    + cardholders(found.entries, mentions_in(found.disputes))
+    + explanations(found.disputes)
+    + settled_line(found.settled_count)
+    + listing(found.corrections)
 }
 
 // Whether the text has each cardholder's totals, as the lending rules make them on that minute's
 // day, from the scans as corrected.
-spec fn shows_ledger(text: [u8], records: [Record], minute: Int) -> Bool {
+pub spec fn shows_ledger(text: [u8], records: [Record], minute: Int) -> Bool {
   opaque
 
   any books: List<Book> {
@@ -86,97 +65,6 @@ spec fn counted(count: Int, noun: Str) -> [u8] {
 
 spec fn loans_of(cardholder: Str, entries: [Entry]) -> [Entry] {
   entries.filter(entry => borrower_of(entry) == cardholder)
-}
-
-fn traffic_line(outcome: Outcome) -> Text {
-  Tally { sent, lost, repeated } = outcome.traffic
-  "Network: {sent.with_noun("message", "messages")} sent, {lost.with_commas()} lost, "
-    + "{repeated.with_commas()} repeated, {outcome.cut_off.with_commas()} cut off by outages. "
-    + "{outcome.crashes.with_noun("crash", "crashes")}.\n"
-}
-
-// The same reports as `write_run`, each with just the copies to chase.
-pub fn write_chase_lists<E>(scenario: Scenario, conditions: Conditions, add: fn([u8]) fails E) {
-  outcome = simulation.run(scenario, conditions, snapshot => {
-    write_section(chase.text_of(snapshot.desk, snapshot.at, snapshot.records), add)
-  })
-
-  add(chase.text_of(all_desks, scenario.end, outcome.merged))
-}
-
-pub fn of_records(viewer: Str, at: Minute, records: [Record]) -> Text {
-  proved require are_distinct(records)
-  claim shows_ledger(result, records, at)
-
-  found = findings.of(records, day_of(at))
-  heading(viewer, at, records)
-    + cardholders(found.entries, mentions_in(found.disputes))
-    + explanations(found.disputes)
-    + settled_line(found.settled_count)
-    + listing(found.corrections)
-}
-
-// The numbers of the disputes that each scan is in. A renewal has only the one about its rescans,
-// since its others may be about another loan.
-type Mentions = Map<Scan, List<Int>>
-
-fn mentions_in(disputed: [Dispute]) -> Mentions {
-  var mentions = Map<Scan, List<Int>>()
-  for at, dispute in disputed {
-    for scan in dispute.scans() {
-      if scan.is_handover() or dispute is :rescanned(_) {
-        mentions.get_or_insert(scan, []).push(at + 1)
-      }
-    }
-  }
-
-  mentions
-}
-
-fn explanations(disputed: [Dispute]) -> Text {
-  var text = ""
-  for at, dispute in disputed {
-    scans = dispute.scans()
-    text.add("\nDispute {at + 1}, about {scans[0].barcode}\n")
-    text.add(indented(explanation.of(dispute)))
-    text.add(indented(indented_table(scans.map(scan => scan_row(scan)))))
-  }
-
-  text
-}
-
-fn scan_row(scan: Scan) -> List<Text> {
-  [scan.id().label(), explanation.action(scan), times_of(scan.bounds)]
-}
-
-fn settled_line(count: Int) -> Text {
-  if count == 0 { return "" }
-  "\n{count.with_noun("settled dispute", "settled disputes")} not shown.\n"
-}
-
-fn listing(corrections: Corrections) -> Text {
-  if corrections.all.is_empty() { return "" }
-  lines = corrections.all.map(correction => "  {correction_line(correction, corrections)}\n")
-  "\nCorrections:\n{lines.join("")}"
-}
-
-fn correction_line(correction: Correction, corrections: Corrections) -> Text {
-  recorded = if corrections.original_for(correction) is some(scan) {
-    "{explanation.action(scan)}, {times_of(scan.bounds)}"
-  } else {
-    "not here yet"
-  }
-
-  named = "{correction.named.label()} ({correction.named.barcode}, {recorded})"
-  change = match correction.amendment {
-    :void => "voids {named}"
-    :retime(bounds) => "retimes {named} to {times_of(bounds)}"
-    :restore => "restores {named}"
-  }
-
-  stamp = correction.stamp
-  overruled = if corrections.is_overruled(correction) { ", overruled" } else { "" }
-  "{stamp.desk}#{stamp.number} at {format_minute(stamp.at)} {change}{overruled}"
 }
 
 fn cardholders(entries: [Entry], mentions: Mentions) -> Text {
@@ -248,6 +136,23 @@ fn loan_row(entry: Entry, mentions: Mentions) -> List<Text> {
   ]
 }
 
+// The numbers of the disputes that each scan is in. A renewal has only the one about its rescans,
+// since its others may be about another loan.
+type Mentions = Map<Scan, List<Int>>
+
+fn mentions_in(disputed: [Dispute]) -> Mentions {
+  var mentions = Map<Scan, List<Int>>()
+  for at, dispute in disputed {
+    for scan in dispute.scans() {
+      if scan.is_handover() or dispute is :rescanned(_) {
+        mentions.get_or_insert(scan, []).push(at + 1)
+      }
+    }
+  }
+
+  mentions
+}
+
 fn references(entry: Entry, mentions: Mentions) -> Text {
   var numbers = List<Int>()
   if mentions.get(entry.loan.checkout) is some(found) { numbers.extend(found) }
@@ -275,6 +180,52 @@ fn status(loan: Loan) -> Text {
   }
 
   "returned {days_of(ending)}"
+}
+
+fn explanations(disputed: [Dispute]) -> Text {
+  var text = ""
+  for at, dispute in disputed {
+    scans = dispute.scans()
+    text.add("\nDispute {at + 1}, about {scans[0].barcode}\n")
+    text.add(indented(explanation.of(dispute)))
+    text.add(indented(indented_table(scans.map(scan => scan_row(scan)))))
+  }
+
+  text
+}
+
+fn scan_row(scan: Scan) -> List<Text> {
+  [scan.id().label(), explanation.action(scan), times_of(scan.bounds)]
+}
+
+fn settled_line(count: Int) -> Text {
+  if count == 0 { return "" }
+  "\n{count.with_noun("settled dispute", "settled disputes")} not shown.\n"
+}
+
+fn listing(corrections: Corrections) -> Text {
+  if corrections.all.is_empty() { return "" }
+  lines = corrections.all.map(correction => "  {correction_line(correction, corrections)}\n")
+  "\nCorrections:\n{lines.join("")}"
+}
+
+fn correction_line(correction: Correction, corrections: Corrections) -> Text {
+  recorded = if corrections.original_for(correction) is some(scan) {
+    "{explanation.action(scan)}, {times_of(scan.bounds)}"
+  } else {
+    "not here yet"
+  }
+
+  named = "{correction.named.label()} ({correction.named.barcode}, {recorded})"
+  change = match correction.amendment {
+    :void => "voids {named}"
+    :retime(bounds) => "retimes {named} to {times_of(bounds)}"
+    :restore => "restores {named}"
+  }
+
+  stamp = correction.stamp
+  overruled = if corrections.is_overruled(correction) { ", overruled" } else { "" }
+  "{stamp.desk}#{stamp.number} at {format_minute(stamp.at)} {change}{overruled}"
 }
 
 fn days_of(scan: Scan) -> Text {

@@ -4,7 +4,7 @@ import ./records { corrections_in, scans_in, settlements_in }
 import ./samples { all_from, back, from, out, record_of, renew }
 
 fn of_scans(viewer: Str, at: Minute, scans: [Scan]) -> Text {
-  of_records(viewer, at, scans.map(record_of))
+  text_of(viewer, at, scans.map(record_of))
 }
 
 test "an open loan is counted up to the day of the report, from its first minute" {
@@ -121,7 +121,7 @@ test "settling changes no loan, and leaves out just the settled disputes and the
     if settlement_of(settlement, all.size + 1, scans) is some(record) { all.push(record) }
   }
 
-  before = read_report(of_records("main", 120 * 1440, unsettled))
+  before = read_report(text_of("main", 120 * 1440, unsettled))
   corrections = Corrections(scans, corrections_in(unsettled))
   shown = before.disputes.filter(dispute => {
     listed = scans.filter(scan => dispute.contains("\n    {scan.id().label()} "))
@@ -131,7 +131,7 @@ test "settling changes no loan, and leaves out just the settled disputes and the
     }))
   })
 
-  text = of_records("main", 120 * 1440, all)
+  text = text_of("main", 120 * 1440, all)
   after = read_report(text)
   expect after.disputes == shown
   expect after.totals == before.totals
