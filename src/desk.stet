@@ -86,26 +86,25 @@ pub fn Desk.counts(self) -> Map<Text, Size> {
   counts
 }
 
-// How many records it has, from all desks.
-pub fn Desk.total(self) -> Int {
-  var total = 0
-  for _, log in @logs { total += log.records.size }
-  total
-}
+// What came of a message.
+pub type Receipt =
+  | answer(Message)  // This has to be sent back.
+  | news             // It brought records that the desk lacked. They aren't saved yet.
+  | nothing
 
-// Takes in a message from another desk, and returns the message to send back, if there's one.
-pub fn Desk.receive(edit self, message: Message) -> Message? {
+// Takes in a message from another desk.
+pub fn Desk.receive(edit self, message: Message) -> Receipt {
   claim keeps_all(old self, self)
   claim if message is :request(counts) {
     identical(self, old self) and @is_answer(result, counts.value)
   }
 
-  claim if result is some(:reply(records)) {
+  claim if result is :answer(:reply(records)) {
     every record in values_of(records) { @holds(record) }
   }
 
   claim if message is :reply(records) {
-    result is none
+    result is not :answer(_)
       and adds_only(old self, self, values_of(records))
       and takes_in(old self, self, values_of(records))
   }
@@ -113,21 +112,18 @@ pub fn Desk.receive(edit self, message: Message) -> Message? {
   match message {
     :request(counts) => {
       missing = @records_after(counts.value)
-      if missing.is_empty() { none } else { :reply(missing) }
+      if missing.is_empty() { :nothing } else { :answer(:reply(missing)) }
     }
-    :reply(records) => {
-      @accept_all(records)
-      none
-    }
+    :reply(records) => if @accept_all(records) { :news } else { :nothing }
   }
 }
 
 // Whether it replies with just what the asker lacks, or is silent because that's nothing.
-spec fn Desk.is_answer(self, answer: Message?, counts: Map<Text, Size>) -> Bool {
-  match answer {
-    none => @are_missing([], counts)
-    some(:reply(records)) => records.size > 0 and @are_missing(values_of(records), counts)
-    some(:request(_)) => false
+spec fn Desk.is_answer(self, receipt: Receipt, counts: Map<Text, Size>) -> Bool {
+  match receipt {
+    :nothing => @are_missing([], counts)
+    :answer(:reply(records)) => records.size > 0 and @are_missing(values_of(records), counts)
+    :answer(:request(_)) | :news => false
   }
 }
 
@@ -203,22 +199,26 @@ fn count_for(origin: Text, counts: Map<Text, Size>, likely_at: Size) -> Size {
   counts.get(origin) else 0
 }
 
-fn Desk.accept_all(edit self, records: [Frozen<Record>]) {
+// Returns whether it kept any of them.
+fn Desk.accept_all(edit self, records: [Frozen<Record>]) -> Bool {
   claim keeps_all(old self, self)
     and adds_only(old self, self, values_of(records))
     and takes_in(old self, self, values_of(records))
 
+  var has_news = false
   for at, record in records {
     invariant keeps_all(old self, self) and adds_only(old self, self, values_of(records))
     invariant takes_in(old self, self, values_of(records)[..at])
 
-    @accept(record)
+    if @accept(record) { has_news = true }
   }
+
+  has_news
 }
 
-// Ignores a repeat. It also ignores a record that would leave a gap, as when a reply was asked for
-// before a crash.
-fn Desk.accept(edit self, record: Frozen<Record>) {
+// Returns whether it kept the record. It ignores a repeat, and also a record that would leave a
+// gap, as when a reply was asked for before a crash.
+fn Desk.accept(edit self, record: Frozen<Record>) -> Bool {
   claim keeps_all(old self, self)
   claim every origin: Text {
     held = (old self).records_from(origin)
@@ -226,9 +226,12 @@ fn Desk.accept(edit self, record: Frozen<Record>) {
     @records_from(origin) == if is_next { held + [record.value] } else { held }
   }
 
-  if record.desk == @name { return }
+  if record.desk == @name { return false }
   edit log = @logs.get_or_insert(record.desk, RecordLog {})
-  if record.number == log.records.size + 1 { log.records.push(record) }
+  if record.number != log.records.size + 1 { return false }
+
+  log.records.push(record)
+  true
 }
 
 // Writes the records that it has received to disk. That can wait, since their own desks have them.
@@ -270,7 +273,7 @@ pub fn one_swap_catches_up(take asker: Desk, take peer: Desk) -> ProofOnly<Bool>
   claim result
 
   spec before = asker
-  if peer.receive(:request(Frozen.of(asker.counts()))) is some(reply) {
+  if peer.receive(:request(Frozen.of(asker.counts()))) is :answer(reply) {
     _ = asker.receive(reply)
     proof catches_up(
       before,

@@ -16,15 +16,17 @@ fn desk_with(name: Str, barcodes: [Str]) -> Desk {
 }
 
 fn reply_to(asker: Desk, edit peer: Desk) -> Message {
-  peer.receive(asker.request()) else panic("the peer has news")
+  :answer(reply) = peer.receive(asker.request()) else panic("the peer has news")
+  reply
 }
 
 test "a desk is sent just what it lacks, and a repeat adds nothing" {
   var van = desk_with("van", ["a"]), main = Desk.new("main")
   reply = reply_to(main, edit van)
-  for _ in 0..2 { expect main.receive(reply) is none }
+  expect main.receive(reply) is :news
+  expect main.receive(reply) is :nothing
   expect main.barcodes() == ["a"]
-  expect van.receive(main.request()) is none
+  expect van.receive(main.request()) is :nothing
 
   van.scan("b")
   expect reply_to(main, edit van) == :reply([Frozen.of(van.records()[1])])
@@ -53,7 +55,7 @@ test "a reply that was asked for before a crash leaves no gap" {
   van.scan("b")
   stale = reply_to(main, edit van)
   main.crash()
-  _ = main.receive(stale)
+  expect main.receive(stale) is :nothing
   expect main.counts().is_empty()
 
   _ = main.receive(reply_to(main, edit van))
@@ -77,10 +79,12 @@ test "whatever happens, one clean swap leaves every desk with every scan once" (
       }
       :ask(asker, peer) => {
         request = desks[asker].request()
-        if desks[peer].receive(request) is some(reply) { sent.push(reply) }
+        if desks[peer].receive(request) is :answer(reply) { sent.push(reply) }
       }
       :deliver(choice, place) => if not sent.is_empty() {
-        _ = desks[place].receive(sent[Int(choice) % sent.size])
+        held = desks[place].records().size
+        receipt = desks[place].receive(sent[Int(choice) % sent.size])
+        expect receipt == if desks[place].records().size > held { :news } else { :nothing }
       }
       :save(place) => desks[place].save()
       :crash(place) => desks[place].crash()
@@ -90,7 +94,7 @@ test "whatever happens, one clean swap leaves every desk with every scan once" (
   for asker in 0..3 {
     for peer in 0..3 {
       request = desks[asker].request()
-      if desks[peer].receive(request) is some(reply) { _ = desks[asker].receive(reply) }
+      if desks[peer].receive(request) is :answer(reply) { _ = desks[asker].receive(reply) }
     }
 
     expect desks[asker].barcodes() == recorded.sorted()

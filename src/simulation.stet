@@ -224,18 +224,17 @@ fn World.deliver(edit self, packet: Packet) {
     return
   }
 
-  if packet.message is :request(_) {
-    message = node.desk.receive(packet.message) else return
-    return @network.send(Packet { from: packet.to, to: packet.from, message }, @now)
-  }
+  match node.desk.receive(packet.message) {
+    :nothing => {}
+    :answer(message) => @network.send(Packet { from: packet.to, to: packet.from, message }, @now)
+    // Only news leaves a desk with records to lose in a crash, and to save or pass on in a round.
+    :news => {
+      if @rng.below(100) < @crash_rate {
+        node.desk.crash()
+        @crashes += 1
+      }
 
-  total_before = node.desk.total()
-  _ = node.desk.receive(packet.message)
-  if node.desk.total() == total_before { return }
-  if @rng.below(100) < @crash_rate {
-    node.desk.crash()
-    @crashes += 1
+      @resume_rounds()
+    }
   }
-
-  @resume_rounds()
 }
