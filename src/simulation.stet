@@ -201,12 +201,15 @@ fn World.run_round(edit self) {
     if node.is_running { node.desk.save() }
   }
 
-  counts = @nodes.filter_map(node => if node.is_reachable() { node.desk.counts() } else { none })
-  if counts.all(some_counts => some_counts == counts[0]) { return }
-
+  var askers = List<(Size, Map<Text, Size>)>()
   for from, node in @nodes {
-    if not node.is_reachable() { continue }
-    message = Message.request(Frozen.of(node.desk.counts()))
+    if node.is_reachable() { askers.push((from, node.desk.counts())) }
+  }
+
+  if askers.all(((_, counts)) => counts == askers[0].1) { return }
+
+  for (from, counts) in take askers {
+    message = Message.request(Frozen.of(counts))
     for to in 0..@nodes.size {
       if to != from { @network.send(Packet { from, to, message }, @now) }
     }
