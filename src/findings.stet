@@ -27,7 +27,7 @@ pub fn of(records: [Record], today: Day) -> Findings {
   settlements = Settlements(settlements_in(records))
   var disputed = books.flat_map(book => disputes.find(book, today))
   found_count = disputed.size
-  disputed.retain(dispute => not settlements.settle(dispute.scans(), applied))
+  disputed.retain(dispute => not settlements.is_settled(dispute.scans(), applied))
   Findings {
     entries: books.flat_map(book => book.entries),
     settled_count: found_count - disputed.size,

@@ -99,7 +99,7 @@ pub spec fn recording_steps(steps: [Step], desk: Int) -> [Step] {
 }
 
 // Whether this is what its desk recorded in the scenario, under that number.
-pub spec fn Scenario.records(self, record: Record) -> Bool {
+pub spec fn Scenario.has_record(self, record: Record) -> Bool {
   opaque
 
   any desk, name in @desks {

@@ -46,7 +46,7 @@ pub fn Settlements.new(take all: List<Settlement>) -> Settlements {
 }
 
 // Whether the dispute that lists these scans is settled.
-pub fn Settlements.settle(self, listed: [Scan], corrections: Corrections) -> Bool {
+pub fn Settlements.is_settled(self, listed: [Scan], corrections: Corrections) -> Bool {
   claim every scans: List<Scan> {
     every made: List<Correction> {
       if corrections.are_those_of(scans, made) {

@@ -15,7 +15,7 @@ fn is_settled(listed: [Int], settled: [List<Int>], corrections: [Correction] = [
   })
 
   Settlements(settlements)
-    .settle(listed.map(number => scans[number - 1]), Corrections(scans, corrections))
+    .is_settled(listed.map(number => scans[number - 1]), Corrections(scans, corrections))
 }
 
 fn correct(number: Int, stamp: Stamp, amendment: Amendment = :restore) -> Correction {

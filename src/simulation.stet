@@ -62,7 +62,7 @@ pub fn run<E>(
   }
 
   world.run_until(scenario.end)
-  world.settle()
+  world.swap_until_agreed()
   merged = agreed_records(world.nodes)
   proof has_all_recorded(merged, world)
   Outcome { merged, traffic: world.network.tally, cut_off: world.cut_off, crashes: world.crashes }
@@ -72,7 +72,7 @@ pub fn run<E>(
 fn hand_over<E>(snapshot: Snapshot, on_report: fn(Snapshot) fails E) { on_report(snapshot) }
 
 spec fn are_recorded(records: [Record], scenario: Scenario) -> Bool {
-  are_distinct(records) and every record in records { scenario.records(record) }
+  are_distinct(records) and every record in records { scenario.has_record(record) }
 }
 
 spec fn has_every_record(records: [Record], scenario: Scenario) -> Bool {
@@ -181,7 +181,8 @@ fn World.run_until(edit self, deadline: Int) {
   }
 }
 
-fn World.settle(edit self) {
+// Brings every desk back, and runs rounds until they all have the same records.
+fn World.swap_until_agreed(edit self) {
   for edit node in @nodes {
     node.is_online = true
     node.is_running = true

@@ -5,7 +5,7 @@ spec fn Node.own_count(self) -> Int { @desk.records_from(@desk.name).size }
 
 spec fn holds_only_recorded(desk: Desk, scenario: Scenario) -> Bool {
   every record: Record {
-    if desk.holds(record) { scenario.records(record) }
+    if desk.holds(record) { scenario.has_record(record) }
   }
 }
 
@@ -17,7 +17,7 @@ spec fn carries_only_recorded(network: Network, scenario: Scenario) -> Bool {
 
 spec fn has_only_recorded(message: Message, scenario: Scenario) -> Bool {
   message is not :reply(records)
-    or every record in desk.values_of(records) { scenario.records(record) }
+    or every record in desk.values_of(records) { scenario.has_record(record) }
 }
 
 spec fn World.has_played(self, steps: [Step]) -> Bool {
