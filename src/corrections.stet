@@ -92,7 +92,7 @@ fn add_originals(edit originals: Map<ScanId, Scan>, own: [Scan]) {
     (old originals).get(id) == original or is_original_in(id, original, own)
   }
 
-  sorted = own.sorted_by(scan => (scan.desk[..], scan.number))
+  sorted = own.sorted_by(scan => scan.desk_order())
   (counted, repeated) = rescans.set_aside(sorted)
   prove every scan in counted { is_original_in(id_of(scan), scan, own) } by {
     order_keeps_original(scan, scan, sorted, own)

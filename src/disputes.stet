@@ -47,8 +47,8 @@ pub fn find(book: Book, today: Day) -> List<Dispute> {
 
 fn rescanned_scans(rescans: [Rescan]) -> List<Dispute> {
   rescans
-    .sorted_by(rescan => (rescan.original.desk[..], rescan.original.number))
-    .chunks_by(rescan => (rescan.original.desk[..], rescan.original.number))
+    .sorted_by(rescan => rescan.original.desk_order())
+    .chunks_by(rescan => rescan.original.desk_order())
     .map(same => Dispute.rescanned([same[0].original] + same.map(rescan => rescan.scan)))
 }
 

@@ -79,7 +79,7 @@ fn sorted_by_copy(take scans: List<Scan>) -> List<Scan> {
   claim is_permutation(result, old scans)
   claim result.sorted((a, b) => a.barcode < b.barcode)
 
-  scans.sort_by(scan => (scan.barcode[..], scan.desk[..], scan.number))
+  scans.sort_by(scan => (scan.barcode[..], scan.desk_order()))
   scans
 }
 

@@ -138,7 +138,7 @@ fn order_of_group(group: [Scan], is_on_loan: Bool) -> List<Scan> {
   claim is_group_order(result, group, is_on_loan)
 
   // Sorting first makes every desk break ties in the same way.
-  by_desk = group.sorted_by(scan => (scan.desk[..], scan.number))
+  by_desk = group.sorted_by(scan => scan.desk_order())
   if group.size <= search.max_scans and search.least_surprising(by_desk, is_on_loan) is some(best) {
     return best
   }

@@ -11,7 +11,7 @@ import ./ledger { Book, Entry }
 import ./lending { borrower_of }
 import ./proofs/groups
 import ./records { Correction, Record, are_distinct }
-import ./scans { Bounds, Scan }
+import ./scans { Bounds, Scan, label_of }
 import ./wording { heading, overdue_days }
 
 part proofs/report
@@ -225,7 +225,7 @@ fn correction_line(correction: Correction, corrections: Corrections) -> Text {
 
   stamp = correction.stamp
   overruled = if corrections.is_overruled(correction) { ", overruled" } else { "" }
-  "{stamp.desk}#{stamp.number} at {format_minute(stamp.at)} {change}{overruled}"
+  "{label_of(stamp.desk, stamp.number)} at {format_minute(stamp.at)} {change}{overruled}"
 }
 
 fn days_of(scan: Scan) -> Text {

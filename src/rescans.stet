@@ -64,7 +64,7 @@ pub fn is_in_desk_order(scans: [Scan]) -> Bool {
   every at in 1..scans.size { is_listed_before(scans[at - 1], scans[at]) }
 }
 
-fn is_listed_before(a: Scan, b: Scan) -> Bool { (a.desk[..], a.number) < (b.desk[..], b.number) }
+fn is_listed_before(a: Scan, b: Scan) -> Bool { a.desk_order() < b.desk_order() }
 
 // Whether this repeats its desk's previous checkout or return of the copy, or any of its desk's
 // earlier renewals, with the same cardholder and the same bounds. `scans` are all of one copy.

@@ -21,7 +21,13 @@ pub data ScanId { barcode: Text, desk: Text, number: Size }
 
 pub fn Scan.id(self) -> ScanId { ScanId { barcode: @barcode, desk: @desk, number: @number } }
 
-pub fn ScanId.label(self) -> Text { "{@desk}#{@number}" }
+pub fn ScanId.label(self) -> Text { label_of(@desk, @number) }
+
+// How people name a desk's record, as in van#3.
+pub fn label_of(desk: Str, number: Size) -> Text { "{desk}#{number}" }
+
+// The key that lists scans by desk and then by number, which is the same wherever it's done.
+pub fn Scan.desk_order(self) -> (Str, Size) { (@desk, @number) }
 
 // A handover is a scan at which the copy changes hands, so it ends any loan that's open.
 pub fn Scan.is_handover(self) -> Bool { @action is not :renewal(_) }
