@@ -48,16 +48,15 @@ pub fn set_aside(scans: [Scan]) -> (List<Scan>, List<Rescan>) {
   (counted, rescans)
 }
 
-// All that a rescan has in common with its original.
-data Reading { desk: Text, action: Action, bounds: Bounds }
+// All that a rescan has in common with its original. It borrows from the scan, and has the bounds
+// first, so that comparing two is cheap.
+data Reading { bounds: Bounds, desk: Str, action: read Action }
 
 fn reading_of(scan: Scan) -> Reading {
-  Reading { desk: scan.desk, action: scan.action, bounds: scan.bounds }
+  Reading { bounds: scan.bounds, desk: scan.desk, action: scan.action }
 }
 
-pub fn reads_the_same(a: Scan, b: Scan) -> Bool {
-  a.bounds == b.bounds and a.desk == b.desk and a.action == b.action
-}
+pub fn reads_the_same(a: Scan, b: Scan) -> Bool { reading_of(a) == reading_of(b) }
 
 // Whether the scans are sorted by desk and then by number, with none twice.
 pub fn is_in_desk_order(scans: [Scan]) -> Bool {
