@@ -79,13 +79,14 @@ fn Scenario.has_scan(self, id: ScanId) -> Bool {
 }
 
 fn problem_with(event: Event, at: Minute, is_down: Bool) -> Problem? {
+  if event is :record(:scan(_, _, bounds) | :correction(_, :retime(bounds))) {
+    if at < bounds.earliest { return :scan_from_future }
+    if is_too_wide(bounds) { return :bounds_too_wide }
+  }
+
   match event {
     :change(:offline | :online) => none
     :change(:restart) => if is_down { none } else { :desk_is_up }
-    :record(:scan(_, _, bounds) | :correction(_, :retime(bounds))) if at < bounds.earliest =>
-      :scan_from_future
-    :record(:scan(_, _, bounds) | :correction(_, :retime(bounds))) if is_too_wide(bounds) =>
-      :bounds_too_wide
     :record(_) | :change(:crash) | :report => if is_down { :desk_is_down } else { none }
   }
 }
