@@ -32,7 +32,7 @@ pub fn books_of(scans: [Scan], today: Day) -> List<Book> {
 
   sorted = sorted_by_copy(scans)
   copies = split_by_copy(sorted)
-  books = book_for_each(copies, today)
+  books = copies.map(same => book_of(same[0].barcode, same, today))
   prove every at, book in books {
     own = lending.of_copy(scans, book.barcode)
     lending.is_book_of(book, own, today) and is_made_from(book, own, today)
@@ -99,17 +99,6 @@ fn split_by_copy(sorted: [Scan]) -> List<[Scan]> {
 
   proof groups.runs_are_groups(sorted, scan => scan.barcode[..])
   sorted.chunks_by(scan => scan.barcode[..])
-}
-
-fn book_for_each(copies: [[Scan]], today: Day) -> List<Book> {
-  claim result.size == copies.size
-  claim every at, book in result {
-    book.barcode == copies[at].first()?.barcode
-      and lending.is_book_of(book, copies[at], today)
-      and gives(copies[at], book, today)
-  }
-
-  copies.map(same => book_of(same[0].barcode, same, today))
 }
 
 fn book_of(barcode: Str, scans: [Scan], today: Day) -> Book {

@@ -10,11 +10,11 @@ spec fn is_made_from(book: Book, scans: [Scan], today: Day) -> Bool {
   any listed: List<Scan> { is_permutation(listed, scans) and gives(listed, book, today) }
 }
 
+// Whether `book_of` returns this book for these scans, as they're listed.
 spec fn gives(listed: [Scan], book: Book, today: Day) -> Bool {
   opaque
 
-  listed.size <= 1 << 48
-    and rescans.is_in_desk_order(listed)
+  rescans.is_in_desk_order(listed)
     and book_of(book.barcode, listed, today) returns _
     and book_of(book.barcode, listed, today) == book
 }
