@@ -9,8 +9,8 @@ part proofs/corrections
 
 pub type Corrections {
   pub readonly all: List<Correction>,  // In the order of their stamps.
-  // A scan and its rescans have one original, which stands for them all. Only the copies that have
-  // corrections are here.
+  // A scan and its rescans have one original, so this tells which scans a correction could cover.
+  // `reaches` decides among those. Only the copies that have corrections are here.
   originals: Map<ScanId, Scan>,
   last_by_scan: Map<ScanId, Correction>,
   counting: Set<Stamp>,  // The corrections that count for any scan.
@@ -183,6 +183,8 @@ pub fn Corrections.apply(self, take scans: List<Scan>) -> List<Scan> {
   }
 
   if @all.is_empty() { return scans }
+
+  // A scan that no correction covers stays as it was recorded, which is just what a restore does.
   scans.filter_map(scan => amended(scan, @last_for(scan.id())?.amendment else :restore))
 }
 

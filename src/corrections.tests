@@ -72,8 +72,8 @@ test "a correction of a scan that isn't here covers nothing, even if its origina
   expect corrections.original_for(voids[0]) is none and not corrections.is_overruled(voids[0])
 }
 
-// A slow model, from the words of the ticket and the README. It follows a rescan back, a scan at a
-// time, to the one that it repeats.
+// A slow model, from the words of README.md. It follows a rescan back, a scan at a time, to the one
+// that it repeats.
 fn first_made(scan: Scan, scans: [Scan]) -> Scan {
   earlier = scans.filter(
     other => other.barcode == scan.barcode

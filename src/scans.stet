@@ -26,7 +26,7 @@ pub fn ScanId.label(self) -> Text { label_of(@desk, @number) }
 // How people name a desk's record, as in van#3.
 pub fn label_of(desk: Str, number: Size) -> Text { "{desk}#{number}" }
 
-// The key that lists scans by desk and then by number, which is the same wherever it's done.
+// The key that sorts scans by desk, and then by number.
 pub fn Scan.desk_order(self) -> (Str, Size) { (@desk, @number) }
 
 // A handover is a scan at which the copy changes hands, so it ends any loan that's open.

@@ -1,4 +1,6 @@
-// Why two scans have the same original just when a correction of one covers the other.
+// Why the correction that's found for each scan is the one that counts. Two scans have the same
+// original just when they're among one scan and its rescans. A retime or a restore covers all of
+// those, and a void covers just the ones that it reaches.
 part of corrections
 
 import /src/lending { of_copy }

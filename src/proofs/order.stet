@@ -1,4 +1,5 @@
-// Why choosing one scan at a time keeps each desk's own order, outside a tangle.
+// Why ordering one group after another keeps the bounds, and gives each group of up to 8 the fewest
+// surprises. It also has the terms for why each desk's own order is kept, outside a tangle.
 part of order
 
 spec fn is_by_desk(scans: [Scan]) -> Bool {
