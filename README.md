@@ -1,39 +1,86 @@
 # loans
 
-Simulates library branch desks and a bookmobile that record checkouts, renewals and returns while
-offline, and swap them over a network with outages, repeats and crashes. Each desk merges the scans
-into one loan history for each copy, and gives cardholders the benefit of uncertain timing. The
-command prints every cardholder's loans, and explains each disputed sequence.
+This program works out who has each of a library's books, when its desks can't always reach each
+other. Branch desks and a bookmobile record checkouts, renewals and returns while they're offline,
+and swap them over a simulated network with outages, repeats and crashes. Each desk merges those
+scans into one loan history for each copy, and gives cardholders the benefit of uncertain timing.
 
-    stet build -o tmp/loans
-    tmp/loans run scenarios/bookmobile.txt
-    tmp/loans run scenarios/corrections.txt
-    tmp/loans run scenarios/bookmobile.txt --overdue
-    tmp/loans run scenarios/tangles.txt --seed 7 --loss 50 --repeats 50 --delay 600 --crashes 30
-    tmp/loans generate --days 120 --copies 20 | tmp/loans run -
+You describe what happened at the desks in a *scenario*. The program plays it, prints every
+cardholder's loans, and explains each disputed sequence. Its main rules
+[are proved](#whats-proved), and the rest [are only tested](#whats-only-tested).
 
-`run --help` and `generate --help` list the options. It exits with 1 for a mistake in a scenario, 2
-for a wrong option or a file that can't be read, 3 if output was lost, and 141 if its reader closed
-the pipe. [NOTES.md](NOTES.md) has the rules that must always hold, and some finer ones.
+## A first run
 
-## Scenarios
-
-The first line names the desks. Each of the others is a step, in time order. Blank lines are
-skipped, and so are those that begin with `#`. A comment needs a line of its own, and a desk's name
-can't begin with `#`. Lines end with LF or CR LF.
-
-Outside a comment, a line is refused if it has an invisible character: any Unicode space but a plain
-space or a tab, or any character that Unicode calls default ignorable, such as a zero-width space or
-a soft hyphen. The file may begin with a byte order mark. Names are otherwise compared exactly, so
-accents that are encoded in two ways make two names.
+Here is [scenarios/first.txt](scenarios/first.txt):
 
     desks main van
-    # Ann returns a book at a branch before its checkout has been uploaded.
+    # Ann borrows Dune from the bookmobile, which is offline and unsure of the time.
     2027-03-01T08:00 van offline
     2027-03-02T10:00 van checkout dune ann between 2027-03-01T08:00 and 2027-03-04T18:00
+    # She returns it at a branch before that checkout has been uploaded.
     2027-03-03T11:00 main return dune
-    2027-03-03T18:00 main report
+    # Bo borrows Emma, and keeps it too long.
+    2027-03-03T12:00 main checkout emma bo
     2027-03-05T08:00 van online
+    2027-04-01T09:00 wait
+
+Build the program, and run it on that file:
+
+    stet build -o tmp/loans
+    tmp/loans run scenarios/first.txt
+
+It prints this report:
+
+    == all desks, merged, at 2027-04-01T09:00: 3 scans ==
+
+    ann: 1 loan, 0 open, 0 overdue days
+      dune  out 2027-03-01..2027-03-04  due 2027-03-25  returned 2027-03-03  0 overdue days  see dispute 1
+
+    bo: 1 loan, 1 open, 8 overdue days
+      emma  out 2027-03-03  due 2027-03-24  on loan  8 overdue days
+
+    Dispute 1, about dune
+      These scans' times overlap, so their order is uncertain. They're shown in the order below,
+      but each loan's overdue days use whichever order suits its cardholder best.
+        van#1   checkout to ann  2027-03-01T08:00..2027-03-04T18:00
+        main#1  return           2027-03-03T11:00
+
+    Network: 10 messages sent, 2 lost, 1 repeated, 0 cut off by outages. 0 crashes.
+
+Each cardholder has a line of totals, and a row for each loan. A loan is due 21 days after its
+checkout or its last renewal, so Bo's is overdue. Where a time is uncertain, a loan has the fewest
+overdue days that the times allow.
+
+A *dispute* explains scans that don't tell one plain story, such as Ann's return, which could have
+come before her checkout. There, `van#1` means the van's first scan. The last line says what
+happened on the simulated network.
+
+## Listing the copies to chase
+
+Add `--overdue` to list just the loans that are still on loan and were due before the report's day:
+
+    tmp/loans run scenarios/first.txt --overdue
+
+Each report then keeps its heading, and the `Network:` line is left out:
+
+    == all desks, merged, at 2027-04-01T09:00: 3 scans ==
+
+    bo  emma  due 2027-03-24  8 overdue days
+
+    1 copy to chase.
+
+- Rows go by cardholder, then due date, then copy. With no rows, it says `Nothing to chase.`
+- Corrections apply, and a desk's list uses only what that desk has.
+- The overdue days are the full report's: one for each day after the due date, up to and including
+  the report's day. **But a row has 0 if the loan could have ended in another order,** so that
+  reader may have brought the copy back. The full report has a dispute that says why, unless it's
+  settled.
+
+## Writing a scenario
+
+The first line names the desks. Each of the others is a step, which begins with its time. Steps go
+in time order. Blank lines are skipped, and so are those that begin with `#`. A comment needs a line
+of its own, and a desk's name can't begin with `#`.
 
 | After the time | What it does |
 |-|-|
@@ -45,9 +92,21 @@ accents that are encoded in two ways make two names.
 | `DESK report` | Prints the loans as that desk has them at that time. |
 | `wait` | Lets time pass. |
 
-Every hour, each desk asks the others for the scans that it lacks. After the last step, all desks
-come back and swap until they agree, and the merged loans are printed as of that step's time. In a
-dispute, `van#1` is the van's first scan.
+Every hour, each desk asks the others for the scans that it lacks. A desk's own report uses only
+what it has by then, so its overdue days can rise or fall as more arrives. After the last step, all
+desks come back and swap until they agree, and the merged loans are printed as of that step's time.
+
+## Options and exit codes
+
+You can choose how bad the network is, or have the program make up a scenario:
+
+    tmp/loans run scenarios/bookmobile.txt
+    tmp/loans run scenarios/tangles.txt --seed 7 --loss 50 --repeats 50 --delay 600 --crashes 30
+    tmp/loans generate --days 120 --copies 20 | tmp/loans run -
+
+`run --help` and `generate --help` list the options. The program exits with 1 for a mistake in a
+scenario, 2 for a wrong option or a file that can't be read, 3 if output was lost, and 141 if its
+reader closed the pipe.
 
 ## Correcting scans and settling disputes
 
@@ -87,26 +146,11 @@ headings as a scan is. [scenarios/corrections.txt](scenarios/corrections.txt) us
   covers any of those comes after that settlement. A report leaves settled disputes out, and says
   how many there are. Settling changes no loan, and a dispute comes back if another scan joins it.
 
-## Listing the copies to chase
+## Fine points
 
-With `run --overdue`, each report keeps its heading, and then lists just the loans that are still on
-loan and were due before the report's day. The `Network:` line is left out.
+[NOTES.md](NOTES.md) has the rules that must always hold, and the finer ones that aren't here.
 
-    == all desks, merged, at 2027-04-05T09:00: 7 scans ==
-
-    ann     dune     due 2027-03-22  14 overdue days
-    bertha  ivanhoe  due 2027-04-04  1 overdue day
-
-    2 copies to chase.
-
-- Rows go by cardholder, then due date, then copy. With no rows, it says `Nothing to chase.`
-- Corrections apply, and a desk's list uses only what that desk has.
-- The overdue days are the full report's: one for each day after the due date, up to and including
-  the report's day. **But a row has 0 if the loan could have ended in another order,** so that
-  reader may have brought the copy back. The full report has a dispute that says why, unless it's
-  settled.
-
-## Scans whose times overlap
+### Scans whose times overlap
 
 A *group* is the checkouts and returns that one "times overlap" dispute lists. A *surprise* is a
 checkout of a copy that's on loan, or a return of one that's on the shelf, going on from the history
@@ -116,7 +160,11 @@ one with the fewest surprises is shown. Renewals play no part, and overdue days 
 That search is limited to groups of up to 8 scans with no tangle (see below). Any other group is
 ordered a scan at a time, so it may show the wrong reader with the copy although another order fits.
 
-## Scans that are made twice
+Only the bounds limit overdue days, and a desk's own order doesn't. If a desk takes a copy back and
+lends it again, and the two scans' bounds overlap, the loans are shown in the desk's order, but
+neither has overdue days.
+
+### Scans that are made twice
 
 A *rescan* has the same earliest and the same latest time as an earlier scan of that copy at that
 desk. It changes no loan, and is listed in a dispute.
@@ -132,7 +180,17 @@ for a rescan.
 Checkouts at different desks, or with different times, stay separate loans, even a minute apart.
 With no return in between, one closes the other. If their bounds overlap, neither is ever overdue.
 
+### Characters in a scenario
+
+Lines end with LF or CR LF. Outside a comment, a line is refused if it has an invisible character:
+any Unicode space but a plain space or a tab, or any character that Unicode calls default ignorable,
+such as a zero-width space or a soft hyphen. The file may begin with a byte order mark. Names are
+otherwise compared exactly, so accents that are encoded in two ways make two names.
+
 ## What's proved
+
+In short, a copy is never on loan to two cardholders, a loan's overdue days are the fewest that the
+bounds allow, and a late renewal never reopens a loan. The lists below say just what's proved.
 
 The proofs cover the runs that finish. [src/lending.stet](src/lending.stet),
 [src/timelines.stet](src/timelines.stet) and [src/correcting.stet](src/correcting.stet) spell out
@@ -144,7 +202,7 @@ Two gaps apply throughout:
 - Where these rules allow several orders of a copy's scans, which one is shown is only tested. That
   choice can decide who has the copy, when it's due and who's chased, but never the overdue days.
 
-For any ledger:
+These hold for any ledger:
 
 - Each copy has one history, made from its own scans. Only rescans are set aside.
 - Each checkout that isn't a rescan begins exactly one loan. At most one loan of a copy is open.
@@ -169,7 +227,7 @@ For any ledger:
 - The loans, due dates and overdue days are the same as if the rescans were left out.
 - The same scans give the same ledger in any order of arrival.
 
-For any scans, corrections and settlements that a desk has:
+These hold for any scans, corrections and settlements that a desk has:
 
 - Each scan is voided, retimed or left as recorded by the last correction that covers it, and is
   unchanged if none does.
@@ -181,19 +239,19 @@ For any scans, corrections and settlements that a desk has:
 - A dispute is judged settled just when one settlement names every scan that it lists, and no
   correction that covers any of those comes after it.
 
-For the report's text:
+This holds for a full report's text:
 
-- The text that's made for each report has every borrower's line of totals. That line counts their loans,
-  open loans and overdue days by the rules above, on the report's day and for the scans as
+- The text that's made for each report has every borrower's line of totals. That line counts their
+  loans, open loans and overdue days by the rules above, on the report's day and for the scans as
   corrected. Those rules take no account of settlements.
 
-For the loans that are chosen for a chase list:
+These hold for the loans that are chosen for a chase list:
 
 - A loan is chosen just when it's open and was due before the report's day, by the rules above and
   for the scans as corrected. Each is there once, by cardholder, then due date, then copy.
 - None has more overdue days than have passed since its due date.
 
-For any desk, where "scans" includes corrections and settlements:
+These hold for any desk, where "scans" includes corrections and settlements:
 
 - It holds each desk's scans in sequence, with no repeat and no gap.
 - It answers a request with just the scans that the asker lacks, and takes in nothing that it wasn't
@@ -201,8 +259,8 @@ For any desk, where "scans" includes corrections and settlements:
 - Recording, receiving and saving never remove or change a scan that it has. Saving covers all that
   it has, and a crash loses just what wasn't saved, which is never a scan of its own.
 
-For any scenario, under any outages, losses, repeats, delays and crashes, and again including
-corrections and settlements:
+These hold for any scenario, under any outages, losses, repeats, delays and crashes, and again
+include corrections and settlements:
 
 - No scan or retime has bounds that are 365 days or more apart. That narrower ones are accepted is
   only tested.
@@ -219,26 +277,30 @@ The program stops if either of these fails, though it may have printed earlier r
 
 ## What's only tested
 
-- That a run finishes, with every scan at every desk, under generated outages, losses, repeats,
-  delays and crashes. Also when desks swap and save, and which scans a desk has at a given time.
-- That the network delivers, loses, repeats and delays as often as it's asked to.
-- That it makes no difference to the loans that a rescan raises the numbers of its desk's later
-  scans.
-- Which order is shown when the bounds, the desks' own orders and the fewest surprises leave a
-  choice, as in a group of more than 8. It's compared with a slow model.
-- The disputes, including which scan each rescan is listed with, that a late renewal's scans are
-  enough to refuse it, and that leaving out a scan that's said to change nothing changes no overdue
-  days. It can change the order that's shown.
-- The rest of the report's text: the headings, each loan's row, the list of corrections and which
-  are overruled, and that each line of totals is printed once, under the right heading. Also that
-  every report is printed, in turn.
-- That settled disputes are left out and the others renumbered, and that settling changes nothing
-  in a loan's row but the disputes that it refers to.
-- A chase list's text, and that it agrees with the full report where the rules leave a choice of
-  order. Also that a row has every day since its due date, or 0 if the loan could have ended.
-- Reading scenarios and options, refusing a step that names no such scan, sorting what a desk has
-  into scans, corrections and settlements, and giving each report its desk and time. Generated
-  scenarios are compared with what really happened in them.
+These have tests, but no proofs:
+
+- A run finishes, with every scan at every desk, under generated outages, losses, repeats, delays
+  and crashes. Tests also cover when desks swap and save, and which scans a desk has at a given
+  time.
+- The network delivers, loses, repeats and delays as often as it's asked to.
+- A rescan raises the numbers of its desk's later scans, and that makes no difference to the loans.
+- The order that's shown is compared with a slow model, since the bounds, the desks' own orders and
+  the fewest surprises can leave a choice, as in a group of more than 8.
+- The right disputes are found. Each rescan is listed with its own scan, and a late renewal's scans
+  are enough to refuse it. Leaving out a scan that's said to change nothing changes no overdue days,
+  though it can change the order that's shown.
+- The rest of the report's text is right: the headings, each loan's row, and the list of corrections
+  and which are overruled. Each line of totals is printed once, under the right heading, and every
+  report is printed, in turn.
+- Settled disputes are left out, and the others are renumbered. Settling changes nothing in a loan's
+  row but the disputes that it refers to.
+- A chase list's text is right, and agrees with the full report where the rules leave a choice of
+  order. A row has every day since its due date, or 0 if the loan could have ended.
+- Scenarios and options are read correctly, and a step that names no such scan is refused. What a
+  desk has is sorted into scans, corrections and settlements, and each report gets its desk and
+  time. Generated scenarios are compared with what really happened in them.
+
+## Time and memory
 
 A year of 9 desks, 20,000 copies and 110,000 steps takes about a second and 140 MB, or 470 MB with
 the longest delay. Its chase list takes no more. 10,000 corrections and settlements add less than a
@@ -256,3 +318,15 @@ In each hour that brings news, every desk asks every other for each desk's scans
 with those hours, and with the cube of the number of desks. With ten scans a day, each in an hour of
 its own, a year of 90 desks takes about 20 seconds, and 90 days of 256 desks take about 45. With 138
 scans a day, those 90 days take about 7 minutes.
+
+## Finding your way in the code
+
+- `script` reads a `scenario`, and `simulation` plays it on each `desk` over the `network`.
+- `corrections` applies staff's corrections to a desk's `records`. Then `ledger` works out the
+  loans, using `rescans`, `order`, `history` and `overdue`.
+- `findings` adds the `disputes` that aren't settled. `report` words a full report, `chase` makes a
+  chase list, and `playback` writes them as the scenario is played.
+- Each module's tests are beside it in src/. The command's are in src/cases/, with a file for each
+  topic, and the scripts in test/ run the built program.
+
+To check a change, run `stet prove --thorough` and `stet test --thorough --scripts`.
