@@ -131,8 +131,8 @@ headings as a scan is. [scenarios/corrections.txt](scenarios/corrections.txt) us
 - `void` leaves a scan out of loans and disputes, `retime` replaces its bounds, and `restore` puts
   it back as recorded. New bounds may lie outside the old ones, but can't begin after the line's
   time, and must be less than 365 days apart.
-- A `retime` or a `restore` covers a scan and all its rescans as they were recorded, whichever it
-  names. That includes a rescan that's made after the correction.
+- A `retime` or a `restore` covers a scan and all its [rescans](#scans-that-are-made-twice) as they
+  were recorded, whichever it names. That includes a rescan that's made after the correction.
 - Of those, a `void` covers just the one that it names, and the later ones that were made before the
   void. At the void's own desk, that means a lower number, and at another desk, the same time or an
   earlier one. **So to cancel a checkout that was scanned twice, void the first scan.** Voiding the
@@ -157,8 +157,10 @@ checkout of a copy that's on loan, or a return of one that's on the shelf, going
 that's shown before the group. Of a group's orders that keep the bounds and each desk's own order,
 one with the fewest surprises is shown. Renewals play no part, and overdue days don't depend on it.
 
-That search is limited to groups of up to 8 scans with no tangle (see below). Any other group is
-ordered a scan at a time, so it may show the wrong reader with the copy although another order fits.
+A *tangle* is three scans of one desk that no order can keep in turn, as after a late slip: #1
+overlaps #2, and #2 overlaps #3, but #3 is surely before #1. The search for the fewest surprises is
+limited to groups of up to 8 scans with no tangle. Any other group is ordered a scan at a time, so
+it may show the wrong reader with the copy although another order fits.
 
 Only the bounds limit overdue days, and a desk's own order doesn't. If a desk takes a copy back and
 lends it again, and the two scans' bounds overlap, the loans are shown in the desk's order, but
@@ -209,9 +211,7 @@ These hold for any ledger:
 - A copy's checkouts and returns are put in one order that the bounds allow, and each loan ends at
   the next scan in that order. So a loan is closed if a checkout or a return surely came after it
   began. No scan closes two loans, and no loan is closed by its own checkout.
-- Where two scans of a desk overlap, that order is the desk's own, unless the two are in a *tangle*.
-  That's three of its scans that no order can keep in turn, as after a late slip: #1 overlaps #2,
-  and #2 overlaps #3, but #3 is surely before #1.
+- Where two scans of a desk overlap, that order is the desk's own, unless the two are in a tangle.
 - In a group of up to 8 with no tangle, no order that keeps the bounds and each desk's own order has
   fewer surprises than that one.
 - A renewal counts for a loan just when it's by that cardholder, could have come during the loan,
