@@ -21,7 +21,6 @@ pub fn apply_all(held: [Record]) -> (List<Scan>, Corrections) {
   proved require records.are_distinct(held)
   claim result.0 == correcting.corrected_in(held)
 
-  proof keep_their_numbers(held)
   recorded = scans_in(held)
   corrections = Corrections(recorded, corrections_in(held))
   (corrections.apply(recorded), corrections)

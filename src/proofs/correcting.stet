@@ -56,6 +56,7 @@ proof fn scan_is_restored(scan: Scan, restore: Correction, scans: [Scan], all: [
         is_undone_by(restore, one, scans) == not comes_after(one.stamp, restore.stamp)
       }
     } by {
+      // A correction that covers this scan is linked to the restore through it.
       links_pass_on(one.named, own, restore.named, scans)
     }
 
@@ -70,6 +71,7 @@ proof fn scan_is_restored(scan: Scan, restore: Correction, scans: [Scan], all: [
   prove every one in all {
     not (is_undone_by(restore, one, scans) and covers(one, own, scans))
   } by {
+    // One that the restore undid, and that covered this scan, would link the two.
     links_pass_on(restore.named, one.named, own, scans)
   }
 

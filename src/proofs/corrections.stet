@@ -138,9 +138,3 @@ proof fn applies_each(found: Corrections, scans: [Scan], corrections: [Correctio
       == amended(scan, found.last_for(id_of(scan))?.amendment else :restore)
   }
 }
-
-proof fn keep_their_numbers(held: [Record]) {
-  require records.are_distinct(held)
-  claim are_distinct(held.filter_map(record => record.scan()))
-  claim have_distinct_stamps(held.filter_map(record => record.correction()))
-}
